@@ -1,0 +1,25 @@
+// The stored data, and the rules that every change to it has to pass.
+import server/saved_state { Tx }
+import server/store
+import ./standard { Standard }
+
+// Staff choose a beach's id, and it appears in paths.
+pub type BeachId = Text
+  where 1 <= it.size <= 60 and it.bytes.all(c => c is 'a'..='z' | '0'..='9' | '-'),
+    "must be 1 to 60 lower-case letters, digits and hyphens"
+
+pub type Name = Text
+  where not it.is_blank() and it.char_count() <= 100, "must be 1 to 100 characters"
+
+pub data Beach { name: Name, standard: Standard }
+
+pub type State { pub beaches: store.Table<Text, Beach> = store.Table() }
+pub State is store.Tables
+
+pub const database = saved_state.Database<State>.new()
+
+pub State is saved_state.Stored {
+  keeps_members = true
+
+  fn rules(_before: State, _after: State, edit _tx: Tx) {}
+}

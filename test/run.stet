@@ -1,0 +1,39 @@
+// Runs the built server on real sockets and files.
+import exec
+import json { Json }
+import settings
+import web
+
+data Login is Json { name: Text, password: Text }
+data Session is Json { token: Text }
+data Beach is Json { id: Text, name: Text }
+
+const admin = Login { name: "admin", password: "a long password" }
+
+// Starts the server, and waits until it says that it's ready.
+fn start() -> exec.Child {
+  program = settings.program("PROGRAM") else panic("PROGRAM isn't set")
+  options = exec.Start {
+    output: :pipe,
+    error: :inherit,
+    env: [
+      exec.Variable { name: "ADMIN_NAME", value: admin.name },
+      exec.Variable { name: "ADMIN_PASSWORD", value: admin.password },
+    ],
+    overrides: exec.any_environment(),
+  }
+
+  :started(server) = exec.start(program, options) else panic("the server didn't start")
+  if Exec.stream(server, :output)?.next() is none { panic("the server didn't start") }
+  server
+}
+
+fn main() {
+  url = settings.url("URL") else panic("URL isn't set")
+  var staff = web.Client { site: web.site(url) }, server = start()
+  token = staff.post_json<Session>("/login", json.encode(admin)).token
+  staff.auth = web.bearer_from_secret(copy token, url)
+  _ = staff.post_json<Beach>("/beaches", json.encode(Beach { id: "cove", name: "Cove" }))
+
+  if exec.stop(server, :term, 10s) is not :exited(0) { panic("the server didn't stop cleanly") }
+}
