@@ -1,0 +1,107 @@
+// An exact geometric mean. With floats, a mean that's just at a limit could land on either side of
+// it, so they only make the first guess here, and whole numbers decide.
+import big { Nat, power }
+
+// The largest count, in tenths.
+pub type Factor = Int where 1 <= it <= 100_000_000
+
+pub spec fn product(factors: [Factor]) -> Int {
+  claim result >= 1
+
+  last = factors.last() else return 1
+  product(factors[..factors.size - 1]) * last
+}
+
+// Whether the true geometric mean, with no rounding, is more than `level`.
+pub spec fn mean_exceeds(factors: [Factor], level: Int) -> Bool {
+  product(factors) > power(level, factors.size)
+}
+
+// Returns the mean rounded up, so it exceeds a whole number just when the true mean does.
+pub fn geometric_mean(factors: [Factor]) -> Factor? {
+  claim (result is none) == factors.is_empty()
+  claim if result is some(mean) {
+    mean_exceeds(factors, mean - 1) and not mean_exceeds(factors, mean)
+  }
+
+  claim if result is some(mean) {
+    factors.any(it => it <= mean) and factors.any(it => it >= mean)
+  }
+
+  smallest = try factors.min()
+  largest = try factors.max()
+  total = multiply(factors)
+
+  var mean = estimate(factors)
+  if exceeds_power(total, mean, factors.size) {
+    mean += 1
+    while exceeds_power(total, mean, factors.size) { mean += 1 }
+  } else {
+    while not exceeds_power(total, mean - 1, factors.size) { mean -= 1 }
+  }
+
+  proof product_is_between(factors, smallest, largest)
+  if mean < smallest {
+    proof power_grows(mean, smallest, factors.size)
+  }
+
+  if mean - 1 >= largest {
+    proof power_never_falls(largest, mean - 1, factors.size)
+  }
+
+  mean
+}
+
+fn estimate(factors: [Factor]) -> Int {
+  claim result >= 1
+
+  logarithm = factors.sum(factor => F64(factor).ln()) / F64(factors.size)
+  logarithm.exp().ceil().to_int(1, 100_000_001) else panic("a mean is close to its factors' range")
+}
+
+fn exceeds_power(total: Nat, base: Int, exponent: Size) -> Bool {
+  require base >= 0
+  claim result == (total.value() > power(base, exponent))
+
+  total.compare(Nat.from_u64(u64(base)).pow(exponent)) > 0
+}
+
+// Multiplies by halves, since taking one factor at a time would be quadratic.
+fn multiply(factors: [Factor]) -> Nat {
+  claim result.value() == product(factors)
+
+  if factors.is_empty() { return Nat.from_u64(1) }
+  if factors.size == 1 { return Nat.from_u64(u64(factors[0])) }
+
+  middle = factors.size / 2
+  proof product_splits(factors, middle)
+  multiply(factors[..middle]).mul(multiply(factors[middle..]))
+}
+
+proof fn product_splits(factors: [Factor], at: Int) {
+  require 0 <= at <= factors.size
+  claim product(factors) == product(factors[..at]) * product(factors[at..])
+
+  if at < factors.size { product_splits(factors[..factors.size - 1], at) }
+}
+
+proof fn product_is_between(factors: [Factor], low: Int, high: Int) {
+  require low >= 1, high >= 1, every factor in factors { low <= factor <= high }
+  claim power(low, factors.size) <= product(factors) <= power(high, factors.size)
+
+  if factors.size > 0 { product_is_between(factors[..factors.size - 1], low, high) }
+}
+
+proof fn power_never_falls(low: Int, high: Int, exponent: Int) {
+  require 0 <= low <= high
+  claim 0 <= power(low, exponent) <= power(high, exponent)
+
+  if exponent > 0 { power_never_falls(low, high, exponent - 1) }
+}
+
+proof fn power_grows(low: Int, high: Int, exponent: Int) {
+  require 0 <= low < high, exponent >= 1
+  claim power(low, exponent) < power(high, exponent)
+
+  power_never_falls(low, high, exponent - 1)
+}
