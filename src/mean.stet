@@ -21,17 +21,16 @@ pub spec fn mean_exceeds(factors: [Factor], level: Int) -> Bool {
 pub fn geometric_mean(factors: [Factor]) -> Factor? {
   claim (result is none) == factors.is_empty()
   claim if result is some(mean) {
-    mean_exceeds(factors, mean - 1) and not mean_exceeds(factors, mean)
+    every level: Size { (mean > level) == mean_exceeds(factors, level) }
   }
 
   claim if result is some(mean) {
     factors.any(it => it <= mean) and factors.any(it => it >= mean)
   }
 
-  smallest = try factors.min()
-  largest = try factors.max()
-  total = multiply(factors)
+  if factors.is_empty() { return none }
 
+  total = multiply(factors)
   var mean = estimate(factors)
   if exceeds_power(total, mean, factors.size) {
     mean += 1
@@ -40,15 +39,8 @@ pub fn geometric_mean(factors: [Factor]) -> Factor? {
     while not exceeds_power(total, mean - 1, factors.size) { mean -= 1 }
   }
 
-  proof product_is_between(factors, smallest, largest)
-  if mean < smallest {
-    proof power_grows(mean, smallest, factors.size)
-  }
-
-  if mean - 1 >= largest {
-    proof power_never_falls(largest, mean - 1, factors.size)
-  }
-
+  proof mean_decides_every_level(factors, mean)
+  proof mean_is_between(factors, mean)
   mean
 }
 
@@ -76,6 +68,32 @@ fn multiply(factors: [Factor]) -> Nat {
   middle = factors.size / 2
   proof product_splits(factors, middle)
   multiply(factors[..middle]).mul(multiply(factors[middle..]))
+}
+
+proof fn mean_decides_every_level(factors: [Factor], mean: Int) {
+  require mean >= 1, mean_exceeds(factors, mean - 1), not mean_exceeds(factors, mean)
+  claim every level: Size { (mean > level) == mean_exceeds(factors, level) } by {
+    if mean > level {
+      power_never_falls(level, mean - 1, factors.size)
+    } else {
+      power_never_falls(mean, level, factors.size)
+    }
+  }
+}
+
+proof fn mean_is_between(factors: [Factor], mean: Int) {
+  require factors.size >= 1,
+    mean >= 1,
+    mean_exceeds(factors, mean - 1),
+    not mean_exceeds(factors, mean)
+  claim factors.any(it => it <= mean) and factors.any(it => it >= mean)
+
+  if factors.all(it => it > mean) {
+    product_is_between(factors, mean + 1, 100_000_000)
+    power_grows(mean, mean + 1, factors.size)
+  }
+
+  if factors.all(it => it < mean) { product_is_between(factors, 1, mean - 1) }
 }
 
 proof fn product_splits(factors: [Factor], at: Int) {

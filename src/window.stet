@@ -41,6 +41,23 @@ pub spec fn window_mean_exceeds(
   )
 }
 
+// Whether `found` has a mean just when some sample counts, and that mean is the true one rounded
+// up, and lies between the smallest and the largest count.
+pub spec fn is_window_of(
+  found: Window?,
+  samples: [Sample],
+  standard: Standard,
+  now: Moment,
+) -> Bool {
+  window = found else return not samples.any(it => is_in_window(it, standard, now))
+  mean = window.mean.units
+  samples.any(it => is_in_window(it, standard, now) and treated_as(it) <= mean)
+    and samples.any(it => is_in_window(it, standard, now) and treated_as(it) >= mean)
+    and every level: Size {
+      (mean > level) == window_mean_exceeds(samples, standard, now, level)
+    }
+}
+
 pub fn Sample.is_valid(self, standard: Standard) -> Bool {
   claim result == not was_held_too_long(self, standard)
 
@@ -63,17 +80,7 @@ fn Sample.factor(self) -> Factor {
 
 // The samples may be in any order, and may include those that don't count.
 pub fn window_at(samples: [Sample], standard: Standard, now: Moment) -> Window? {
-  claim (result is none) == not samples.any(it => is_in_window(it, standard, now))
-  claim if result is some(window) {
-    window_mean_exceeds(samples, standard, now, window.mean.units - 1)
-      and not window_mean_exceeds(samples, standard, now, window.mean.units)
-  }
-
-  claim if result is some(window) {
-    samples.any(it => is_in_window(it, standard, now) and treated_as(it) <= window.mean.units)
-      and samples.any(it => is_in_window(it, standard, now) and treated_as(it) >= window.mean.units)
-  }
-
+  claim is_window_of(result, samples, standard, now)
   claim if result is some(window) {
     every sample in samples {
       if is_in_window(sample, standard, now) { window.oldest <= sample.taken_at <= window.newest }

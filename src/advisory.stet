@@ -1,0 +1,87 @@
+// When an advisory is raised and lifted.
+import ./standard { Standard }
+import ./window {
+  Sample, Window, is_in_window, is_window_of, was_held_too_long, window_at, window_mean_exceeds,
+}
+
+pub type Cause = single_sample | geometric_mean
+pub data Advisory { cause: Cause, raised_at: Moment }
+
+// What the samples say about a beach. Only a sample taken after `resample_after` can lift an
+// advisory. That's kept from one advisory to the next, since samples can arrive out of order.
+pub data Water {
+  advisory: Advisory? = none,
+  resample_after: Moment = Moment.epoch(),
+  window: Window? = none,
+}
+
+pub spec fn is_mean_high(samples: [Sample], standard: Standard, now: Moment) -> Bool {
+  samples.any(it => is_in_window(it, standard, now))
+    and window_mean_exceeds(samples, standard, now, standard.mean_limit.units)
+}
+
+// Takes in a sample that has just arrived. `earlier` has the beach's other recent samples.
+pub fn Water.record(edit self, sample: Sample, earlier: [Sample], standard: Standard, now: Moment) {
+  spec is_valid = not was_held_too_long(sample, standard)
+  spec is_high = sample.count > standard.single_sample_limit
+  spec was_under_advisory = (old @advisory) is not none
+  spec is_resample = is_in_window(sample, standard, now) and sample.taken_at > (old @resample_after)
+
+  claim if not is_valid { self == old self }
+  claim if is_valid { is_window_of(@window, earlier + [sample], standard, now) }
+  claim if is_valid {
+    (@advisory is not none)
+      == (is_high
+        or is_mean_high(earlier + [sample], standard, now)
+        or (was_under_advisory and not is_resample))
+  }
+
+  // With the claim above, these keep an earlier sample from ever undoing this one.
+  claim if is_valid and (is_high or (not was_under_advisory and @advisory is not none)) {
+    @resample_after >= sample.taken_at
+  }
+
+  claim @resample_after >= old @resample_after
+
+  if not sample.is_valid(standard) { return }
+
+  @window = window_at(earlier + [sample], standard, now)
+  if sample.count > standard.single_sample_limit {
+    @raise(:single_sample, sample.taken_at, now)
+  } else if high_window(@window, standard) is some(window) {
+    if @advisory is none {
+      @raise(:geometric_mean, max(window.newest, sample.taken_at), now)
+    }
+  } else if sample.counts_at(standard, now) and sample.taken_at > @resample_after {
+    @advisory = none
+  }
+}
+
+// Moves the window up to `now`. The mean can rise as low counts leave it.
+pub fn Water.age(edit self, samples: [Sample], standard: Standard, now: Moment) {
+  claim is_window_of(@window, samples, standard, now)
+  claim (@advisory is not none)
+    == (old @advisory is not none or is_mean_high(samples, standard, now))
+  claim if old @advisory is none and @advisory is not none {
+    every sample in samples {
+      if is_in_window(sample, standard, now) { @resample_after >= sample.taken_at }
+    }
+  }
+
+  claim @resample_after >= old @resample_after
+
+  @window = window_at(samples, standard, now)
+  if @advisory is none and high_window(@window, standard) is some(window) {
+    @raise(:geometric_mean, window.newest, now)
+  }
+}
+
+// An advisory that already stands keeps its cause and its date.
+fn Water.raise(edit self, cause: Cause, taken_at: Moment, now: Moment) {
+  if @advisory is none { @advisory = Advisory { cause, raised_at: now } }
+  @resample_after = max(@resample_after, taken_at)
+}
+
+fn high_window(window: Window?, standard: Standard) -> Window? {
+  if (try window).mean > standard.mean_limit { window } else { none }
+}

@@ -1,0 +1,114 @@
+import ./standard { Count }
+
+const start = Moment.from_seconds(1_800_000_000)
+
+// A beach with the default standard. Times are in hours from `start`.
+type Shore { water: Water = Water {}, samples: List<Sample> = [], now: Moment = start }
+
+// Posts a sample, once it has been read, and returns the cause of any advisory that then stands.
+fn Shore.post(edit self, count: Count, taken: Int, held: Duration = 1h) -> Cause? {
+  taken_at = start + 1h * taken
+  sample = Sample { taken_at, read_at: taken_at + held, count, detection_limit: 10 }
+  @now = max(@now, sample.read_at)
+  @water.record(sample, @samples, Standard {}, @now)
+  @samples.push(sample)
+  @water.advisory?.cause
+}
+
+fn Shore.wait_until(edit self, hour: Int) -> Cause? {
+  @now = start + 1h * hour
+  @water.age(@samples, Standard {}, @now)
+  @water.advisory?.cause
+}
+
+// Has so many low counts that a few high ones don't bring the mean to its limit.
+fn clean_shore() -> Shore {
+  var shore = Shore {}
+  for hour in -20..0 { _ = shore.post(0, taken: hour) }
+  shore
+}
+
+test "a sample over the limit raises an advisory, and a clean resample lifts it" {
+  var shore = clean_shore()
+  expect shore.post(104, taken: 1) is none
+  expect shore.post(104.1, taken: 2) == :single_sample
+  expect shore.post(104, taken: 3) is none
+}
+
+test "a mean over the limit raises an advisory, and one at the limit doesn't" {
+  var shore = Shore {}
+  expect shore.post(25, taken: 1) is none
+  expect shore.post(49, taken: 2) is none
+  expect shore.post(35.1, taken: 3) == :geometric_mean
+}
+
+test "a low count doesn't lift an advisory while the mean is high" {
+  var shore = Shore {}
+  expect shore.post(1_000, taken: 1) == :single_sample
+  expect shore.post(10, taken: 2) == :single_sample
+  expect shore.post(10, taken: 3) == :single_sample
+  expect shore.post(10, taken: 4) is none
+}
+
+test "a resample has to be taken after every high sample" {
+  var shore = clean_shore()
+  _ = shore.post(500, taken: 2)
+  _ = shore.post(500, taken: 5)
+  expect shore.post(0, taken: each(1, 2, 3, 5)) == :single_sample
+  expect shore.post(0, taken: 6) is none
+}
+
+test "a high count that arrives late raises an advisory, and doesn't hide a newer one" {
+  var shore = clean_shore()
+  _ = shore.post(500, taken: 5)
+  expect shore.post(0, taken: 6) is none
+  expect shore.post(500, taken: 1) == :single_sample
+  expect shore.post(0, taken: 2) == :single_sample
+  expect shore.post(0, taken: 7) is none
+}
+
+test "a sample that was held too long neither raises nor lifts an advisory" {
+  var shore = clean_shore()
+  expect shore.post(9_000, taken: 1, held: 9h) is none
+  _ = shore.post(500, taken: 2)
+  expect shore.post(0, taken: 3, held: 9h) == :single_sample
+}
+
+test "the mean raises an advisory when a low count leaves the window" {
+  var shore = Shore {}
+  _ = shore.post(10, taken: 0)
+  _ = shore.post(100, taken: 100)
+  expect shore.wait_until(719) is none
+  expect shore.wait_until(720) == :geometric_mean
+  expect shore.post(0, taken: 99) == :geometric_mean
+  expect shore.post(0, taken: 101) is none
+}
+
+test "neither time nor a sample from before the window lifts an advisory" {
+  var shore = Shore {}
+  _ = shore.post(500, taken: 1)
+  expect shore.wait_until(1_000) == :single_sample and shore.water.window is none
+  expect shore.post(0, taken: 2) == :single_sample
+  expect shore.post(0, taken: 1_000) is none
+}
+
+type Hour = Int where 0 <= it <= 30
+type Level = low | middling | high
+
+test "a beach is never open unless a low count is newer than every high one" (
+  posts: List<(Level, Hour, Bool)>,
+) {
+  var shore = clean_shore(), last_high = -2, last_low = -1
+  for (level, hour, is_spoiled) in posts {
+    count: Count = match level {
+      :low => 0
+      :middling => 100
+      :high => 200
+    }
+
+    cause = shore.post(count, taken: hour, held: if is_spoiled { 9h } else { 1h })
+    if is_spoiled { continue }
+    if level is :high { last_high = max(last_high, hour) } else { last_low = max(last_low, hour) }
+    expect cause is not none or last_low > last_high
+  }
+}
