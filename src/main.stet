@@ -10,12 +10,14 @@ import server/http
 import server/members
 import server/saved_state
 import ./beaches
+import ./instruments
 import ./staff
 import ./state { database }
 
 fn add_routes(edit router: http.Router<Text>) {
   staff.add_routes(edit router)
   beaches.add_routes(edit router)
+  instruments.add_routes(edit router)
   router.health("/healthz", () => true)
 }
 

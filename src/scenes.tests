@@ -17,3 +17,14 @@ pub fn add_beach(staff: TestClient, id: Str) {
   body = json.object().put("id", id).put("name", "{id} beach").finish()
   expect staff.post("/beaches", body).status() == 201
 }
+
+// An instrument's id, and a client that has its key.
+pub data Sonde { id: Text, client: TestClient }
+
+// Adds an instrument whose detection limit is 10.
+pub fn add_sonde(staff: TestClient, beach: Str, name: Str = "sonde") -> Sonde {
+  body = json.object().put("name", name).put("detection_limit", 10).finish()
+  reply = staff.post("/beaches/{beach}/instruments", body)
+  client = as_user(name).with_header("authorization", "Bearer {reply.text_at("key")}")
+  Sonde { id: reply.text_at("id"), client }
+}

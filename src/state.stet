@@ -2,6 +2,7 @@
 import server/saved_state { Tx }
 import server/store
 import ./standard { Standard }
+import ./window { DetectionLimit }
 
 // Staff choose a beach's id, and it appears in paths.
 pub type BeachId = Text
@@ -13,7 +14,28 @@ pub type Name = Text
 
 pub data Beach { name: Name, standard: Standard }
 
-pub type State { pub beaches: store.Table<Text, Beach> = store.Table() }
+// A sonde or a field sampler. Its id is the team that its key belongs to, in server/api_keys.
+pub data Instrument {
+  beach: Text,
+  name: Name,
+  detection_limit: DetectionLimit,
+  revoked_at: Moment? = none,
+}
+
+pub data InstrumentIndexes { beach: store.Index<Text>, active_at_beach: store.Index<Text> }
+
+InstrumentIndexes is store.Indexes<Text, Instrument> {
+  fn add_keys(edit self, _id: Text, instrument: Instrument) {
+    @beach.add(instrument.beach)
+    if instrument.revoked_at is none { @active_at_beach.add(instrument.beach) }
+  }
+}
+
+pub type State {
+  pub beaches: store.Table<Text, Beach> = store.Table(),
+  pub instruments: store.Table<Text, Instrument, store.InMemory, InstrumentIndexes> = store.Table(),
+}
+
 pub State is store.Tables
 
 pub const database = saved_state.Database<State>.new()
