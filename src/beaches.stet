@@ -1,21 +1,62 @@
 // The routes for beaches.
 import error
 import json { Json }
-import server/http { Created, Reply, Request, Response, SignedIn }
+import server/http { Anyone, Created, Reply, Request, Response, SignedIn }
 import server/verbs { Verbs }
-import ./standard { Standard }
+import ./advisory { Cause, Water }
+import ./standard { Count, Standard }
 import ./state { database, Beach, BeachId, Name }
 
 // The public page shows every beach at once.
 const max_beaches = 1_000
 
-pub fn add_routes(edit router: http.Router<Text>) { router.write("POST /beaches", add) }
+pub fn add_routes(edit router: http.Router<Text>) {
+  router.read("GET /beaches", list)
+  router.read("GET /beaches/:id", show)
+  router.write("POST /beaches", add)
+}
 
-data BeachView { id: Text, name: Text, standard: Standard }
+data AdvisoryView { cause: Cause, raised_at: Moment, resample_after: Moment }
+
+data BeachView {
+  id: Text,
+  name: Text,
+  advisory: AdvisoryView?,
+  geometric_mean: Count?,
+  samples_in_mean: Int,
+  last_sampled_at: Moment?,
+  standard: Standard,
+}
+
 BeachView is Json { writes_null = true }
 
 fn view(id: Str, beach: Beach) -> BeachView {
-  BeachView { id, name: beach.name, standard: beach.standard }
+  Water { advisory, resample_after, window } = beach.water
+  BeachView {
+    id,
+    name: beach.name,
+    advisory: advisory.map(it => AdvisoryView {
+      cause: it.cause,
+      raised_at: it.raised_at,
+      resample_after,
+    }),
+    geometric_mean: window?.mean,
+    samples_in_mean: window?.size else 0,
+    last_sampled_at: window?.newest,
+    standard: beach.standard,
+  }
+}
+
+data Beaches is Json { beaches: List<BeachView> }
+
+fn list(_: Anyone, request: Request) -> Beaches {
+  database.read(request, state => {
+    Beaches { beaches: state.beaches.all().to_list().map(((id, beach)) => view(id, beach)) }
+  })
+}
+
+fn show(_: Anyone, request: Request, id: Str) -> BeachView {
+  view(id, error.found(database.read(request, state => state.beaches.get(id))))
 }
 
 data NewBeach is Json { id: BeachId, name: Name, standard: Standard = Standard {} }

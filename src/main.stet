@@ -11,6 +11,7 @@ import server/members
 import server/saved_state
 import ./beaches
 import ./instruments
+import ./samples
 import ./staff
 import ./state { database }
 
@@ -18,6 +19,7 @@ fn add_routes(edit router: http.Router<Text>) {
   staff.add_routes(edit router)
   beaches.add_routes(edit router)
   instruments.add_routes(edit router)
+  samples.add_routes(edit router)
   router.health("/healthz", () => true)
 }
 

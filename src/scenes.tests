@@ -1,7 +1,8 @@
 // Steps for the tests that run the whole server on a simulated network, disk and clock.
 import json
-import server/scenarios { TestClient, anonymous, as_user }
+import server/scenarios { Reply, TestClient, anonymous, as_user, checkpoint }
 import ./main
+import ./standard { Count }
 
 pub fn with_server(scene: fn()) {
   scenarios.run(main.main, settings: ["ADMIN_NAME=admin", "ADMIN_PASSWORD=admin password"], scene)
@@ -27,4 +28,25 @@ pub fn add_sonde(staff: TestClient, beach: Str, name: Str = "sonde") -> Sonde {
   reply = staff.post("/beaches/{beach}/instruments", body)
   client = as_user(name).with_header("authorization", "Bearer {reply.text_at("key")}")
   Sonde { id: reply.text_at("id"), client }
+}
+
+pub fn now() -> Moment { Moment.from_ms(checkpoint().at) }
+
+pub fn Sonde.post(self, count: Count, taken_at: Moment, held: Duration = 1h) -> Reply {
+  body = json.object().put("count", count).put("taken_at", taken_at).put("read_at", taken_at + held)
+  @client.post("/samples", body.finish())
+}
+
+// One field of what the public is told about a beach, as JSON.
+pub fn published(beach: Str, field: Str) -> Text {
+  anonymous().get("/beaches/{beach}").json_at(field)
+}
+
+// Runs a scene in which the beach "cove" has one sonde, and gives it the admin and that sonde.
+pub fn with_cove(scene: fn(TestClient, Sonde)) {
+  with_server(() => {
+    staff = log_in("admin")
+    add_beach(staff, "cove")
+    scene(staff, add_sonde(staff, "cove"))
+  })
 }

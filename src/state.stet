@@ -1,8 +1,10 @@
 // The stored data, and the rules that every change to it has to pass.
+import time
 import server/saved_state { Tx }
 import server/store
+import ./advisory { Water }
 import ./standard { Standard }
-import ./window { DetectionLimit }
+import ./window { DetectionLimit, Sample, window_length }
 
 // Staff choose a beach's id, and it appears in paths.
 pub type BeachId = Text
@@ -12,7 +14,7 @@ pub type BeachId = Text
 pub type Name = Text
   where not it.is_blank() and it.char_count() <= 100, "must be 1 to 100 characters"
 
-pub data Beach { name: Name, standard: Standard }
+pub data Beach { name: Name, standard: Standard, water: Water = Water {} }
 
 // A sonde or a field sampler. Its id is the team that its key belongs to, in server/api_keys.
 pub data Instrument {
@@ -31,14 +33,31 @@ InstrumentIndexes is store.Indexes<Text, Instrument> {
   }
 }
 
+// A sample's beach, when it was taken, and its instrument.
+pub type SampleKey = (Text, Moment, Text)
+
+pub data SampleIndexes { instrument_day: store.Index<(Text, time.Date)> }
+
+SampleIndexes is store.Indexes<SampleKey, Sample> {
+  fn add_keys(edit self, key: SampleKey, sample: Sample) {
+    @instrument_day.add((key.2, time.date(sample.taken_at)))
+  }
+}
+
 pub type State {
   pub beaches: store.Table<Text, Beach> = store.Table(),
   pub instruments: store.Table<Text, Instrument, store.InMemory, InstrumentIndexes> = store.Table(),
+  pub samples: store.Table<SampleKey, Sample, store.InMemory, SampleIndexes> = store.Table(),
 }
 
 pub State is store.Tables
 
 pub const database = saved_state.Database<State>.new()
+
+// The beach's samples from the last thirty days, whether or not they're valid.
+pub fn State.recent_samples(self, beach_id: Str, now: Moment) -> List<Sample> {
+  @samples.all().under(beach_id).from((beach_id, now - window_length)).values()
+}
 
 pub State is saved_state.Stored {
   keeps_members = true

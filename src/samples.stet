@@ -1,0 +1,101 @@
+// The routes with which instruments post samples, and staff read them.
+import error
+import json { Json }
+import time
+import server/api_keys
+import server/http { Created, Reply, Request, Response, SignedIn }
+import server/verbs { Verbs }
+import ./standard { Count, Standard }
+import ./state { database }
+import ./window { Sample }
+
+// An instrument's clock may be this far ahead. With no limit, one high count dated next year would
+// leave an advisory that no resample could lift.
+const max_clock_skew = 5m
+
+// This allows one every five minutes, and keeps a faulty instrument from swamping a window.
+const max_per_instrument_day = 300
+
+pub fn add_routes(edit router: http.Router<Text>) {
+  // A sonde may hang up as soon as it has sent a sample, and never send it again.
+  from_instruments = http.Options { caller_kinds: ["team_key"], slow: :finish }
+  router.with(from_instruments, group => group.write("POST /samples", add))
+  router.read("GET /beaches/:id/samples", list)
+}
+
+data SampleView is Json {
+  instrument: Text,
+  count: Count,
+  taken_at: Moment,
+  read_at: Moment,
+  is_valid: Bool,
+  is_below_detection: Bool,
+}
+
+fn view(instrument: Str, sample: Sample, standard: Standard) -> SampleView {
+  SampleView {
+    instrument,
+    count: sample.count,
+    taken_at: sample.taken_at,
+    read_at: sample.read_at,
+    is_valid: sample.is_valid(standard),
+    is_below_detection: sample.is_below_detection(),
+  }
+}
+
+data NewSample is Json { count: Count, taken_at: Moment, read_at: Moment }
+
+fn add(caller: SignedIn<Text>, request: Request, new: NewSample) -> Response {
+  NewSample { count, taken_at, read_at } = new
+  if read_at < taken_at { fail error.bad_request("read_at can't be before taken_at") }
+
+  database.write(request, caller, (state, tx) => {
+    if read_at > tx.now + max_clock_skew { fail error.bad_request("read_at is in the future") }
+
+    instrument_id =
+      api_keys.team_of(tx.members, caller) else panic("a change checks the caller's key")
+    instrument = state.instruments.get(instrument_id) else panic("each key has an instrument")
+    var beach = state.beaches.get(instrument.beach) else panic("each instrument has a beach")
+    sample = Sample { taken_at, read_at, count, detection_limit: instrument.detection_limit }
+    reply = view(instrument_id, sample, beach.standard)
+
+    // An instrument that missed a reply sends its sample again, and that mustn't count twice.
+    key = (instrument.beach, taken_at, instrument_id)
+    if state.samples.get(key) is some(saved) {
+      if saved != sample { fail error.conflict(code: "sample_differs") }
+      return http.json_of(200, reply)
+    }
+
+    day = (instrument_id, time.date(taken_at))
+    if state.samples.count_by(it => it.instrument_day, day) >= max_per_instrument_day {
+      fail error.conflict(code: "too_many_samples")
+    }
+
+    beach.water.record(
+      sample,
+      state.recent_samples(instrument.beach, tx.now),
+      beach.standard,
+      tx.now,
+    )
+    state.beaches.put(instrument.beach, beach)
+    state.samples.insert(key, sample)
+    Created(reply).respond()
+  })
+}
+
+type PageSize = Int where 1 <= it <= 500
+data Wanted is http.Query { from: Text = "", limit: PageSize = 100 }
+
+data Samples { samples: List<SampleView>, next: Text? }
+Samples is Json { writes_null = true }
+
+// The newest come first.
+fn list(_: SignedIn<Text>, request: Request, id: Str, wanted: Wanted) -> Samples {
+  database.read(request, state => {
+    standard = error.found(state.beaches.get(id)).standard
+    newest_first = state.samples.all().under(id).reversed()
+    page =
+      newest_first.page(wanted.from, wanted.limit, (key, sample) => view(key.2, sample, standard))
+    Samples { samples: page.items, next: page.next }
+  })
+}

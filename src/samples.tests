@@ -1,0 +1,136 @@
+import tasks
+import server/scenarios { anonymous }
+import ./scenes { add_beach, add_sonde, now, published, with_cove }
+
+with scenarios
+
+test "a high count raises an advisory at its own beach, and a later clean one lifts it" {
+  with_cove((staff, sonde) => {
+    add_beach(staff, "dunes")
+    expect published("cove", "geometric_mean") == "null"
+
+    expect sonde.post(180, now() - 5h).status() == 201
+    expect published("cove", "advisory.cause") == `"single_sample"`
+    expect published("dunes", "advisory") == "null"
+
+    _ = sonde.post(0, now() - 6h)
+    expect published("cove", "geometric_mean") == "30.0"
+    expect published("cove", "advisory") != "null"
+
+    _ = add_sonde(staff, "dunes").post(0, now() - 4h)
+    expect published("cove", "advisory") != "null"
+
+    _ = sonde.post(30, now() - 4h)
+    expect published("cove", "advisory") == "null"
+    expect anonymous().get("/beaches").int_at("beaches.0.samples_in_mean") == 3
+  })
+}
+
+test "a sample that was held too long is listed for staff, and changes nothing" {
+  with_cove((staff, sonde) => {
+    expect sonde.post(9_000, now() - 10h, held: 9h).json_at("is_valid") == "false"
+    expect published("cove", "advisory") == "null" and published("cove", "geometric_mean") == "null"
+    expect staff.get("/beaches/cove/samples").json_at("samples.0.is_valid") == "false"
+  })
+}
+
+test "the mean has the beach's last thirty days, from all of its instruments" {
+  with_cove((staff, sonde) => {
+    _ = sonde.post(100, now() - 721h)
+    _ = sonde.post(10, now() - 719h)
+    _ = add_sonde(staff, "cove", "sampler").post(40, now() + 4m, held: 0s)
+    _ = sonde.post(20, now() - 2h)
+    expect published("cove", "geometric_mean") == "20.0"
+    expect published("cove", "samples_in_mean") == "3"
+  })
+}
+
+test "a sample with an impossible count or times is refused" {
+  with_cove((staff, sonde) => {
+    expect sonde.post(10, now() - 2h, held: -1s).status() == 400
+    expect sonde.post(10, now(), held: 6m).status() == 400
+    expect sonde.post(500, now() + 9_000h).status() == 400
+
+    times = `"taken_at":"2027-03-01T06:00:00Z","read_at":"2027-03-01T07:00:00Z"`
+    for count in ["-1", "10000001", "null"] {
+      expect sonde.client.post("/samples", "\{\"count\":{count},{times}}").status() == 400
+    }
+
+    expect staff.get("/beaches/cove/samples").int_at("samples.size") == 0
+  })
+}
+
+test "a sample that's sent again counts once, and can't be changed" {
+  with_cove((_, sonde) => {
+    taken_at = now() - 2h
+    expect sonde.post(500, taken_at).status() == 201
+    expect sonde.post(500, taken_at).status() == 200
+    expect sonde.post(5, taken_at).status() == 409
+    expect published("cove", "samples_in_mean") == "1"
+  })
+}
+
+test "a revoked instrument is cut off, and the others aren't" {
+  with_cove((staff, lost) => {
+    other = add_sonde(staff, "cove", "other")
+    expect staff.delete("/instruments/{lost.id}").status() == 204
+    expect lost.post(10, now() - 2h).status() == 401
+    expect other.post(10, now() - 2h).status() == 201
+  })
+}
+
+test "only instruments post samples, and only staff list them" {
+  with_cove((staff, sonde) => {
+    body = `{"count":1,"taken_at":"2027-03-01T06:00:00Z","read_at":"2027-03-01T07:00:00Z"}`
+    for client in [anonymous(), staff] { expect client.post("/samples", body).status() == 401 }
+    for client in [anonymous(), sonde.client] {
+      expect client.get("/beaches/cove/samples").status() == 401
+    }
+  })
+}
+
+test "an instrument has 300 samples a day, which staff read a page at a time" {
+  with_cove((staff, sonde) => {
+    yesterday = now() - 24h
+    for i in 0..300 { expect sonde.post(10, yesterday + 1s * i).status() == 201 }
+    expect sonde.post(10, yesterday + 1h).status() == 409
+    expect sonde.post(20, now() - 2h).status() == 201
+
+    first = staff.get("/beaches/cove/samples?limit=300")
+    expect first.json_at("samples.0.count") == "20.0"
+    expect staff.get("/beaches/cove/samples?from={first.text_at("next")}").int_at("samples.size")
+      == 1
+  })
+}
+
+test "a high count and an earlier clean one leave an advisory, whichever is saved first" {
+  with_cove((staff, sonde) => {
+    (sampler, morning) = (add_sonde(staff, "cove", "sampler"), now() - 3h)
+    _ = simulate(
+      only: [],
+      () => tasks.all(() => sonde.post(120, morning), () => sampler.post(0, morning - 1m)),
+    )
+    expect published("cove", "advisory.cause") == `"single_sample"`
+    expect published("cove", "samples_in_mean") == "2"
+  })
+}
+
+test "whatever fails, an accepted sample is kept with its advisory, and a retry counts once" {
+  with_cove((staff, sonde) => {
+    morning = now() - 3h
+    replies = simulate(() => tasks.map_index(2, i => sonde.post(500, morning + 1m * i)))
+
+    saved = staff.get("/beaches/cove/samples")
+    for reply in replies {
+      if reply.end is :status(201) { expect saved.contains(reply.text_at("taken_at")) }
+    }
+
+    expect (saved.int_at("samples.size") > 0) == (published("cove", "advisory") != "null")
+
+    for i in 0..2 {
+      expect sonde.post(500, morning + 1m * i).status() is 200 | 201
+    }
+
+    expect published("cove", "samples_in_mean") == "2"
+  })
+}
