@@ -1,12 +1,14 @@
-// The routes with which instruments post samples, and staff read them.
+// Samples as they arrive from instruments, as they age, and as staff read them.
 import error
 import json { Json }
 import time
 import server/api_keys
 import server/http { Created, Reply, Request, Response, SignedIn }
+import server/jobs
+import server/saved_state { Tx }
 import server/verbs { Verbs }
 import ./standard { Count, Standard }
-import ./state { database }
+import ./state { database, State }
 import ./window { Sample }
 
 // An instrument's clock may be this far ahead. With no limit, one high count dated next year would
@@ -21,6 +23,19 @@ pub fn add_routes(edit router: http.Router<Text>) {
   from_instruments = http.Options { caller_kinds: ["team_key"], slow: :finish }
   router.with(from_instruments, group => group.write("POST /samples", add))
   router.read("GET /beaches/:id/samples", list)
+  router.background(() => {
+    jobs.when_due(database, state => state.beaches.times(it => it.window_moves), move_window)
+  })
+}
+
+// Keeps a beach's mean up to date while no samples arrive.
+fn move_window(edit state: State, edit tx: Tx, id: Str) {
+  var beach = state.beaches.get(id) else panic("a row that's due is there")
+
+  // `tx.now` is in whole milliseconds, so it can be just short of the time that was due.
+  now = max(tx.now, beach.window_moves_at() else panic("a beach that's due has a window"))
+  beach.water.age(state.recent_samples(id, now), beach.standard, now)
+  state.beaches.put(id, beach)
 }
 
 data SampleView is Json {

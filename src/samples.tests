@@ -1,5 +1,5 @@
 import tasks
-import server/scenarios { anonymous }
+import server/scenarios { anonymous, becomes_true, day, kill, move_clock, start }
 import ./scenes { add_beach, add_sonde, now, published, with_cove }
 
 with scenarios
@@ -132,5 +132,28 @@ test "whatever fails, an accepted sample is kept with its advisory, and a retry 
     }
 
     expect published("cove", "samples_in_mean") == "2"
+  })
+}
+
+test "the mean raises an advisory when a low count ages out, with no new sample" {
+  with_cove((_, sonde) => {
+    _ = sonde.post(10, now() - day * 29 + 1us)
+    _ = sonde.post(100, now() - 2h)
+    expect published("cove", "advisory") == "null"
+
+    move_clock(day)
+    expect becomes_true(5s, () => published("cove", "geometric_mean") == "100.0")
+    expect published("cove", "advisory.cause") == `"geometric_mean"`
+  })
+}
+
+test "a window that empties while the server is down has no mean, and its advisory stands" {
+  with_cove((_, sonde) => {
+    _ = sonde.post(500, now() - 2h)
+    kill()
+    move_clock(day * 31)
+    start([])
+    expect becomes_true(5s, () => published("cove", "geometric_mean") == "null")
+    expect published("cove", "advisory.cause") == `"single_sample"`
   })
 }

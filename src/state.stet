@@ -16,6 +16,15 @@ pub type Name = Text
 
 pub data Beach { name: Name, standard: Standard, water: Water = Water {} }
 
+// When the oldest sample in a beach's mean turns thirty days old.
+pub fn Beach.window_moves_at(self) -> Moment? { (try @water.window).oldest + window_length }
+
+pub data BeachIndexes { window_moves: store.Due }
+
+BeachIndexes is store.Indexes<Text, Beach> {
+  fn add_keys(edit self, _id: Text, beach: Beach) { @window_moves.add(beach.window_moves_at()) }
+}
+
 // A sonde or a field sampler. Its id is the team that its key belongs to, in server/api_keys.
 pub data Instrument {
   beach: Text,
@@ -45,7 +54,7 @@ SampleIndexes is store.Indexes<SampleKey, Sample> {
 }
 
 pub type State {
-  pub beaches: store.Table<Text, Beach> = store.Table(),
+  pub beaches: store.Table<Text, Beach, store.InMemory, BeachIndexes> = store.Table(),
   pub instruments: store.Table<Text, Instrument, store.InMemory, InstrumentIndexes> = store.Table(),
   pub samples: store.Table<SampleKey, Sample, store.InMemory, SampleIndexes> = store.Table(),
 }
