@@ -6,6 +6,7 @@ import server/verbs { Verbs }
 import ./advisory { Cause, Water }
 import ./standard { Count, Standard }
 import ./state { database, Beach, BeachId, Name }
+import ./status { Decision, Note, Status }
 
 // The public page shows every beach at once.
 const max_beaches = 1_000
@@ -14,6 +15,7 @@ pub fn add_routes(edit router: http.Router<Text>) {
   router.read("GET /beaches", list)
   router.read("GET /beaches/:id", show)
   router.write("POST /beaches", add)
+  router.write("PUT /beaches/:id/decision", set_decision)
 }
 
 data AdvisoryView { cause: Cause, raised_at: Moment, resample_after: Moment }
@@ -21,6 +23,8 @@ data AdvisoryView { cause: Cause, raised_at: Moment, resample_after: Moment }
 data BeachView {
   id: Text,
   name: Text,
+  status: Status,
+  decision: Decision?,
   advisory: AdvisoryView?,
   geometric_mean: Count?,
   samples_in_mean: Int,
@@ -35,6 +39,8 @@ fn view(id: Str, beach: Beach) -> BeachView {
   BeachView {
     id,
     name: beach.name,
+    status: beach.status(),
+    decision: beach.decision,
     advisory: advisory.map(it => AdvisoryView {
       cause: it.cause,
       raised_at: it.raised_at,
@@ -69,5 +75,18 @@ fn add(caller: SignedIn<Text>, request: Request, new: NewBeach) -> Response {
     beach = Beach { name: new.name, standard: new.standard }
     state.beaches.insert(new.id, beach)
     Created(view(new.id, beach)).respond()
+  })
+}
+
+data NewDecision is Json { status: Status, note: Note = "" }
+
+// The reply has the status that results, which is stricter than `open` while an advisory stands.
+fn set_decision(caller: SignedIn<Text>, request: Request, id: Str, new: NewDecision) -> Response {
+  database.write(request, caller, (state, tx) => {
+    var beach = error.found(state.beaches.get(id))
+    beach.decision = Decision { status: new.status, note: new.note, decided_at: tx.now }
+    state.beaches.put(id, beach)
+    tx.allow_when_full()
+    http.json_of(200, view(id, beach))
   })
 }

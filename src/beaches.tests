@@ -1,5 +1,6 @@
+import tasks
 import server/scenarios { anonymous, kill, start }
-import ./scenes { add_beach, log_in, with_server }
+import ./scenes { add_beach, decide, log_in, now, published, with_cove, with_server }
 
 with scenarios
 
@@ -34,5 +35,46 @@ test "only staff add a beach, and it needs a usable id, name and limits" {
     ] {
       expect staff.post("/beaches", body).status() == 400
     }
+  })
+}
+
+test "a decision of staff stands until their next, whatever the samples say" {
+  with_cove((staff, sonde) => {
+    expect published("cove", "status") == `"open"`
+    for i, status in ["closed", "advisory", "open"] {
+      expect decide(staff, status).text_at("status") == status
+      _ = sonde.post(0, now() - 5h + 1h * i)
+      expect published("cove", "status") == "\"{status}\""
+    }
+  })
+}
+
+test "staff can close a beach that's under advisory, but can't lift the advisory" {
+  with_cove((staff, sonde) => {
+    _ = sonde.post(120, now() - 3h)
+    expect decide(staff, "closed").text_at("status") == "closed"
+    expect decide(staff, "open").text_at("status") == "advisory"
+
+    _ = sonde.post(0, now() - 2h)
+    expect published("cove", "status") == `"open"`
+  })
+}
+
+test "a decision and a sample that arrive together are both kept" {
+  with_cove((staff, sonde) => {
+    morning = now() - 3h
+    _ = simulate(
+      only: [],
+      () => tasks.all(() => decide(staff, "closed"), () => sonde.post(500, morning)),
+    )
+    expect published("cove", "status") == `"closed"` and published("cove", "advisory") != "null"
+  })
+}
+
+test "only staff decide, and only on a known beach and status" {
+  with_cove((staff, sonde) => {
+    for client in [anonymous(), sonde.client] { expect decide(client, "open").status() == 401 }
+    expect decide(staff, "fine").status() == 400
+    expect staff.put("/beaches/dunes/decision", `{"status":"open"}`).status() == 404
   })
 }

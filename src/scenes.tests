@@ -50,3 +50,11 @@ pub fn with_cove(scene: fn(TestClient, Sonde)) {
     scene(staff, add_sonde(staff, "cove"))
   })
 }
+
+// Makes a decision about the beach "cove".
+pub fn decide(staff: TestClient, status: Str, note: Str = "") -> Reply {
+  staff.put(
+    "/beaches/cove/decision",
+    json.object().put("status", status).put("note", note).finish(),
+  )
+}

@@ -4,6 +4,7 @@ import server/saved_state { Tx }
 import server/store
 import ./advisory { Water }
 import ./standard { Standard }
+import ./status { Decision, Status, status_of }
 import ./window { DetectionLimit, Sample, window_length }
 
 // Staff choose a beach's id, and it appears in paths.
@@ -14,7 +15,14 @@ pub type BeachId = Text
 pub type Name = Text
   where not it.is_blank() and it.char_count() <= 100, "must be 1 to 100 characters"
 
-pub data Beach { name: Name, standard: Standard, water: Water = Water {} }
+pub data Beach {
+  name: Name,
+  standard: Standard,
+  water: Water = Water {},
+  decision: Decision? = none,
+}
+
+pub fn Beach.status(self) -> Status { status_of(@decision, @water) }
 
 // When the oldest sample in a beach's mean turns thirty days old.
 pub fn Beach.window_moves_at(self) -> Moment? { (try @water.window).oldest + window_length }
