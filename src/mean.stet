@@ -60,6 +60,7 @@ fn exceeds_power(total: Nat, base: Int, exponent: Size) -> Bool {
 
 // Multiplies by halves, since taking one factor at a time would be quadratic.
 fn multiply(factors: [Factor]) -> Nat {
+  claim terminates
   claim result.value() == product(factors)
 
   if factors.is_empty() { return Nat.from_u64(1) }
