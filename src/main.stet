@@ -11,6 +11,7 @@ import server/members
 import server/saved_state
 import ./beaches
 import ./instruments
+import ./public_page
 import ./samples
 import ./staff
 import ./state { database }
@@ -20,6 +21,7 @@ fn add_routes(edit router: http.Router<Text>) {
   beaches.add_routes(edit router)
   instruments.add_routes(edit router)
   samples.add_routes(edit router)
+  public_page.add_routes(edit router)
   router.health("/healthz", () => true)
 }
 

@@ -59,6 +59,7 @@ fn exceeds_power(total: Nat, base: Int, exponent: Size) -> Bool {
 }
 
 // Multiplies by halves, since taking one factor at a time would be quadratic.
+// allow(deep-input): each call halves the list.
 fn multiply(factors: [Factor]) -> Nat {
   claim terminates
   claim result.value() == product(factors)

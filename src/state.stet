@@ -65,11 +65,17 @@ pub type State {
   pub beaches: store.Table<Text, Beach, store.InMemory, BeachIndexes> = store.Table(),
   pub instruments: store.Table<Text, Instrument, store.InMemory, InstrumentIndexes> = store.Table(),
   pub samples: store.Table<SampleKey, Sample, store.InMemory, SampleIndexes> = store.Table(),
+
+  // Counts the changes to a table, by its name. It's a row so that other saves don't wake the
+  // streams that watch it.
+  versions: store.Table<Text, Int> = store.Table(),
 }
 
 pub State is store.Tables
 
 pub const database = saved_state.Database<State>.new()
+
+pub fn State.beaches_version(self) -> Int { @versions.get("beaches") else 0 }
 
 // The beach's samples from the last thirty days, whether or not they're valid.
 pub fn State.recent_samples(self, beach_id: Str, now: Moment) -> List<Sample> {
@@ -79,9 +85,14 @@ pub fn State.recent_samples(self, beach_id: Str, now: Moment) -> List<Sample> {
 pub State is saved_state.Stored {
   keeps_members = true
 
+  fn add_to_change(before: State, edit after: State, edit _tx: Tx) {
+    is_unchanged = after.beaches.all_changes(before.beaches, (_, _, _) => false)
+    if not is_unchanged { after.versions.put("beaches", before.beaches_version() + 1) }
+  }
+
   // These run after every change, and are proved of every route and job.
   fn rules(before: State, after: State, edit tx: Tx) {
-    State { beaches, instruments: _, samples } = after
+    State { beaches, instruments: _, samples, versions: _ } = after
 
     kept_samples = tx.keeps_rule(
       "a sample is never changed or removed",

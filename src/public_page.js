@@ -1,0 +1,45 @@
+// Keeps the list of beaches up to date, and says so when it can't.
+const offline = document.getElementById("offline");
+const retryMs = 5000;
+let events;
+let retry;
+let isStale = false;
+let isFetching = false;
+
+// The server sends `changed` on connecting too, so nothing is missed while a page is away.
+function listen() {
+  events = new EventSource("/events");
+  events.addEventListener("changed", refresh);
+  events.addEventListener("error", reconnect);
+}
+
+// A browser gives up on a stream that was refused, so the retry isn't left to it.
+function reconnect() {
+  offline.hidden = false;
+  events.close();
+  clearTimeout(retry);
+  retry = setTimeout(listen, retryMs);
+}
+
+// One fetch at a time, so that an older page can't replace a newer one.
+async function refresh() {
+  isStale = true;
+  if (isFetching) return;
+  isFetching = true;
+  try {
+    while (isStale) {
+      isStale = false;
+      const response = await fetch("/", { signal: AbortSignal.timeout(30000) });
+      if (!response.ok) throw new Error(`status ${response.status}`);
+      const page = new DOMParser().parseFromString(await response.text(), "text/html");
+      document.querySelector("main").replaceWith(page.querySelector("main"));
+    }
+    offline.hidden = events.readyState === EventSource.OPEN;
+  } catch {
+    reconnect();
+  } finally {
+    isFetching = false;
+  }
+}
+
+listen();
