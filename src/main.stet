@@ -36,13 +36,14 @@ fn main() {
 
   http_config = http.Config {
     max_body: 65_536,
+    staff_role: staff.admin_role,
     logged_params: ["id"],  // The log shows each write's :id, so it mustn't be a secret.
   }
 
   // Check the settings first, since opening the data may upgrade it, and that can't be undone.
   http_config.validate(host)
   with saved_state.Store = database.open() {
-    members.add_admin_from_env("ADMIN_NAME", "ADMIN_PASSWORD", database)
+    members.add_admin_from_env("ADMIN_NAME", "ADMIN_PASSWORD", database, role: staff.admin_role)
     cores.each(config.core_count(port), _ => {
       http.serve(
         host,

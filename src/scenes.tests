@@ -58,3 +58,9 @@ pub fn decide(staff: TestClient, status: Str, note: Str = "") -> Reply {
     json.object().put("status", status).put("note", note).finish(),
   )
 }
+
+// Has the admin add an account that `log_in` can use, and returns its id.
+pub fn hire(admin: TestClient, name: Str) -> Text {
+  body = json.object().put("name", name).put("password", "{name} password").finish()
+  admin.post("/staff", body).text_at("id")
+}
