@@ -15,6 +15,7 @@ pub fn add_routes(edit router: http.Router<Text>) {
   router.read("GET /beaches", list)
   router.read("GET /beaches/:id", show)
   router.write("POST /beaches", add)
+  router.write("DELETE /beaches/:id", remove)
   router.write("PUT /beaches/:id/decision", set_decision)
 }
 
@@ -75,6 +76,18 @@ fn add(caller: SignedIn<Text>, request: Request, new: NewBeach) -> Response {
     beach = Beach { name: new.name, standard: new.standard }
     state.beaches.insert(new.id, beach)
     Created(view(new.id, beach)).respond()
+  })
+}
+
+// This is for a beach that was entered wrongly. Once it has an instrument, it may have a history.
+fn remove(caller: SignedIn<Text>, request: Request, id: Str) -> Response {
+  database.write(request, caller, (state, _) => {
+    beach = error.found(state.beaches.get(id))
+    has_instruments = state.instruments.count_by(it => it.beach, id) > 0
+    if has_instruments or beach.status() is not :open { fail error.conflict(code: "in_use") }
+
+    state.beaches.remove(id)
+    http.empty(204)
   })
 }
 

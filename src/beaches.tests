@@ -78,3 +78,17 @@ test "only staff decide, and only on a known beach and status" {
     expect staff.put("/beaches/dunes/decision", `{"status":"open"}`).status() == 404
   })
 }
+
+test "a beach can be removed only while it's open and has never had an instrument" {
+  with_cove((staff, sonde) => {
+    _ = staff.delete("/instruments/{sonde.id}")
+    expect staff.delete("/beaches/cove").status() == 409
+
+    for id in ["dunes", "dnues"] { add_beach(staff, id) }
+    _ = staff.put("/beaches/dunes/decision", `{"status":"closed"}`)
+    expect staff.delete("/beaches/dunes").status() == 409
+    expect anonymous().delete("/beaches/dnues").status() == 401
+    expect staff.delete("/beaches/dnues").status() == 204
+    expect anonymous().get("/beaches/dnues").status() == 404
+  })
+}
