@@ -25,3 +25,29 @@
    limit treated as half that limit. A window with no valid samples has no mean.
 6. A lost instrument can be cut off at once, and the others keep working.
 7. A sample that was accepted is never lost, changed or counted twice.
+
+## Other rules
+- A count or a mean that equals its limit doesn't exceed it, and a sample that's read exactly at its
+  holding time is valid.
+- The window is the last 720 hours, by when each sample was taken. One valid sample is enough for a
+  mean.
+- A low count doesn't lift an advisory while the mean is still over its limit. If the mean then falls
+  as samples age, the advisory waits for the next clean sample.
+- A sample taken at the same instant as a high one isn't a resample.
+- If the mean raised the advisory, a resample has to be newer than every sample in that mean.
+- A high count from before the window still raises an advisory when it arrives.
+- A decision of staff stands until their next. If they decide `open` during an advisory, the decision
+  is saved, and the beach opens when the advisory is lifted.
+- A beach with no samples is open, and the page says that it has none. The page's times are in UTC.
+- A beach's name and limits can't be edited.
+- An instrument belongs to one beach. Its detection limit is a whole number, and can't be over that
+  beach's single-sample limit.
+- Revoking a key is final, and the samples that it posted still count. If they can't be trusted, staff
+  can put the beach under advisory or close it.
+- An instrument has one sample for each `taken_at`. Sending it again gets 200, and a different one for
+  that time gets 409 `sample_differs`.
+- A sample gets 400 if it was read before it was taken, or over five minutes in the future. Otherwise
+  instruments' clocks are trusted.
+- The quotas are 1,000 beaches, 10 working instruments at a beach, and 300 samples from an instrument
+  for each UTC day. Past one, the reply is 409, even for a high count. A count is at most 10,000,000.
+- Samples are kept for good, in memory as well as on disk.
