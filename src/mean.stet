@@ -122,6 +122,4 @@ proof fn power_never_falls(low: Int, high: Int, exponent: Int) {
 proof fn power_grows(low: Int, high: Int, exponent: Int) {
   require 0 <= low < high, exponent >= 1
   claim power(low, exponent) < power(high, exponent)
-
-  power_never_falls(low, high, exponent - 1)
 }
