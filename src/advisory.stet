@@ -43,6 +43,11 @@ pub fn Water.record(edit self, sample: Sample, earlier: [Sample], standard: Stan
 
   claim @resample_after >= old @resample_after
 
+  // No beach is kept waiting for a time that no valid sample has.
+  claim @resample_after == old @resample_after
+    or @resample_after == sample.taken_at
+    or earlier.any(it => is_in_window(it, standard, now) and it.taken_at == @resample_after)
+
   if not sample.is_valid(standard) { return }
 
   @window = window_at(earlier + [sample], standard, now)
@@ -69,6 +74,8 @@ pub fn Water.age(edit self, samples: [Sample], standard: Standard, now: Moment) 
   }
 
   claim @resample_after >= old @resample_after
+  claim @resample_after == old @resample_after
+    or samples.any(it => is_in_window(it, standard, now) and it.taken_at == @resample_after)
 
   @window = window_at(samples, standard, now)
   if @advisory is none and high_window(@window, standard) is some(window) {

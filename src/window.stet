@@ -87,6 +87,10 @@ pub fn window_at(samples: [Sample], standard: Standard, now: Moment) -> Window? 
     }
   }
 
+  claim if result is some(window) {
+    samples.any(it => is_in_window(it, standard, now) and it.taken_at == window.newest)
+  }
+
   counted = samples.filter(it => it.counts_at(standard, now))
   mean = try geometric_mean(counted.map(it => it.factor()))
   times = counted.map(it => it.taken_at)
