@@ -43,6 +43,19 @@ pub fn Water.record(edit self, sample: Sample, earlier: [Sample], standard: Stan
 
   claim @resample_after >= old @resample_after
 
+  // The sample that tips the mean may have arrived late, and so not be the newest in it.
+  claim if not was_under_advisory and @advisory is not none and not is_high {
+    every other in earlier {
+      if is_in_window(other, standard, now) { @resample_after >= other.taken_at }
+    }
+  }
+
+  // An advisory that's new says why and when, and one that stands is left as it is.
+  claim if @advisory is some(advisory) {
+    cause: Cause = if is_high { :single_sample } else { :geometric_mean }
+    advisory == ((old @advisory) else Advisory { cause, raised_at: now })
+  }
+
   // No beach is kept waiting for a time that no valid sample has.
   claim @resample_after == old @resample_after
     or @resample_after == sample.taken_at
@@ -71,6 +84,10 @@ pub fn Water.age(edit self, samples: [Sample], standard: Standard, now: Moment) 
     every sample in samples {
       if is_in_window(sample, standard, now) { @resample_after >= sample.taken_at }
     }
+  }
+
+  claim if @advisory is some(advisory) {
+    advisory == ((old @advisory) else Advisory { cause: :geometric_mean, raised_at: now })
   }
 
   claim @resample_after >= old @resample_after

@@ -67,6 +67,15 @@ test "a high count that arrives late raises an advisory, and doesn't hide a newe
   expect shore.post(0, taken: 7) is none
 }
 
+test "if a late sample tips the mean, a resample has to be newer than every sample in it" {
+  var shore = Shore {}
+  expect shore.post(30, taken: 5) is none
+  expect shore.post(100, taken: 1) == :geometric_mean
+  expect shore.post(0, taken: each(2, 5)) == :geometric_mean
+  expect shore.water.window is some(window) and window.mean < 35
+  expect shore.post(0, taken: 6) is none
+}
+
 test "a sample that was held too long neither raises nor lifts an advisory" {
   var shore = clean_shore()
   expect shore.post(9_000, taken: 1, held: 9h) is none
