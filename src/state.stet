@@ -3,6 +3,7 @@ import time
 import server/saved_state { Tx }
 import server/store
 import ./advisory { Water }
+import ./rules
 import ./standard { Standard }
 import ./status { Decision, Status, status_of }
 import ./window { DetectionLimit, Sample, window_length }
@@ -92,56 +93,26 @@ pub State is saved_state.Stored {
 
   // These run after every change, and are proved of every route and job.
   fn rules(before: State, after: State, edit tx: Tx) {
-    State { beaches, instruments: _, samples, versions: _ } = after
-
-    kept_samples = tx.keeps_rule(
-      "a sample is never changed or removed",
-      samples.all_old_rows(before.samples, _ => false),
-    )
+    kept_samples =
+      tx.keeps_rule("a sample is never changed or removed", rules.keeps_samples(before, after))
     proved require kept_samples
 
-    raised = samples.all_changes(before.samples, (key, _, new_sample) => {
-      sample = new_sample else return true
-      beach = beaches.get(key.0) else return false
-      is_high =
-        sample.is_valid(beach.standard) and sample.count > beach.standard.single_sample_limit
-      not is_high
-        or (beach.water.advisory is not none and beach.water.resample_after >= sample.taken_at)
-    })
-
-    kept_raised = tx.keeps_rule("a valid sample over the limit leaves an advisory", raised)
+    kept_raised = tx.keeps_rule(
+      "a valid sample over the limit leaves an advisory",
+      rules.high_samples_leave_advisories(before, after),
+    )
     proved require kept_raised
 
-    in_order = beaches.all_changes(before.beaches, (_, old_beach, new_beach) => {
-      was = old_beach else return true
-      beach = new_beach else return true
-      beach.water.resample_after >= was.water.resample_after
-    })
-
-    kept_in_order =
-      tx.keeps_rule("the time that a resample has to follow never goes back", in_order)
+    kept_in_order = tx.keeps_rule(
+      "the time that a resample has to follow never goes back",
+      rules.resample_times_never_go_back(before, after),
+    )
     proved require kept_in_order
 
-    lifted = beaches.all_changes(before.beaches, (id, old_beach, new_beach) => {
-      was = old_beach else return true
-      was.water.advisory is none
-        or new_beach?.water.advisory is not none
-        or adds_clean_resample(before, after, id, was)
-    })
-
-    kept_lifted = tx.keeps_rule("only a clean resample lifts an advisory", lifted)
+    kept_lifted = tx.keeps_rule(
+      "only a clean resample lifts an advisory",
+      rules.only_resamples_lift_advisories(before, after),
+    )
     proved require kept_lifted
   }
-}
-
-fn adds_clean_resample(before: State, after: State, beach_id: Str, beach: Beach) -> Bool {
-  adds_none = after.samples.all_changes(before.samples, (key, _, new_sample) => {
-    sample = new_sample else return true
-    key.0 != beach_id
-      or not sample.is_valid(beach.standard)
-      or sample.count > beach.standard.single_sample_limit
-      or sample.taken_at <= beach.water.resample_after
-  })
-
-  not adds_none
 }
