@@ -6,13 +6,53 @@ pub fn keeps_samples(before: State, after: State) -> Bool {
   after.samples.all_old_rows(before.samples, _ => false)
 }
 
+// The other rules judge a beach by its limits, so they'd miss a change to those.
+pub fn keeps_names_and_limits(before: State, after: State) -> Bool {
+  after.beaches.all_changes(before.beaches, (_, old_beach, new_beach) => {
+    was = old_beach else return true
+    beach = new_beach else return true
+    beach.name == was.name and beach.standard == was.standard
+  })
+}
+
+pub fn held_samples_change_nothing(before: State, after: State) -> Bool {
+  after.samples.all_changes(before.samples, (key, _, new_sample) => {
+    sample = new_sample else return true
+    was = before.beaches.get(key.0) else return false
+    sample.is_valid(was.standard) or after.beaches.get(key.0) == was
+  })
+}
+
 pub fn high_samples_leave_advisories(before: State, after: State) -> Bool {
   after.samples.all_changes(before.samples, (key, _, new_sample) => {
     sample = new_sample else return true
     beach = after.beaches.get(key.0) else return false
-    is_high = sample.is_valid(beach.standard) and sample.count > beach.standard.single_sample_limit
-    not is_high
+    not is_high(sample, beach)
       or (beach.water.advisory is not none and beach.water.resample_after >= sample.taken_at)
+  })
+}
+
+// This both raises an advisory and keeps one from being lifted.
+pub fn high_means_leave_advisories(before: State, after: State) -> Bool {
+  after.beaches.all_changes(before.beaches, (_, old_beach, new_beach) => {
+    beach = new_beach else return true
+    old_beach?.water == beach.water or not has_high_mean(beach) or beach.water.advisory is not none
+  })
+}
+
+// If it's the mean that raises one, a resample has to be newer than every sample in that mean.
+pub fn advisories_have_causes(before: State, after: State) -> Bool {
+  after.beaches.all_changes(before.beaches, (id, old_beach, new_beach) => {
+    beach = new_beach else return true
+    advisory = beach.water.advisory else return true
+    if old_beach?.water.advisory is some(standing) { return advisory == standing }
+
+    match advisory.cause {
+      :single_sample => adds_sample(before, after, id, sample => is_high(sample, beach))
+      :geometric_mean => has_high_mean(beach)
+        and beach.water.window is some(window)
+        and beach.water.resample_after >= window.newest
+    }
   })
 }
 
@@ -31,6 +71,14 @@ pub fn only_resamples_lift_advisories(before: State, after: State) -> Bool {
       or new_beach?.water.advisory is not none
       or adds_sample(before, after, id, sample => is_clean_resample(sample, was))
   })
+}
+
+fn is_high(sample: Sample, beach: Beach) -> Bool {
+  sample.is_valid(beach.standard) and sample.count > beach.standard.single_sample_limit
+}
+
+fn has_high_mean(beach: Beach) -> Bool {
+  beach.water.window is some(window) and window.mean > beach.standard.mean_limit
 }
 
 fn is_clean_resample(sample: Sample, beach: Beach) -> Bool {

@@ -97,11 +97,35 @@ pub State is saved_state.Stored {
       tx.keeps_rule("a sample is never changed or removed", rules.keeps_samples(before, after))
     proved require kept_samples
 
+    kept_limits = tx.keeps_rule(
+      "a beach's name and limits never change",
+      rules.keeps_names_and_limits(before, after),
+    )
+    proved require kept_limits
+
+    kept_held = tx.keeps_rule(
+      "a sample that was held too long leaves its beach as it was",
+      rules.held_samples_change_nothing(before, after),
+    )
+    proved require kept_held
+
     kept_raised = tx.keeps_rule(
       "a valid sample over the limit leaves an advisory",
       rules.high_samples_leave_advisories(before, after),
     )
     proved require kept_raised
+
+    kept_mean = tx.keeps_rule(
+      "a mean over the limit leaves an advisory",
+      rules.high_means_leave_advisories(before, after),
+    )
+    proved require kept_mean
+
+    kept_cause = tx.keeps_rule(
+      "only a high sample or a high mean raises an advisory",
+      rules.advisories_have_causes(before, after),
+    )
+    proved require kept_cause
 
     kept_in_order = tx.keeps_rule(
       "the time that a resample has to follow never goes back",

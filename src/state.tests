@@ -1,7 +1,8 @@
 // These break each rule on purpose. The routes never do, so nothing else would notice if a rule
 // were weakened.
-import ./advisory { Advisory }
+import ./advisory { Advisory, Cause }
 import ./standard { Count }
+import ./window { Window }
 
 const noon = Moment.from_seconds(1_800_000_000)
 
@@ -10,64 +11,142 @@ fn add_sample(edit state: State, beach: Str, count: Count, taken_at: Moment, hel
   state.samples.put((beach, taken_at, "sonde"), sample)
 }
 
-fn set_water(edit state: State, beach: Str, is_advised: Bool, resample_after: Moment = noon) {
-  advisory: Advisory? = if is_advised {
-    Advisory { cause: :single_sample, raised_at: noon }
-  } else {
-    none
+// The newest sample in the mean, if there's a mean, was taken at noon.
+fn set_water(
+  edit state: State,
+  beach: Str,
+  cause: Cause?,
+  resample_after: Moment = noon,
+  mean: Count? = none,
+) {
+  water = Water {
+    advisory: cause.map(it => Advisory { cause: it, raised_at: noon }),
+    resample_after,
+    window: mean.map(it => Window { size: 1, mean: it, oldest: noon, newest: noon }),
   }
 
-  state.beaches.put(beach, Beach {
-    name: "Beach",
-    standard: Standard {},
-    water: Water { advisory, resample_after },
-  })
+  state.beaches.put(beach, Beach { name: "Beach", standard: Standard {}, water })
 }
 
-// Returns whether the rules allow this edit, when the cove is under advisory for a sample that was
-// taken at noon, and the dunes are open.
-fn is_allowed(make_edit: fn(edit State)) -> Bool {
+// The state before and after an edit.
+data Change { before: State, after: State }
+
+// Makes an edit when the cove is under advisory for a sample that was taken at noon, and the dunes
+// are open.
+fn change(make_edit: fn(edit State)) -> Change {
   var before = State {}
   add_sample(edit before, "cove", 500, noon)
-  set_water(edit before, "cove", is_advised: true)
-  set_water(edit before, "dunes", is_advised: false)
+  set_water(edit before, "cove", :single_sample)
+  set_water(edit before, "dunes", none, noon - 5h)
 
-  var after = copy before, tx = saved_state.fake_tx("", noon)
+  var after = copy before
   make_edit(edit after)
-  saved_state.run_rules(before, after, edit tx)
+  Change { before, after }
+}
+
+fn Change.is_allowed(self) -> Bool {
+  var tx = saved_state.fake_tx("", noon)
+  saved_state.run_rules(@before, @after, edit tx)
   tx.broken_rule is none
 }
 
-test "a sample is never changed or removed" {
-  expect is_allowed(state => add_sample(edit state, "cove", 5, noon + 1h))
-  expect not is_allowed(state => add_sample(edit state, "cove", 5, noon))
-  expect not is_allowed(state => state.samples.remove(("cove", noon, "sonde")))
+// It names the rule, since another one may refuse the same change.
+fn Change.breaks(self, rule: fn(State, State) -> Bool) -> Bool {
+  not rule(@before, @after) and not @is_allowed()
 }
 
-test "a valid sample over the limit leaves an advisory" {
-  expect is_allowed(state => add_sample(edit state, "dunes", 500, noon, held: 9h))
-  expect not is_allowed(state => add_sample(edit state, "dunes", 500, noon))
-  expect not is_allowed(state => add_sample(edit state, "cove", 500, noon + 1h))
+fn post(beach: Str, count: Count, taken_at: Moment, held: Duration = 1h) -> Change {
+  change(state => add_sample(edit state, beach, count, taken_at, held))
 }
 
-test "the time that a resample has to follow never goes back" {
-  expect is_allowed(state => set_water(edit state, "dunes", false, noon + 1h))
-  expect not is_allowed(state => set_water(edit state, "dunes", false, noon - 1h))
+fn edit_dunes(make_edit: fn(edit Beach)) -> Change {
+  change(state => { _ = state.beaches.update("dunes", make_edit) })
 }
 
-fn may_lift_with(beach: Str, count: Count, taken_at: Moment, held: Duration = 1h) -> Bool {
-  is_allowed(state => {
-    add_sample(edit state, beach, count, taken_at, held)
-    set_water(edit state, "cove", is_advised: false)
+fn set_dunes(cause: Cause?, resample_after: Moment = noon, mean: Count? = none) -> Change {
+  change(state => set_water(edit state, "dunes", cause, resample_after, mean))
+}
+
+fn post_and_set_dunes(count: Count, cause: Cause?, held: Duration = 1h) -> Change {
+  change(state => {
+    add_sample(edit state, "dunes", count, noon, held)
+    set_water(edit state, "dunes", cause, mean: 20)
   })
 }
 
+fn lift_cove_with(
+  beach: Str,
+  count: Count,
+  taken_at: Moment,
+  held: Duration = 1h,
+  mean: Count? = none,
+) -> Change {
+  change(state => {
+    add_sample(edit state, beach, count, taken_at, held)
+    set_water(edit state, "cove", none, noon, mean)
+  })
+}
+
+test "a sample is never changed or removed" {
+  expect post("cove", 5, noon + 1h).is_allowed()
+  expect post("cove", 5, noon).breaks(rules.keeps_samples)
+  expect change(state => state.samples.remove(("cove", noon, "sonde"))).breaks(rules.keeps_samples)
+}
+
+test "a beach's name and limits never change" {
+  closed = Decision { status: :closed, note: "", decided_at: noon }
+  expect edit_dunes(it => it.decision = closed).is_allowed()
+  expect edit_dunes(it => it.name = "Dunes").breaks(rules.keeps_names_and_limits)
+  expect edit_dunes(it => it.standard.holding_minutes = 600).breaks(rules.keeps_names_and_limits)
+}
+
+test "a sample that was held too long leaves its beach as it was" {
+  expect post_and_set_dunes(20, none, held: 8h).is_allowed()
+  expect post_and_set_dunes(20, none, held: 8h + 1us).breaks(rules.held_samples_change_nothing)
+}
+
+test "a valid sample over the limit leaves an advisory" {
+  expect post("dunes", 500, noon, held: 9h).is_allowed()
+  expect post("dunes", 500, noon).breaks(rules.high_samples_leave_advisories)
+  expect post("cove", 500, noon + 1h).breaks(rules.high_samples_leave_advisories)
+}
+
+test "a mean over the limit leaves an advisory" {
+  expect set_dunes(none, mean: 35).is_allowed()
+  expect set_dunes(none, mean: 35.1).breaks(rules.high_means_leave_advisories)
+  expect lift_cove_with("cove", 5, noon + 1h, mean: 35).is_allowed()
+  expect lift_cove_with("cove", 5, noon + 1h, mean: 35.1).breaks(rules.high_means_leave_advisories)
+}
+
+test "only a high sample or a high mean raises an advisory, which then keeps its cause" {
+  expect post_and_set_dunes(104.1, :single_sample).is_allowed()
+  expect set_dunes(:geometric_mean, mean: 35.1).is_allowed()
+  for bad in [
+    post_and_set_dunes(104, :single_sample),
+    post_and_set_dunes(500, :single_sample, held: 9h),
+    set_dunes(:geometric_mean, mean: 35),
+    set_dunes(:geometric_mean, resample_after: noon - 1us, mean: 50),
+    change(state => set_water(edit state, "cove", :geometric_mean, mean: 50)),
+  ] {
+    expect bad.breaks(rules.advisories_have_causes)
+  }
+}
+
+test "the time that a resample has to follow never goes back" {
+  expect set_dunes(none, noon + 1h).is_allowed()
+  expect set_dunes(none, noon - 6h).breaks(rules.resample_times_never_go_back)
+}
+
 test "only a clean resample lifts an advisory" {
-  expect may_lift_with("cove", 5, noon + 1h)
-  expect not may_lift_with("cove", 500, noon + 1h)
-  expect not may_lift_with("cove", 5, noon - 1h)
-  expect not may_lift_with("cove", 5, noon + 1h, held: 9h)
-  expect not may_lift_with("dunes", 5, noon + 1h)
-  expect not is_allowed(state => set_water(edit state, "cove", is_advised: false))
-  expect not is_allowed(state => state.beaches.remove("cove"))
+  expect lift_cove_with("cove", 5, noon + 1h).is_allowed()
+  for bad in [
+    lift_cove_with("cove", 500, noon + 1h),
+    lift_cove_with("cove", 5, noon - 1h),
+    lift_cove_with("cove", 5, noon + 1h, held: 9h),
+    lift_cove_with("dunes", 5, noon + 1h),
+    change(state => set_water(edit state, "cove", none)),
+    change(state => state.beaches.remove("cove")),
+  ] {
+    expect bad.breaks(rules.only_resamples_lift_advisories)
+  }
 }
