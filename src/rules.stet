@@ -1,9 +1,39 @@
 // The rules that every change to the stored data has to pass. `State.rules` lists them.
-import ./state { Beach, State }
+import ./state { Beach, Instrument, State }
 import ./window { Sample }
 
 pub fn keeps_samples(before: State, after: State) -> Bool {
   after.samples.all_old_rows(before.samples, _ => false)
+}
+
+// Its key is how it's found for a mean, so that has to have the right beach and time.
+pub fn samples_come_from_working_instruments(before: State, after: State) -> Bool {
+  after.samples.all_changes(before.samples, (key, _, new_sample) => {
+    sample = new_sample else return true
+    (beach_id, taken_at, instrument_id) = key
+    instrument = before.instruments.get(instrument_id) else return false
+    instrument.revoked_at is none
+      and beach_id == instrument.beach
+      and taken_at == sample.taken_at
+      and sample.detection_limit == instrument.detection_limit
+  })
+}
+
+// So revoking one is final.
+pub fn instruments_are_only_revoked(before: State, after: State) -> Bool {
+  after.instruments.all_changes(before.instruments, (_, old_instrument, new_instrument) => {
+    was = old_instrument else return true
+    instrument = new_instrument else return false
+    was.revoked_at is none and instrument == Instrument { ..was, revoked_at: instrument.revoked_at }
+  })
+}
+
+// A beach that was removed and added again would forget what its samples had said.
+pub fn instruments_have_beaches(before: State, after: State) -> Bool {
+  after.instruments.all_new_values(before.instruments, it => it.beach, id => after.beaches.has(id))
+    and after.beaches.all_changes(before.beaches, (id, _, new_beach) => {
+      new_beach is not none or after.instruments.count_by(it => it.beach, id) == 0
+    })
 }
 
 // The other rules judge a beach by its limits, so they'd miss a change to those.

@@ -70,6 +70,8 @@ fn add(caller: SignedIn<Text>, request: Request, new: NewSample) -> Response {
     instrument_id =
       api_keys.team_of(tx.members, caller) else panic("a change checks the caller's key")
     instrument = state.instruments.get(instrument_id) else panic("each key has an instrument")
+    if instrument.revoked_at is not none { panic("a revoked instrument has no key") }
+
     var beach = state.beaches.get(instrument.beach) else panic("each instrument has a beach")
     sample = Sample { taken_at, read_at, count, detection_limit: instrument.detection_limit }
     reply = view(instrument_id, sample, beach.standard)

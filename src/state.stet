@@ -97,6 +97,22 @@ pub State is saved_state.Stored {
       tx.keeps_rule("a sample is never changed or removed", rules.keeps_samples(before, after))
     proved require kept_samples
 
+    kept_source = tx.keeps_rule(
+      "a sample is saved under its time and the beach of an instrument that isn't revoked",
+      rules.samples_come_from_working_instruments(before, after),
+    )
+    proved require kept_source
+
+    kept_instruments = tx.keeps_rule(
+      "an instrument changes only by being revoked",
+      rules.instruments_are_only_revoked(before, after),
+    )
+    proved require kept_instruments
+
+    kept_beaches =
+      tx.keeps_rule("an instrument's beach exists", rules.instruments_have_beaches(before, after))
+    proved require kept_beaches
+
     kept_limits = tx.keeps_rule(
       "a beach's name and limits never change",
       rules.keeps_names_and_limits(before, after),

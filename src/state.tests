@@ -8,7 +8,11 @@ const noon = Moment.from_seconds(1_800_000_000)
 
 fn add_sample(edit state: State, beach: Str, count: Count, taken_at: Moment, held: Duration = 1h) {
   sample = Sample { taken_at, read_at: taken_at + held, count, detection_limit: 10 }
-  state.samples.put((beach, taken_at, "sonde"), sample)
+  state.samples.put((beach, taken_at, "{beach} sonde"), sample)
+}
+
+fn add_instrument(edit state: State, id: Str, beach: Str, revoked_at: Moment? = none) {
+  state.instruments.put(id, Instrument { beach, name: "Sonde", detection_limit: 10, revoked_at })
 }
 
 // The newest sample in the mean, if there's a mean, was taken at noon.
@@ -32,12 +36,15 @@ fn set_water(
 data Change { before: State, after: State }
 
 // Makes an edit when the cove is under advisory for a sample that was taken at noon, and the dunes
-// are open.
+// are open. Each has a sonde, the cove has also lost one, and the lake has never had any.
 fn change(make_edit: fn(edit State)) -> Change {
   var before = State {}
   add_sample(edit before, "cove", 500, noon)
   set_water(edit before, "cove", :single_sample)
   set_water(edit before, "dunes", none, noon - 5h)
+  set_water(edit before, "lake", none)
+  for beach in ["cove", "dunes"] { add_instrument(edit before, "{beach} sonde", beach) }
+  add_instrument(edit before, "lost", "cove", revoked_at: noon)
 
   var after = copy before
   make_edit(edit after)
@@ -90,7 +97,45 @@ fn lift_cove_with(
 test "a sample is never changed or removed" {
   expect post("cove", 5, noon + 1h).is_allowed()
   expect post("cove", 5, noon).breaks(rules.keeps_samples)
-  expect change(state => state.samples.remove(("cove", noon, "sonde"))).breaks(rules.keeps_samples)
+  expect change(state => state.samples.remove(("cove", noon, "cove sonde")))
+    .breaks(rules.keeps_samples)
+}
+
+fn save_under(key: SampleKey, detection_limit: DetectionLimit = 10) -> Change {
+  sample = Sample { taken_at: noon, read_at: noon, count: 5, detection_limit }
+  change(state => state.samples.put(key, sample))
+}
+
+test "a sample is saved under its time and the beach of an instrument that isn't revoked" {
+  expect save_under(("dunes", noon, "dunes sonde")).is_allowed()
+  for bad in [
+    save_under(("cove", noon, "lost")),
+    save_under(("cove", noon, "unknown")),
+    save_under(("cove", noon, "dunes sonde")),
+    save_under(("dunes", noon + 1us, "dunes sonde")),
+    save_under(("dunes", noon, "dunes sonde"), detection_limit: 1),
+  ] {
+    expect bad.breaks(rules.samples_come_from_working_instruments)
+  }
+}
+
+test "an instrument changes only by being revoked" {
+  expect change(state => add_instrument(edit state, "cove sonde", "cove", noon)).is_allowed()
+  for bad in [
+    change(state => add_instrument(edit state, "lost", "cove", revoked_at: none)),
+    change(state => add_instrument(edit state, "cove sonde", "dunes")),
+    change(state => state.instruments.remove("lost")),
+  ] {
+    expect bad.breaks(rules.instruments_are_only_revoked)
+  }
+}
+
+test "an instrument's beach exists" {
+  expect change(state => add_instrument(edit state, "new", "lake")).is_allowed()
+  expect change(state => add_instrument(edit state, "new", "bay"))
+    .breaks(rules.instruments_have_beaches)
+  expect change(state => state.beaches.remove("lake")).is_allowed()
+  expect change(state => state.beaches.remove("dunes")).breaks(rules.instruments_have_beaches)
 }
 
 test "a beach's name and limits never change" {
