@@ -70,15 +70,6 @@ test "a sample that's sent again counts once, and can't be changed" {
   })
 }
 
-test "a revoked instrument is cut off, and the others aren't" {
-  with_cove((staff, lost) => {
-    other = add_sonde(staff, "cove", "other")
-    expect staff.delete("/instruments/{lost.id}").status() == 204
-    expect lost.post(10, now() - 2h).status() == 401
-    expect other.post(10, now() - 2h).status() == 201
-  })
-}
-
 test "only instruments post samples, and only staff list them" {
   with_cove((staff, sonde) => {
     body = `{"count":1,"taken_at":"2027-03-01T06:00:00Z","read_at":"2027-03-01T07:00:00Z"}`

@@ -19,15 +19,16 @@ pub fn add_beach(staff: TestClient, id: Str) {
   expect staff.post("/beaches", body).status() == 201
 }
 
-// An instrument's id, and a client that has its key.
-pub data Sonde { id: Text, client: TestClient }
+// An instrument's id and key, and a client that has the key.
+pub data Sonde { id: Text, key: Text, client: TestClient }
 
 // Adds an instrument whose detection limit is 10.
 pub fn add_sonde(staff: TestClient, beach: Str, name: Str = "sonde") -> Sonde {
   body = json.object().put("name", name).put("detection_limit", 10).finish()
   reply = staff.post("/beaches/{beach}/instruments", body)
-  client = as_user(name).with_header("authorization", "Bearer {reply.text_at("key")}")
-  Sonde { id: reply.text_at("id"), client }
+  key = reply.text_at("key")
+  client = as_user(name).with_header("authorization", "Bearer {key}")
+  Sonde { id: reply.text_at("id"), key, client }
 }
 
 pub fn now() -> Moment { Moment.from_ms(checkpoint().at) }
