@@ -31,10 +31,7 @@ pub fn add_routes(edit router: http.Router<Text>) {
 // Keeps a beach's mean up to date while no samples arrive.
 fn move_window(edit state: State, edit tx: Tx, id: Str) {
   var beach = state.beaches.get(id) else panic("a row that's due is there")
-
-  // `tx.now` is in whole milliseconds, so it can be just short of the time that was due.
-  now = max(tx.now, beach.window_moves_at() else panic("a beach that's due has a window"))
-  beach.water.age(state.recent_samples(id, now), beach.standard, now)
+  beach.water.age(state.recent_samples(id, tx.now), beach.standard, tx.now)
   state.beaches.put(id, beach)
 }
 

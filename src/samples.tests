@@ -1,5 +1,5 @@
 import tasks
-import server/scenarios { anonymous, becomes_true, day, kill, move_clock, start }
+import server/scenarios { anonymous, becomes_true, day, kill, move_clock, start, wait }
 import ./scenes { add_beach, add_sonde, now, published, with_cove }
 
 with scenarios
@@ -135,6 +135,17 @@ test "the mean raises an advisory when a low count ages out, with no new sample"
     move_clock(day)
     expect becomes_true(5s, () => published("cove", "geometric_mean") == "100.0")
     expect published("cove", "advisory.cause") == `"geometric_mean"`
+  })
+}
+
+test "the window moves as a sample turns thirty days old, and not before" {
+  extra = each(0us, 1us, 999us)
+  with_cove((_, sonde) => {
+    _ = sonde.post(10, now() - day * 30 + 10s + extra)
+    wait(9s)
+    expect published("cove", "samples_in_mean") == "1"
+    wait(1.1s)
+    expect published("cove", "samples_in_mean") == "0"
   })
 }
 

@@ -25,8 +25,11 @@ pub data Beach {
 
 pub fn Beach.status(self) -> Status { status_of(@decision, @water) }
 
-// When the oldest sample in a beach's mean turns thirty days old.
-pub fn Beach.window_moves_at(self) -> Moment? { (try @water.window).oldest + window_length }
+// When the oldest sample in a beach's mean turns thirty days old. It's rounded up, since the time
+// of a change is in whole milliseconds, and mustn't fall just short of it.
+pub fn Beach.window_moves_at(self) -> Moment? {
+  ((try @water.window).oldest + window_length).round_up(1ms)
+}
 
 pub data BeachIndexes { window_moves: store.Due }
 
