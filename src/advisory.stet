@@ -1,7 +1,8 @@
 // When an advisory is raised and lifted.
 import ./standard { Standard }
 import ./window {
-  Sample, Window, is_in_window, is_window_of, was_held_too_long, window_at, window_mean_exceeds,
+  Sample, Window, has_mean_over, in_window, is_in_window, is_window_of, was_held_too_long,
+  window_at,
 }
 
 pub type Cause = single_sample | geometric_mean
@@ -16,8 +17,7 @@ pub data Water {
 }
 
 pub spec fn is_mean_high(samples: [Sample], standard: Standard, now: Moment) -> Bool {
-  samples.any(it => is_in_window(it, standard, now))
-    and window_mean_exceeds(samples, standard, now, standard.mean_limit.units)
+  has_mean_over(in_window(samples, standard, now), standard.mean_limit.units)
 }
 
 // Takes in a sample that has just arrived. `earlier` has the beach's other recent samples.
@@ -28,7 +28,10 @@ pub fn Water.record(edit self, sample: Sample, earlier: [Sample], standard: Stan
   spec is_resample = is_in_window(sample, standard, now) and sample.taken_at > (old @resample_after)
 
   claim if not is_valid { self == old self }
-  claim if is_valid { is_window_of(@window, earlier + [sample], standard, now) }
+  claim if is_valid {
+    is_window_of(@window, in_window(earlier + [sample], standard, now))
+  }
+
   claim if is_valid {
     (@advisory is not none)
       == (is_high
@@ -77,7 +80,7 @@ pub fn Water.record(edit self, sample: Sample, earlier: [Sample], standard: Stan
 
 // Moves the window up to `now`. The mean can rise as low counts leave it.
 pub fn Water.age(edit self, samples: [Sample], standard: Standard, now: Moment) {
-  claim is_window_of(@window, samples, standard, now)
+  claim is_window_of(@window, in_window(samples, standard, now))
   claim (@advisory is not none)
     == (old @advisory is not none or is_mean_high(samples, standard, now))
   claim if old @advisory is none and @advisory is not none {

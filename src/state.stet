@@ -28,6 +28,15 @@ pub fn Beach.status(self) -> Status { status_of(@decision, @water) }
 // When the oldest sample in a beach's mean turns thirty days old. It's rounded up, since the time
 // of a change is in whole milliseconds, and mustn't fall just short of it.
 pub fn Beach.window_moves_at(self) -> Moment? {
+  claim (result is none) == (@water.window is none)
+
+  // Sums of times stop at the end of their range, so this is for samples up to the year 10,000.
+  claim if result is some(due)
+      and @water.window is some(window)
+      and window.oldest.seconds() < 1 << 38 {
+    0 <= due.micros() - window.oldest.micros() - 30 * 24 * 3_600_000_000 < 1_000
+  }
+
   ((try @water.window).oldest + window_length).round_up(1ms)
 }
 

@@ -29,33 +29,46 @@ pub spec fn treated_as(sample: Sample) -> Factor {
   if sample.count.units < limit { limit / 2 } else { sample.count.units }
 }
 
-pub spec fn window_mean_exceeds(
-  samples: [Sample],
-  standard: Standard,
-  now: Moment,
-  level: Int,
-) -> Bool {
-  mean_exceeds(
-    samples.filter(it => is_in_window(it, standard, now)).map(it => treated_as(it)),
-    level,
-  )
+pub spec fn in_window(samples: [Sample], standard: Standard, now: Moment) -> [Sample] {
+  samples.filter(it => is_in_window(it, standard, now))
+}
+
+// Whether there's a true geometric mean, and it's more than `level` tenths.
+pub spec fn has_mean_over(counted: [Sample], level: Int) -> Bool {
+  counted.size > 0 and mean_exceeds(counted.map(it => treated_as(it)), level)
 }
 
 // Whether `found` has a mean just when some sample counts, and that mean is the true one rounded
 // up, and lies between the smallest and the largest count.
-pub spec fn is_window_of(
-  found: Window?,
+pub spec fn is_window_of(found: Window?, counted: [Sample]) -> Bool {
+  window = found else return counted.size == 0
+  mean = window.mean.units
+  window.size == counted.size
+    and counted.all(it => window.oldest <= it.taken_at <= window.newest)
+    and counted.any(it => it.taken_at == window.oldest)
+    and counted.any(it => it.taken_at == window.newest)
+    and counted.any(it => treated_as(it) <= mean)
+    and counted.any(it => treated_as(it) >= mean)
+    and every level: Size { (mean > level) == has_mean_over(counted, level) }
+}
+
+// So a window needs no work until its oldest sample leaves it, or another sample arrives.
+pub proof fn window_lasts(
+  window: Window?,
   samples: [Sample],
   standard: Standard,
   now: Moment,
-) -> Bool {
-  window = found else return not samples.any(it => is_in_window(it, standard, now))
-  mean = window.mean.units
-  samples.any(it => is_in_window(it, standard, now) and treated_as(it) <= mean)
-    and samples.any(it => is_in_window(it, standard, now) and treated_as(it) >= mean)
-    and every level: Size {
-      (mean > level) == window_mean_exceeds(samples, standard, now, level)
-    }
+  later: Moment,
+) {
+  require is_window_of(window, in_window(samples, standard, now)), now <= later
+  require if window is some(it) { later - it.oldest < window_length }
+  claim is_window_of(window, in_window(samples, standard, later))
+
+  filter_same(
+    samples,
+    it => is_in_window(it, standard, now),
+    it => is_in_window(it, standard, later),
+  )
 }
 
 pub fn Sample.is_valid(self, standard: Standard) -> Bool {
@@ -80,16 +93,7 @@ fn Sample.factor(self) -> Factor {
 
 // The samples may be in any order, and may include those that don't count.
 pub fn window_at(samples: [Sample], standard: Standard, now: Moment) -> Window? {
-  claim is_window_of(result, samples, standard, now)
-  claim if result is some(window) {
-    every sample in samples {
-      if is_in_window(sample, standard, now) { window.oldest <= sample.taken_at <= window.newest }
-    }
-  }
-
-  claim if result is some(window) {
-    samples.any(it => is_in_window(it, standard, now) and it.taken_at == window.newest)
-  }
+  claim is_window_of(result, in_window(samples, standard, now))
 
   counted = samples.filter(it => it.counts_at(standard, now))
   mean = try geometric_mean(counted.map(it => it.factor()))
