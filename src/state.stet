@@ -1,4 +1,6 @@
 // The stored data, and the rules that every change to it has to pass.
+part state_proofs
+
 import time
 import server/saved_state { Tx }
 import server/store
@@ -6,7 +8,7 @@ import ./advisory { Water }
 import ./rules
 import ./standard { Standard }
 import ./status { Decision, Status, status_of }
-import ./window { DetectionLimit, Sample, window_length }
+import ./window { DetectionLimit, Sample, in_window, window_length }
 
 // Staff choose a beach's id, and it appears in paths.
 pub type BeachId = Text
@@ -90,9 +92,65 @@ pub const database = saved_state.Database<State>.new()
 
 pub fn State.beaches_version(self) -> Int { @versions.get("beaches") else 0 }
 
+// Every sample that was ever saved for the beach.
+pub spec fn State.samples_at(self, beach_id: Str) -> [Sample] {
+  @samples.entries().filter(it => it.0.0 == beach_id).map(it => it.1)
+}
+
+pub spec fn State.has_samples_by_time(self) -> Bool {
+  every key: SampleKey {
+    if @samples.row(key) is some(sample) { sample.taken_at == key.1 }
+  }
+}
+
 // The beach's samples from the last thirty days, whether or not they're valid.
 pub fn State.recent_samples(self, beach_id: Str, now: Moment) -> List<Sample> {
-  @samples.all().under(beach_id).from((beach_id, now - window_length)).values()
+  // It misses none that counts, and has none twice or from another beach.
+  claim if @has_samples_by_time() {
+    every standard: Standard {
+      in_window(result, standard, now) == in_window(@samples_at(beach_id), standard, now)
+    }
+  }
+
+  proof older_rows_never_count(@samples.entries(), beach_id, now)
+  prove if @has_samples_by_time() {
+    every (key, sample) in @samples.entries() { sample.taken_at == key.1 }
+  }
+
+  @samples_since(beach_id, now - window_length)
+}
+
+// A proof can't follow the order of `values()` over a range, and `to_list()` would copy each key.
+fn State.samples_since(self, beach_id: Str, since: Moment) -> List<Sample> {
+  claim result == rows_since(@samples.entries(), beach_id, since).map(it => it.1)
+
+  proof keys_go_by_time(beach_id, since)
+  var found = List<Sample>()
+  spec var rows: [SampleRow] = []
+  for row in @samples.all().under(beach_id).from((beach_id, since)) {
+    invariant found == rows.map(it => it.1), rows.strictly_sorted((a, b) => a.0 < b.0)
+    invariant every (key, sample) in rows {
+      key.0 == beach_id and key.1 >= since and @samples.row(key) == sample
+    }
+
+    invariant every key: SampleKey {
+      if key.0 == beach_id and key.1 >= since and @samples.row(key) is some(sample) {
+        rows.has((key, sample)) or _rest.rows_left().has(key)
+      }
+    }
+
+    invariant every (key, _) in rows {
+      every later: SampleKey {
+        if _rest.rows_left().has(later) { key < later }
+      }
+    }
+
+    found.push(row.value())
+    spec rows = rows + [(row.key(), row.value())]
+  }
+
+  proof are_rows_since(rows, self, beach_id, since)
+  found
 }
 
 pub State is saved_state.Stored {
