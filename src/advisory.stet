@@ -20,22 +20,20 @@ pub spec fn is_mean_high(samples: [Sample], standard: Standard, now: Moment) -> 
   has_mean_over(in_window(samples, standard, now), standard.mean_limit.units)
 }
 
-// Takes in a sample that has just arrived. `earlier` has the beach's other recent samples.
-pub fn Water.record(edit self, sample: Sample, earlier: [Sample], standard: Standard, now: Moment) {
+// Takes in a sample that has just arrived. `samples` has the beach's recent ones, including it.
+pub fn Water.record(edit self, sample: Sample, samples: [Sample], standard: Standard, now: Moment) {
   spec is_valid = not was_held_too_long(sample, standard)
   spec is_high = sample.count > standard.single_sample_limit
   spec was_under_advisory = (old @advisory) is not none
   spec is_resample = is_in_window(sample, standard, now) and sample.taken_at > (old @resample_after)
 
   claim if not is_valid { self == old self }
-  claim if is_valid {
-    is_window_of(@window, in_window(earlier + [sample], standard, now))
-  }
+  claim if is_valid { is_window_of(@window, in_window(samples, standard, now)) }
 
   claim if is_valid {
     (@advisory is not none)
       == (is_high
-        or is_mean_high(earlier + [sample], standard, now)
+        or is_mean_high(samples, standard, now)
         or (was_under_advisory and not is_resample))
   }
 
@@ -48,7 +46,7 @@ pub fn Water.record(edit self, sample: Sample, earlier: [Sample], standard: Stan
 
   // The sample that tips the mean may have arrived late, and so not be the newest in it.
   claim if not was_under_advisory and @advisory is not none and not is_high {
-    every other in earlier {
+    every other in samples {
       if is_in_window(other, standard, now) { @resample_after >= other.taken_at }
     }
   }
@@ -62,11 +60,11 @@ pub fn Water.record(edit self, sample: Sample, earlier: [Sample], standard: Stan
   // No beach is kept waiting for a time that no valid sample has.
   claim @resample_after == old @resample_after
     or @resample_after == sample.taken_at
-    or earlier.any(it => is_in_window(it, standard, now) and it.taken_at == @resample_after)
+    or samples.any(it => is_in_window(it, standard, now) and it.taken_at == @resample_after)
 
   if not sample.is_valid(standard) { return }
 
-  @window = window_at(earlier + [sample], standard, now)
+  @window = window_at(samples, standard, now)
   if sample.count > standard.single_sample_limit {
     @raise(:single_sample, sample.taken_at, now)
   } else if high_window(@window, standard) is some(window) {

@@ -10,8 +10,8 @@ fn Shore.post(edit self, count: Count, taken: Int, held: Duration = 1h) -> Cause
   taken_at = start + 1h * taken
   sample = Sample { taken_at, read_at: taken_at + held, count, detection_limit: 10 }
   @now = max(@now, sample.read_at)
-  @water.record(sample, @samples, Standard {}, @now)
   @samples.push(sample)
+  @water.record(sample, @samples, Standard {}, @now)
   @water.advisory?.cause
 }
 

@@ -1,6 +1,7 @@
 // The rules that every change to the stored data has to pass. `State.rules` lists them.
-import ./state { Beach, Instrument, State }
-import ./window { Sample }
+import ./advisory { is_mean_high }
+import ./state { Beach, Instrument, SampleKey, State }
+import ./window { Sample, in_window, is_window_of, was_held_too_long }
 
 pub fn keeps_samples(before: State, after: State) -> Bool {
   after.samples.all_old_rows(before.samples, _ => false)
@@ -101,6 +102,40 @@ pub fn only_resamples_lift_advisories(before: State, after: State) -> Bool {
       or new_beach?.water.advisory is not none
       or adds_sample(before, after, id, sample => is_clean_resample(sample, was))
   })
+}
+
+// A change that gives a beach a valid sample, or touches its water, leaves it with the true window
+// of all the samples that it has, and under advisory if their true mean is over the limit. This is
+// only proved, since checking it would work out each mean twice.
+pub spec fn means_are_true(before: State, after: State, now: Moment) -> Bool {
+  every id: Text {
+    if after.beaches.row(id) is some(beach) and not leaves_water_alone(before, after, id, beach) {
+      samples = after.samples_at(id)
+      is_window_of(beach.water.window, in_window(samples, beach.standard, now))
+        and (beach.water.advisory is not none or not is_mean_high(samples, beach.standard, now))
+    }
+  }
+}
+
+spec fn leaves_water_alone(before: State, after: State, id: Str, beach: Beach) -> Bool {
+  before.beaches.row(id)?.water == beach.water and every key: SampleKey {
+    if key.0 == id and before.samples.row(key) is none and after.samples.row(key) is some(sample) {
+      was_held_too_long(sample, beach.standard)
+    }
+  }
+}
+
+// What that proof needs to know of the rows that a change doesn't touch.
+pub spec fn is_consistent(state: State) -> Bool {
+  state.has_samples_by_time()
+    and every key: SampleKey {
+      if state.samples.row(key) is not none { state.instruments.row(key.2)?.beach == key.0 }
+    }
+    and every id: Text {
+      if state.instruments.row(id) is some(instrument) {
+        state.beaches.row(instrument.beach) is not none
+      }
+    }
 }
 
 fn is_high(sample: Sample, beach: Beach) -> Bool {

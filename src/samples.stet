@@ -85,6 +85,7 @@ fn add(caller: SignedIn<Text>, request: Request, new: NewSample) -> Response {
       fail error.conflict(code: "too_many_samples")
     }
 
+    state.samples.insert(key, sample)
     beach.water.record(
       sample,
       state.recent_samples(instrument.beach, tx.now),
@@ -92,7 +93,6 @@ fn add(caller: SignedIn<Text>, request: Request, new: NewSample) -> Response {
       tx.now,
     )
     state.beaches.put(instrument.beach, beach)
-    state.samples.insert(key, sample)
     Created(reply).respond()
   })
 }

@@ -224,5 +224,13 @@ pub State is saved_state.Stored {
       rules.only_resamples_lift_advisories(before, after),
     )
     proved require kept_lifted
+
+    // Only tests may skip the proof (package.stet).
+    if not tx.skips_proof {
+      proved require if rules.is_consistent(before) { rules.is_consistent(after) }
+      proved require if rules.is_consistent(before) { rules.means_are_true(before, after, tx.now) }
+    }
   }
 }
+
+pub proof fn new_state_is_consistent() { claim rules.is_consistent(State {}) }
