@@ -32,7 +32,10 @@ async function refresh() {
       const response = await fetch("/", { signal: AbortSignal.timeout(30000) });
       if (!response.ok) throw new Error(`status ${response.status}`);
       const page = new DOMParser().parseFromString(await response.text(), "text/html");
-      document.querySelector("main").replaceWith(page.querySelector("main"));
+      const beaches = page.querySelector("main");
+      // Public Wi-Fi may answer with a page of its own.
+      if (!beaches) throw new Error("the page has no beaches");
+      document.querySelector("main").replaceWith(beaches);
     }
     offline.hidden = events.readyState === EventSource.OPEN;
   } catch {
