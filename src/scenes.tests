@@ -22,9 +22,13 @@ pub fn add_beach(staff: TestClient, id: Str) {
 // An instrument's id and key, and a client that has the key.
 pub data Sonde { id: Text, key: Text, client: TestClient }
 
-// Adds an instrument whose detection limit is 10.
-pub fn add_sonde(staff: TestClient, beach: Str, name: Str = "sonde") -> Sonde {
-  body = json.object().put("name", name).put("detection_limit", 10).finish()
+pub fn add_sonde(
+  staff: TestClient,
+  beach: Str,
+  name: Str = "sonde",
+  detection_limit: Int = 10,
+) -> Sonde {
+  body = json.object().put("name", name).put("detection_limit", detection_limit).finish()
   reply = staff.post("/beaches/{beach}/instruments", body)
   key = reply.text_at("key")
   client = as_user(name).with_header("authorization", "Bearer {key}")

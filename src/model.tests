@@ -1,0 +1,144 @@
+// Runs generated actions on the whole server and on a plain version of its rules. This covers what
+// lies past the proofs: reading a request, the job's timing, the JSON and the page.
+import server/scenarios { anonymous, move_clock, power_loss, start, wait }
+import ./scenes { add_sonde, log_in, now, with_cove }
+import ./standard { Tenths }
+import ./status { Status }
+
+with scenarios
+
+// A plain version of NOTES.md for one beach, whose limits are 150, 40 and 4 hours. Times are in
+// hours from the start.
+data Reading { hour: Int, counts_as: F64 }
+
+type Model {
+  readings: List<Reading> = [],
+  hour: Int = 0,
+  cause: Text = "",
+  resample_after: Int = -9_999,
+  decided: Status = :open,
+}
+
+fn Model.recent(self) -> List<Reading> { @readings.filter(it => @hour - it.hour < 720) }
+
+fn Model.mean(self) -> F64? {
+  recent = @recent()
+  if recent.is_empty() { return none }
+  (recent.sum(it => it.counts_as.ln()) / F64(recent.size)).exp()
+}
+
+fn Model.is_mean_high(self) -> Bool { @mean() is some(mean) and mean > 40.000_001 }
+
+fn Model.raise_if_mean_is_high(edit self) {
+  if @cause != "" or not @is_mean_high() { return }
+  @cause = "geometric_mean"
+  for reading in @recent() { @resample_after = max(@resample_after, reading.hour) }
+}
+
+fn Model.take_in(edit self, reading: Reading) {
+  @readings.push(reading)
+  if reading.counts_as > 150.0 {
+    if @cause == "" { @cause = "single_sample" }
+    @resample_after = max(@resample_after, reading.hour)
+  } else if reading.hour > @resample_after and @hour - reading.hour < 720 and not @is_mean_high() {
+    @cause = ""
+  }
+
+  @raise_if_mean_is_high()
+}
+
+fn Model.expect_published(self) {
+  beach = anonymous().get("/beaches/lake")
+  status: Status = if @decided is :open and @cause != "" { :advisory } else { @decided }
+  expect beach.text_at("status") == status.name
+  expect anonymous().get("/").body.contains("class=\"{status.name}\"><h2>Lake<")
+  expect @cause
+    == if beach.json_at("advisory") == "null" { "" } else { beach.text_at("advisory.cause") }
+  expect beach.int_at("samples_in_mean") == @recent().size
+
+  // It's rounded up to a tenth.
+  rounded = @mean().map(mean => ((mean * 10.0 - 0.000_001).ceil() / 10.0).to_fixed(1))
+  expect beach.json_at("geometric_mean") == (rounded else "null")
+}
+
+table Level  | count: Int {
+  undetected | 0
+  low        | 12
+  at_limit   | 150
+  high       | 151
+}
+
+table Age | hours: Int {
+  fresh   | 6
+  late    | 9
+  old     | 400
+  expired | 721
+}
+
+table Source | detection_limit: Int {
+  sonde      | 10
+  sampler    | 20
+}
+
+type Action =
+  | post(Source, Level, Age)
+  | post_held(Source, Level)
+  | post_next_door
+  | decide(Status)
+  | pass(Age)
+  | crash
+
+type Actions = List<Action> where it.size <= 14
+
+test "what's published agrees with a plain version of the rules" (actions: Actions) {
+  set_time_limit(120s)
+  with_cove((admin, next_door) => {
+    standard = `{"single_sample_limit":150,"mean_limit":40,"holding_minutes":240}`
+    _ = admin.post("/beaches", "\{\"id\":\"lake\",\"name\":\"Lake\",\"standard\":{standard}}")
+    sondes = Source.all.map(it => add_sonde(admin, "lake", it.name, it.detection_limit))
+    start_time = now() - 1m
+    var model = Model {}, saved = Map<(Int, Int), (Level, Bool)>()
+
+    for action in actions {
+      match action {
+        :post(source, level, _) | :post_held(source, level) => {
+          is_held = action is :post_held(_, _)
+          hour = model.hour - if action is :post(_, _, age) { age.hours } else { 7 }
+          held = if is_held { 5h } else { 4h }
+          reply =
+            sondes[Int(source)].post(Tenths.units(level.count * 10), start_time + 1h * hour, held)
+          if saved.get((Int(source), hour)) is some(earlier) {
+            expect reply.status() == if earlier == (level, is_held) { 200 } else { 409 }
+          } else {
+            expect reply.status() == 201
+            saved[(Int(source), hour)] = (level, is_held)
+            counts_as = if level.count < source.detection_limit {
+              source.detection_limit / 2
+            } else {
+              level.count
+            }
+
+            if not is_held { model.take_in(Reading { hour, counts_as: F64(counts_as) }) }
+          }
+        }
+        :post_next_door => expect next_door.post(9_000, now() - 2h).status() is 200 | 201
+        :decide(status) => {
+          _ = log_in("admin").put("/beaches/lake/decision", "\{\"status\":\"{status.name}\"}")
+          model.decided = status
+        }
+        :pass(age) => {
+          move_clock(1h * age.hours)
+          wait(3s)
+          model.hour += age.hours
+          model.raise_if_mean_is_high()
+        }
+        :crash => {
+          power_loss()
+          start([])
+        }
+      }
+
+      model.expect_published()
+    }
+  })
+}
