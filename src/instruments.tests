@@ -1,7 +1,7 @@
 import tasks
 import server/scenarios {
-  TestClient, anonymous, count_writes_containing, kill, power_loss, send_sigterm, set_disk_fault,
-  start, wait, write,
+  TestClient, anonymous, checkpoint, count_writes_containing, kill, power_loss, send_sigterm,
+  set_disk_fault, start, wait, write,
 }
 import ./scenes { Sonde, add_beach, add_sonde, log_in, now, published, with_cove, with_server }
 
@@ -18,6 +18,25 @@ test "a key is shown once, and is never saved" {
     listed = staff.get("/beaches/cove/instruments")
     expect listed.text_at("instruments.0.name") == "pier" and not listed.contains(key)
     expect count_writes_containing(key) == 0
+  })
+}
+
+test "neither a key nor a password is logged, even when a request is refused" {
+  with_server(() => {
+    since = checkpoint()
+    staff = log_in("admin")
+    add_beach(staff, "cove")
+    sonde = add_sonde(staff, "cove")
+    expect sonde.post(10, now() - 2h).status() == 201
+    expect sonde.post(10, now() + 2h).status() == 400
+    expect staff.post("/beaches/cove/instruments", `{"password":"admin password"}`).status() == 400
+    expect staff.delete("/instruments/{sonde.id}").status() == 204
+    expect sonde.post(10, now() - 2h).status() == 401
+
+    expect since.places_reached(sonde.id) == [:log]
+    expect since.places_reached(sonde.key).is_empty()
+    expect since.places_reached("admin password").is_empty()
+    expect count_writes_containing("admin password") == 0
   })
 }
 

@@ -1,8 +1,9 @@
-// This finds each route by itself, including any that's added later.
+// These find each route by themselves, including any that's added later.
 import json
 import server/access_test { Customer }
 import server/request_search
-import server/scenarios
+import server/scenarios { anonymous, checkpoint }
+import server/two_worlds
 import ./scenes { add_beach, add_sonde, hire, log_in, now, with_server }
 
 with scenarios
@@ -24,7 +25,49 @@ fn set_up_beach(name: Str) -> Customer {
   _ = sonde.post(0, now() - 2h)
   _ = clerk.put("/beaches/{name}/decision", `{"status":"advisory"}`)
 
-  Customer { people: [admin, clerk, sonde.client] }
+  lost = add_sonde(clerk, name, "{name} lost sonde")
+  _ = clerk.delete("/instruments/{lost.id}")
+
+  public = "/ /live.js /events /healthz /login /beaches /beaches/:id"
+  staff_writes = "POST PUT DELETE /beaches/*"
+  Customer {
+    people: [admin, clerk, sonde.client],
+    refused: [
+      (sonde.client, "/* except /samples {public}"),
+      (sonde.client, staff_writes),
+      (lost.client, "/* except {public}"),
+      (lost.client, staff_writes),
+      (anonymous(), "/* except {public}"),
+      (anonymous(), staff_writes),
+      (clerk, "/staff/*"),
+      (clerk, "/samples"),
+    ],
+  }
+}
+
+test "the public only reads beaches, and a key only posts samples until it's revoked" {
+  set_time_limit(5m)
+  access_test.run(with_server, set_up_beach, [
+    :shared("/*"),
+    :shared_reply("GET /"),
+    :shared_reply("GET /beaches"),
+  ])
+}
+
+test "the public and other instruments can't tell that a key was made" {
+  set_time_limit(120s)
+  two_worlds.run(with_server, worlds => {
+    staff = log_in("admin")
+    add_beach(staff, "cove")
+    other = add_sonde(staff, "cove")
+    _ = worlds.secretly(
+      owner: staff,
+      outsiders: [anonymous(), other.client],
+      () => staff.post("/beaches/cove/instruments", `{"name":"spare","detection_limit":10}`),
+    )
+    _ = other.post(10, now() - 2h)
+    _ = other.post(20, now() - 20h, held: 9h)
+  })
 }
 
 test "no sequence of requests breaks a rule, panics or gets a 500" (seed: request_search.Seed) {
