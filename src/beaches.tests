@@ -92,3 +92,13 @@ test "a beach can be removed only while it's open and has never had an instrumen
     expect anonymous().get("/beaches/dnues").status() == 404
   })
 }
+
+test "there are at most 1,000 beaches, and the page shows them all" {
+  set_time_limit(120s)
+  with_server(() => {
+    staff = log_in("admin")
+    for i in 0..1_000 { add_beach(staff, "b{i}") }
+    expect staff.post("/beaches", `{"id":"cove","name":"Cove"}`).status() == 409
+    expect anonymous().get("/").body.count("<li ") == 1_000
+  })
+}

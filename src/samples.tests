@@ -60,6 +60,19 @@ test "a sample with an impossible count or times is refused" {
   })
 }
 
+test "a high count from a clock that's five minutes fast holds its beach no longer than that" {
+  with_cove((_, sonde) => {
+    expect sonde.post(105, now() + 5m + 1s, held: 0s).status() == 400
+    expect sonde.post(105, now() + 5m, held: 0s).status() == 201
+    _ = sonde.post(0, now(), held: 0s)
+    expect published("cove", "status") == `"advisory"`
+
+    move_clock(5m)
+    _ = sonde.post(0, now(), held: 0s)
+    expect published("cove", "status") == `"open"`
+  })
+}
+
 test "a sample that's sent again counts once, and can't be changed" {
   with_cove((_, sonde) => {
     taken_at = now() - 2h
