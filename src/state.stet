@@ -113,9 +113,6 @@ pub fn State.recent_samples(self, beach_id: Str, now: Moment) -> List<Sample> {
   }
 
   proof older_rows_never_count(@samples.entries(), beach_id, now)
-  prove if @has_samples_by_time() {
-    every (key, sample) in @samples.entries() { sample.taken_at == key.1 }
-  }
 
   @samples_since(beach_id, now - window_length)
 }

@@ -39,10 +39,6 @@ proof fn are_rows_since(rows: [SampleRow], state: State, beach_id: Str, since: M
   claim rows == wanted
 
   prove state.samples.entries().strictly_sorted((a, b) => a.0 < b.0)
-  prove wanted.strictly_sorted((a, b) => a.0 < b.0)
-  prove every row in rows { state.samples.entries().has(row) }
-  prove every row in rows { wanted.has(row) }
-  prove every row in wanted { rows.has(row) }
   same_members_sorted(rows, wanted, (a, b) => a.0 < b.0)
 }
 
