@@ -13,6 +13,8 @@
 - **Which counts does the mean lie between?** A count of 0 under a detection limit of 10 is treated as
   5, so the mean can't also lie between the counts as they were posted. It lies between them as they're
   treated.
+- **Should a mean that rose and fell while the server was down raise an advisory?** It doesn't. On a
+  restart, each beach is judged by the last thirty days as they are then.
 
 ## What must always hold
 1. A beach is under advisory once a valid sample exceeds the single-sample limit, or the geometric mean
@@ -23,7 +25,8 @@
    of state.
 5. A mean lies between its window's smallest and largest valid count, with a count below the detection
    limit treated as half that limit. A window with no valid samples has no mean.
-6. A lost instrument can be cut off at once, and the others keep working.
+6. A lost instrument can be cut off at once, even if its sample is already on its way, and the others
+   keep working.
 7. A sample that was accepted is never lost, changed or counted twice.
 
 ## Other rules
@@ -39,6 +42,8 @@
 - A decision of staff stands until their next. If they decide `open` during an advisory, the decision
   is saved, and the beach opens when the advisory is lifted.
 - A beach with no samples is open, and the page says that it has none. The page's times are in UTC.
+- An open page that can't update keeps the beaches that it last had, warns that they may be out of date,
+  and tries again every five seconds.
 - A beach's name and limits can't be edited.
 - An instrument belongs to one beach. Its detection limit is a whole number, and can't be over that
   beach's single-sample limit.

@@ -47,21 +47,38 @@ Counts are per 100 mL, with at most one decimal place, and times are RFC 3339.
 
 ## What's proved
 
-Of the samples that a calculation is given:
+Of the calculations, for any samples:
 - A sample that was held too long is left out of the mean, and its arrival changes nothing about the beach.
 - The mean is the true geometric mean of the last thirty days, rounded up to a tenth, with a count below the detection limit treated as half that limit. It lies between the smallest and the largest of those counts. There's no mean just when the window has no valid sample.
-- After a valid sample, an advisory stands just when that sample is over its limit, or the mean is over its own, or one stood before and this sample isn't a resample. A resample has to be in the window, and taken after the sample that raised the advisory and every other valid one that was over the limit.
+- After a valid sample, an advisory stands just when that sample is over its limit, or the mean is over its own, or one stood before and this sample isn't a resample. A resample has to be in the window, and taken after the sample that raised the advisory and every other valid one that was over the limit. If the mean raised it, that's after every sample in that mean.
 - As the window moves, a high mean raises an advisory, and nothing lifts one.
+- With no new sample, a window stays right until its oldest sample is thirty days old, and it's due to move within a millisecond of then.
 - A beach's status is closed just when staff closed it, and open just when neither they nor the samples say otherwise.
 
-Of every route and job, trusting the store's library, and checked again at each save:
-- A saved sample is never changed or removed.
-- Saving a valid sample that's over the limit leaves the beach under advisory.
-- That advisory is lifted only by saving a valid sample from the same beach that's within the single-sample limit, and was taken later.
+Of every route and job (src/rules.stet), and checked again at each save:
+- A saved sample is never changed or removed. It's saved under the time that it was taken, at its instrument's beach, and with that instrument's detection limit.
+- Saving a sample that was held too long leaves its beach as it was.
+- Saving a valid sample that's over the limit, or a mean that's over its own, leaves the beach under advisory. Nothing else raises one, apart from a decision of staff.
+- That advisory is lifted only by saving a valid sample from the same beach that's within the single-sample limit, and only if the mean is then within its own. The sample has to be taken after every valid high one, and if the mean raised the advisory, after every sample in that mean.
+- A beach's name and limits never change, and one that has had an instrument is never removed.
+- An instrument changes only by being revoked, and that's final.
+
+Of every route and job, but not checked at a save:
+- Whenever a beach gets a valid sample, or its window or advisory changes, its saved mean is the true one of all the valid samples that it has from the last thirty days. None is missed, counted twice or taken from another beach. If that mean is over the limit, the beach is under advisory.
+
+The proofs trust the store's library, and the server's clock. The last one is for data that this program wrote, starting from an empty store. They stop at what's saved, so they don't say that a request is accepted, that the job runs, or what a reply shows.
+
+## What's checked as it runs
+
+A revoked instrument never saves a sample. The key's library refuses it first, which is only tested. Behind that, the route and a rule both check it on every call.
 
 ## What's only tested
 
-- Finding a beach's recent samples in the store, and moving its window on time.
-- Who may call each route, revoking a key, and refusing impossible times.
+- That a good sample is accepted and saved as it was posted, that impossible times are refused, and that a clean resample does lift an advisory on the server. Generated samples, decisions, waits and power cuts are compared with a plain version of the rules, in src/model.tests.
+- That the job moves each window when it's due, and after a restart.
+- Who may call each route, and the quotas.
+- That a revoked key gets 401 and the others work, after a crash or a disk fault too, and when a sample is already on its way.
+- That keys and passwords aren't saved or logged, and that outsiders can't tell when a key is made.
 - That a sample which is sent twice counts once, and that an accepted one survives crashes and disk faults.
-- What the JSON and the page say, and the events that they're refreshed by. The page's own script, src/public_page.js, has no test, and hasn't been run in a browser.
+- What the JSON and the page say, and the events that they're refreshed by.
+- That the page's script follows those events, warns when it can't, and recovers. test/public_page.sh runs it in Node.js against the built server, with a stand-in for the page's elements, and is skipped if there's no `nodejs`. It hasn't been run in a browser.
