@@ -107,6 +107,20 @@ test "an instrument has 300 samples a day, which staff read a page at a time" {
   })
 }
 
+test "an instrument that has used its quota still raises an advisory, but only one at a time" {
+  with_cove((_, sonde) => {
+    yesterday = now() - 24h
+    for i in 0..300 { _ = sonde.post(10, yesterday + 1s * i) }
+    expect sonde.post(104, yesterday + 1h).status() == 409
+    expect sonde.post(105, yesterday + 1h, held: 9h).status() == 409
+
+    expect sonde.post(105, yesterday + 1h).status() == 201
+    expect published("cove", "advisory.cause") == `"single_sample"`
+    expect sonde.post(105, yesterday + 1h).status() == 200
+    expect sonde.post(105, yesterday + 2h).status() == 409
+  })
+}
+
 test "a high count and an earlier clean one leave an advisory, whichever is saved first" {
   with_cove((staff, sonde) => {
     (sampler, morning) = (add_sonde(staff, "cove", "sampler"), now() - 3h)
