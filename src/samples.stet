@@ -8,8 +8,8 @@ import server/jobs
 import server/saved_state { Tx }
 import server/verbs { Verbs }
 import ./standard { Count, Standard }
-import ./state { database, State }
-import ./window { Sample }
+import ./state { database, SampleKey, State }
+import ./window { Sample, was_held_too_long }
 
 // An instrument's clock may be this far ahead. With no limit, one high count dated next year would
 // leave an advisory that no resample could lift.
@@ -69,7 +69,7 @@ fn add(caller: SignedIn<Text>, request: Request, new: NewSample) -> Response {
     instrument = state.instruments.get(instrument_id) else panic("each key has an instrument")
     if instrument.revoked_at is not none { panic("a revoked instrument has no key") }
 
-    var beach = state.beaches.get(instrument.beach) else panic("each instrument has a beach")
+    beach = state.beaches.get(instrument.beach) else panic("each instrument has a beach")
     sample = Sample { taken_at, read_at, count, detection_limit: instrument.detection_limit }
     reply = view(instrument_id, sample, beach.standard)
 
@@ -80,21 +80,30 @@ fn add(caller: SignedIn<Text>, request: Request, new: NewSample) -> Response {
       return http.json_of(200, reply)
     }
 
-    day = (instrument_id, time.date(taken_at))
-    if state.samples.count_by(it => it.instrument_day, day) >= max_per_instrument_day {
-      fail error.conflict(code: "too_many_samples")
-    }
-
-    state.samples.insert(key, sample)
-    beach.water.record(
-      sample,
-      state.recent_samples(instrument.beach, tx.now),
-      beach.standard,
-      tx.now,
-    )
-    state.beaches.put(instrument.beach, beach)
+    take_in(edit state, key, sample, tx.now)
     Created(reply).respond()
   })
+}
+
+// Saves a new sample and weighs it, or fails if its instrument has posted too much.
+fn take_in(edit state: State, key: SampleKey, sample: Sample, now: Moment) {
+  // Whatever limits an instrument has, none keeps a high count from warning the public.
+  claim if (old state).beaches.row(key.0) is some(was)
+      and not was_held_too_long(sample, was.standard)
+      and sample.count > was.standard.single_sample_limit {
+    state.beaches.row(key.0)?.water.advisory is not none
+  }
+
+  (beach_id, _, instrument_id) = key
+  var beach = state.beaches.get(beach_id) else panic("each instrument has a beach")
+  day = (instrument_id, time.date(sample.taken_at))
+  if state.samples.count_by(it => it.instrument_day, day) >= max_per_instrument_day {
+    fail error.conflict(code: "too_many_samples")
+  }
+
+  state.samples.insert(key, sample)
+  beach.water.record(sample, state.recent_samples(beach_id, now), beach.standard, now)
+  state.beaches.put(beach_id, beach)
 }
 
 type PageSize = Int where 1 <= it <= 500
