@@ -20,6 +20,12 @@ pub spec fn is_mean_high(samples: [Sample], standard: Standard, now: Moment) -> 
   has_mean_over(in_window(samples, standard, now), standard.mean_limit.units)
 }
 
+// Whether the sample is a high one at a beach that has no advisory yet. These can't come in a
+// flood, since it takes a clean sample to make way for the next.
+pub fn Water.is_first_warning(self, sample: Sample, standard: Standard) -> Bool {
+  @advisory is none and sample.is_valid(standard) and sample.count > standard.single_sample_limit
+}
+
 // Takes in a sample that has just arrived. `samples` has the beach's recent ones, including it.
 pub fn Water.record(edit self, sample: Sample, samples: [Sample], standard: Standard, now: Moment) {
   spec is_valid = not was_held_too_long(sample, standard)

@@ -96,9 +96,11 @@ fn take_in(edit state: State, key: SampleKey, sample: Sample, now: Moment) {
 
   (beach_id, _, instrument_id) = key
   var beach = state.beaches.get(beach_id) else panic("each instrument has a beach")
-  day = (instrument_id, time.date(sample.taken_at))
-  if state.samples.count_by(it => it.instrument_day, day) >= max_per_instrument_day {
-    fail error.conflict(code: "too_many_samples")
+  if not beach.water.is_first_warning(sample, beach.standard) {
+    day = (instrument_id, time.date(sample.taken_at))
+    if state.samples.count_by(it => it.instrument_day, day) >= max_per_instrument_day {
+      fail error.conflict(code: "too_many_samples")
+    }
   }
 
   state.samples.insert(key, sample)
