@@ -121,6 +121,23 @@ test "an instrument that has used its quota still raises an advisory, but only o
   })
 }
 
+test "a sample from over 90 days ago is refused, unless it raises an advisory" {
+  with_cove((_, sonde) => {
+    late = now() - day * 90 + 1s
+    expect sonde.post(10, late).status() == 201
+    expect sonde.post(10, late - 2s).status() == 409
+    expect sonde.post(500, late - 2s, held: 9h).status() == 409
+
+    // This is how a sonde's samples are dated once its clock has lost power.
+    expect sonde.post(500, Moment.epoch()).status() == 201
+    expect published("cove", "status") == `"advisory"`
+    expect sonde.post(500, Moment.epoch() + 5m).status() == 409
+
+    move_clock(day)
+    expect sonde.post(10, late).status() == 200
+  })
+}
+
 test "a high count and an earlier clean one leave an advisory, whichever is saved first" {
   with_cove((staff, sonde) => {
     (sampler, morning) = (add_sonde(staff, "cove", "sampler"), now() - 3h)
