@@ -1,5 +1,7 @@
 // The rules that every change to the stored data has to pass. `State.rules` lists them.
+import time
 import ./advisory { is_mean_high }
+import ./quota { max_age, max_clock_skew, max_per_instrument_day }
 import ./state { Beach, Instrument, SampleKey, State }
 import ./window { Sample, in_window, is_window_of, was_held_too_long }
 
@@ -17,6 +19,21 @@ pub fn samples_come_from_working_instruments(before: State, after: State) -> Boo
       and beach_id == instrument.beach
       and taken_at == sample.taken_at
       and sample.detection_limit == instrument.detection_limit
+  })
+}
+
+// An instrument has only so many days to post for, and so many samples for each. All that gets past
+// that is the sample that raises an advisory.
+pub fn samples_are_within_quotas(before: State, after: State, now: Moment) -> Bool {
+  after.samples.all_changes(before.samples, (key, _, new_sample) => {
+    sample = new_sample else return true
+    day = (key.2, time.date(sample.taken_at))
+    is_within_quota = now - max_age <= sample.taken_at <= now + max_clock_skew
+      and after.samples.count_by(it => it.instrument_day, day) <= max_per_instrument_day
+    raises_advisory = before.beaches.get(key.0)?.water.advisory is none
+      and after.beaches.get(key.0) is some(beach)
+      and is_high(sample, beach)
+    is_within_quota or raises_advisory
   })
 }
 

@@ -7,16 +7,10 @@ import server/http { Created, Reply, Request, Response, SignedIn }
 import server/jobs
 import server/saved_state { Tx }
 import server/verbs { Verbs }
+import ./quota { max_clock_skew, max_per_instrument_day }
 import ./standard { Count, Standard }
 import ./state { database, SampleKey, State }
 import ./window { Sample, was_held_too_long }
-
-// An instrument's clock may be this far ahead. With no limit, one high count dated next year would
-// leave an advisory that no resample could lift.
-const max_clock_skew = 5m
-
-// This allows one every five minutes, and keeps a faulty instrument from swamping a window.
-const max_per_instrument_day = 300
 
 pub fn add_routes(edit router: http.Router<Text>) {
   // A sonde may hang up as soon as it has sent a sample, and never send it again.

@@ -170,6 +170,12 @@ pub State is saved_state.Stored {
     )
     proved require kept_source
 
+    kept_quotas = tx.keeps_rule(
+      "a sample is within its instrument's quota, or raises an advisory",
+      rules.samples_are_within_quotas(before, after, tx.now),
+    )
+    proved require kept_quotas
+
     kept_instruments = tx.keeps_rule(
       "an instrument changes only by being revoked",
       rules.instruments_are_only_revoked(before, after),

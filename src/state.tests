@@ -5,6 +5,7 @@ import ./standard { Count }
 import ./window { Window }
 
 const noon = Moment.from_seconds(1_800_000_000)
+const evening = noon + 6h
 
 fn add_sample(edit state: State, beach: Str, count: Count, taken_at: Moment, held: Duration = 1h) {
   sample = Sample { taken_at, read_at: taken_at + held, count, detection_limit: 10 }
@@ -32,7 +33,7 @@ fn set_water(
   state.beaches.put(beach, Beach { name: "Beach", standard: Standard {}, water })
 }
 
-// The state before and after an edit.
+// The state before and after an edit, which is made at `evening`.
 data Change { before: State, after: State }
 
 // Makes an edit when the cove is under advisory for a sample that was taken at noon, and the dunes
@@ -52,7 +53,7 @@ fn change(make_edit: fn(edit State)) -> Change {
 }
 
 fn Change.is_allowed(self) -> Bool {
-  var tx = saved_state.fake_tx("", noon)
+  var tx = saved_state.fake_tx("", evening)
   saved_state.run_rules(@before, @after, edit tx)
   tx.broken_rule is none
 }
@@ -116,6 +117,37 @@ test "a sample is saved under its time and the beach of an instrument that isn't
     save_under(("dunes", noon, "dunes sonde"), detection_limit: 1),
   ] {
     expect bad.breaks(rules.samples_come_from_working_instruments)
+  }
+}
+
+fn post_many(size: Int) -> Change {
+  change(state => {
+    for i in 0..size { add_sample(edit state, "dunes", 5, noon + 1s * i) }
+  })
+}
+
+test "a sample is within its instrument's quota, or raises an advisory" {
+  (oldest, newest) = (evening - 24h * 90, evening + 5m)
+  for good in [
+    post("dunes", 5, oldest),
+    post("dunes", 5, newest),
+    post_many(300),
+    change(state => {
+      add_sample(edit state, "dunes", 500, oldest - 1us)
+      set_water(edit state, "dunes", :single_sample)
+    }),
+  ] {
+    expect good.is_allowed()
+  }
+
+  for bad in [
+    post("dunes", 5, oldest - 1us),
+    post("dunes", 5, newest + 1us),
+    post_many(301),
+    post("dunes", 500, oldest - 1us, held: 9h),
+    post("cove", 500, oldest - 1us),
+  ] {
+    expect bad.breaks((before, after) => rules.samples_are_within_quotas(before, after, evening))
   }
 }
 
