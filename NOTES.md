@@ -54,7 +54,7 @@
 - A sample gets 400 if it was read before it was taken, or over five minutes in the future. Otherwise
   instruments' clocks are trusted.
 - The quotas are 1,000 beaches, 10 working instruments at a beach, and 300 samples from an instrument
-  for each UTC day. Past one, the reply is 409. But a valid count over the single-sample limit is
-  always taken if the samples have no advisory standing at its beach.
+  for each UTC day, going back 90 days. Past one, the reply is 409. But a valid count over the
+  single-sample limit is always taken if the samples have no advisory standing at its beach.
 - A count is at most 10,000,000.
 - Samples are kept for good, in memory as well as on disk.

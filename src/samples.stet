@@ -7,7 +7,7 @@ import server/http { Created, Reply, Request, Response, SignedIn }
 import server/jobs
 import server/saved_state { Tx }
 import server/verbs { Verbs }
-import ./quota { max_clock_skew, max_per_instrument_day }
+import ./quota { max_age, max_clock_skew, max_per_instrument_day }
 import ./standard { Count, Standard }
 import ./state { database, SampleKey, State }
 import ./window { Sample, was_held_too_long }
@@ -79,7 +79,7 @@ fn add(caller: SignedIn<Text>, request: Request, new: NewSample) -> Response {
   })
 }
 
-// Saves a new sample and weighs it, or fails if its instrument has posted too much.
+// Saves a new sample and weighs it, or fails if it's outside its instrument's quota.
 fn take_in(edit state: State, key: SampleKey, sample: Sample, now: Moment) {
   // Whatever limits an instrument has, none keeps a high count from warning the public.
   claim if (old state).beaches.row(key.0) is some(was)
@@ -91,6 +91,8 @@ fn take_in(edit state: State, key: SampleKey, sample: Sample, now: Moment) {
   (beach_id, _, instrument_id) = key
   var beach = state.beaches.get(beach_id) else panic("each instrument has a beach")
   if not beach.water.is_first_warning(sample, beach.standard) {
+    if sample.taken_at < now - max_age { fail error.conflict(code: "too_old") }
+
     day = (instrument_id, time.date(sample.taken_at))
     if state.samples.count_by(it => it.instrument_day, day) >= max_per_instrument_day {
       fail error.conflict(code: "too_many_samples")
