@@ -1,6 +1,6 @@
 import tasks
-import server/scenarios { anonymous, becomes_true, day, kill, move_clock, start, wait }
-import ./scenes { add_beach, add_sonde, now, published, with_cove }
+import server/scenarios { anonymous, becomes_true, day, kill, move_clock, start, stored_rows, wait }
+import ./scenes { Sonde, add_beach, add_sonde, now, published, with_cove }
 
 with scenarios
 
@@ -80,6 +80,21 @@ test "a sample that's sent again counts once, and can't be changed" {
     expect sonde.post(500, taken_at).status() == 200
     expect sonde.post(5, taken_at).status() == 409
     expect published("cove", "samples_in_mean") == "1"
+  })
+}
+
+test "a sample that's sent again stores nothing, even with a new idempotency key" {
+  with_cove((_, sonde) => {
+    taken_at = now() - 2h
+    expect sonde.post(10, taken_at).status() == 201
+
+    rows = stored_rows().size
+    for i in 0..3 {
+      again = Sonde { ..sonde, client: sonde.client.with_header("idempotency-key", "try-{i}") }
+      expect again.post(10, taken_at).status() == 200
+    }
+
+    expect stored_rows().size == rows
   })
 }
 
