@@ -50,7 +50,7 @@
 - Revoking a key is final, and the samples that it posted still count. If they can't be trusted, staff
   can put the beach under advisory or close it.
 - An instrument has one sample for each `taken_at`. Sending it again gets 200, and a different one for
-  that time gets 409 `sample_differs`.
+  that time gets 409 `sample_differs`. An `idempotency-key` header on a sample is ignored.
 - A sample gets 400 if it was read before it was taken, or over five minutes in the future. Otherwise
   instruments' clocks are trusted.
 - The quotas are 1,000 beaches, 10 working instruments at a beach, and 300 samples from an instrument

@@ -5,6 +5,7 @@ import time
 import server/api_keys
 import server/http { Created, Reply, Request, Response, SignedIn }
 import server/jobs
+import server/rules
 import server/saved_state { Tx }
 import server/verbs { Verbs }
 import ./quota { max_age, max_clock_skew, max_per_instrument_day }
@@ -55,7 +56,9 @@ fn add(caller: SignedIn<Text>, request: Request, new: NewSample) -> Response {
   NewSample { count, taken_at, read_at } = new
   if read_at < taken_at { fail error.bad_request("read_at can't be before taken_at") }
 
-  database.write(request, caller, (state, tx) => {
+  // Otherwise a reply would be stored for each idempotency key, which no quota covers.
+  author = rules.caller(caller).ignore_idempotency_key()
+  database.write(request, author, (state, tx) => {
     if read_at > tx.now + max_clock_skew { fail error.bad_request("read_at is in the future") }
 
     instrument_id =

@@ -1,5 +1,8 @@
 import tasks
-import server/scenarios { anonymous, becomes_true, day, kill, move_clock, start, stored_rows, wait }
+import server/scenarios {
+  anonymous, becomes_true, day, kill, move_clock, power_loss, set_disk_fault, start, stored_rows,
+  wait,
+}
 import ./scenes { Sonde, add_beach, add_sonde, now, published, with_cove }
 
 with scenarios
@@ -95,6 +98,24 @@ test "a sample that's sent again stores nothing, even with a new idempotency key
     }
 
     expect stored_rows().size == rows
+  })
+}
+
+test "a repeat isn't answered until the first one is on the disk" {
+  with_cove((_, sonde) => {
+    taken_at = now() - 2h
+    set_disk_fault(:slow(5s))
+    _ = tasks.all(
+      () => sonde.post(500, taken_at),
+      () => {
+        wait(1s)
+        expect sonde.post(500, taken_at).status() == 200
+        power_loss()
+      },
+    )
+    set_disk_fault(:ok)
+    start([])
+    expect published("cove", "samples_in_mean") == "1"
   })
 }
 
