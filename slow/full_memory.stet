@@ -1,0 +1,46 @@
+// Fills the built server's memory, and checks that it still warns the public. It takes two
+// minutes, so the gate doesn't run it. slow/run.sh does.
+import exec
+import tasks
+import web
+import /test/built { add_beach, log_in, post, published, start }
+
+// Posts 59 days of samples from before the window, and returns whether there was room for them.
+fn fits_backlog(sonde: web.Client, max_tasks: Int = 16) -> Bool {
+  edge = Clock.now() - 721h
+  statuses = tasks.map_index(59 * 288, max_tasks, i => post(sonde, 10, edge - 5m * i))
+  not statuses.has(507)
+}
+
+// Requests that ran at once took memory too, so this fills what they've left.
+fn top_up(sonde: web.Client) {
+  if fits_backlog(sonde, max_tasks: 1) { panic("the memory didn't fill") }
+}
+
+fn main() {
+  var server = start()
+  staff = log_in()
+  (cove, dunes) = (add_beach(staff, "cove"), add_beach(staff, "dunes"))
+  fillers = List.filled_by(30, i => add_beach(staff, "filler-{i}"))
+
+  // The mean at the dunes goes over its limit when the low count leaves the window.
+  rises_at = Clock.now() + 2m
+  _ = post(dunes, 10, rises_at - 720h)
+  _ = post(dunes, 100, Clock.now())
+
+  // Logging in takes more memory than this.
+  _ = exec.stop(server, :term, 10s)
+  server = start(memory: "32M")
+  if fillers.all(sonde => fits_backlog(sonde)) { panic("the memory didn't fill") }
+  top_up(fillers[28])
+  if published("dunes").status != "open" { panic("the memory took too long to fill") }
+
+  _ = tasks.sleep(rises_at + 5s - Clock.now())
+  if published("dunes").status != "advisory" { panic("a high mean raised no advisory") }
+
+  top_up(fillers[29])
+  if post(cove, 10, Clock.now()) != 507 { panic("the memory isn't full") }
+  if post(cove, 500, Clock.now()) != 201 { panic("a high count was refused") }
+  if published("cove").status != "advisory" { panic("a high count raised no advisory") }
+  _ = exec.stop(server, :term, 10s)
+}
