@@ -57,4 +57,5 @@
   for each UTC day, going back 90 days. Past one, the reply is 409. But a valid count over the
   single-sample limit is always taken if the samples have no advisory standing at its beach.
 - A count is at most 10,000,000.
-- Samples are kept for good, in memory as well as on disk.
+- Samples are kept for good, in memory as well as on disk. Once either is full they get 507, apart from
+  a high count that raises an advisory, for as long as the store's reserve lasts.

@@ -77,13 +77,13 @@ fn add(caller: SignedIn<Text>, request: Request, new: NewSample) -> Response {
       return http.json_of(200, reply)
     }
 
-    take_in(edit state, key, sample, tx.now)
+    take_in(edit state, edit tx, key, sample)
     Created(reply).respond()
   })
 }
 
 // Saves a new sample and weighs it, or fails if it's outside its instrument's quota.
-fn take_in(edit state: State, key: SampleKey, sample: Sample, now: Moment) {
+fn take_in(edit state: State, edit tx: Tx, key: SampleKey, sample: Sample) {
   // Whatever limits an instrument has, none keeps a high count from warning the public.
   claim if (old state).beaches.row(key.0) is some(was)
       and not was_held_too_long(sample, was.standard)
@@ -93,8 +93,10 @@ fn take_in(edit state: State, key: SampleKey, sample: Sample, now: Moment) {
 
   (beach_id, _, instrument_id) = key
   var beach = state.beaches.get(beach_id) else panic("each instrument has a beach")
-  if not beach.water.is_first_warning(sample, beach.standard) {
-    if sample.taken_at < now - max_age { fail error.conflict(code: "too_old") }
+  if beach.water.is_first_warning(sample, beach.standard) {
+    tx.allow_when_full()
+  } else {
+    if sample.taken_at < tx.now - max_age { fail error.conflict(code: "too_old") }
 
     day = (instrument_id, time.date(sample.taken_at))
     if state.samples.count_by(it => it.instrument_day, day) >= max_per_instrument_day {
@@ -103,7 +105,7 @@ fn take_in(edit state: State, key: SampleKey, sample: Sample, now: Moment) {
   }
 
   state.samples.insert(key, sample)
-  beach.water.record(sample, state.recent_samples(beach_id, now), beach.standard, now)
+  beach.water.record(sample, state.recent_samples(beach_id, tx.now), beach.standard, tx.now)
   state.beaches.put(beach_id, beach)
 }
 
