@@ -1,3 +1,4 @@
+import json
 import tasks
 import server/scenarios {
   anonymous, becomes_true, day, kill, move_clock, power_loss, set_disk_fault, start, stored_rows,
@@ -237,5 +238,43 @@ test "a window that empties while the server is down has no mean, and its adviso
     start([])
     expect becomes_true(5s, () => published("cove", "geometric_mean") == "null")
     expect published("cove", "advisory.cause") == `"single_sample"`
+  })
+}
+
+test "a mean that rises and falls while the server is down leaves an advisory" {
+  with_cove((_, sonde) => {
+    low_at = now() - day * 29
+    _ = sonde.post(10, low_at)
+    _ = sonde.post(100, now() - day * 28)
+    _ = sonde.post(30, now() - 3h)
+    kill()
+    move_clock(day * 3)
+    start([])
+
+    expect becomes_true(5s, () => published("cove", "geometric_mean") == "30.0")
+    expect published("cove", "status") == `"advisory"`
+    expect published("cove", "advisory.raised_at") == json.encode(low_at + day * 30)
+
+    _ = sonde.post(30, now() - 2h)
+    expect published("cove", "status") == `"open"`
+  })
+}
+
+test "an earlier sample that gets in ahead of the job doesn't hide a mean that had risen" {
+  is_resample = each(false, true)
+  with_cove((_, sonde) => {
+    high_at = now() - 3h
+    _ = sonde.post(10, now() - day * 29)
+    _ = sonde.post(100, high_at)
+
+    // Once the job is asleep, it takes a second or two to notice the clock.
+    wait(10s)
+    move_clock(day * 2)
+    expect published("cove", "samples_in_mean") == "2"
+    _ = sonde.post(0, if is_resample { high_at + 1h } else { high_at - 1h })
+
+    wait(5s)
+    expect published("cove", "geometric_mean") == "22.4"
+    expect published("cove", "status") == if is_resample { `"open"` } else { `"advisory"` }
   })
 }
