@@ -35,6 +35,13 @@ fn Model.raise_if_mean_is_high(edit self) {
   for reading in @recent() { @resample_after = max(@resample_after, reading.hour) }
 }
 
+fn Model.pass(edit self, hours: Int) {
+  for _ in 0..hours {
+    @hour += 1
+    @raise_if_mean_is_high()
+  }
+}
+
 fn Model.take_in(edit self, reading: Reading) {
   @readings.push(reading)
   if reading.counts_as > 150.0 {
@@ -72,6 +79,7 @@ table Age | hours: Int {
   fresh   | 6
   late    | 9
   old     | 400
+  older   | 500
   expired | 721
 }
 
@@ -86,12 +94,34 @@ type Action =
   | post_next_door
   | decide(Status)
   | pass(Age)
+  | pass_unnoticed(Age)  // The next action comes before the job has run.
   | crash
 
 type Actions = List<Action> where it.size <= 14
 
 test "what's published agrees with a plain version of the rules" (actions: Actions) {
   set_time_limit(120s)
+  compare_with_model(actions)
+}
+
+// Actions that are drawn freely seldom leave an open beach whose mean is about to rise.
+test "it also agrees when only an old count holds the mean down" (
+  level: Level,
+  gap: Age,
+  is_noticed: Bool,
+  next: (Level, Age),
+) {
+  set_time_limit(120s)
+  compare_with_model([
+    :post(:sonde, :undetected, :old),
+    :post(:sonde, :at_limit, :late),
+    :post(:sonde, level, :fresh),
+    if is_noticed { :pass(gap) } else { :pass_unnoticed(gap) },
+    :post(:sonde, next.0, next.1),
+  ])
+}
+
+fn compare_with_model(actions: [Action]) {
   with_cove((admin, next_door) => {
     standard = `{"single_sample_limit":150,"mean_limit":40,"holding_minutes":240}`
     _ = admin.post("/beaches", "\{\"id\":\"lake\",\"name\":\"Lake\",\"standard\":{standard}}")
@@ -126,11 +156,10 @@ test "what's published agrees with a plain version of the rules" (actions: Actio
           _ = log_in("admin").put("/beaches/lake/decision", "\{\"status\":\"{status.name}\"}")
           model.decided = status
         }
-        :pass(age) => {
+        :pass(age) | :pass_unnoticed(age) => {
           move_clock(1h * age.hours)
-          wait(3s)
-          model.hour += age.hours
-          model.raise_if_mean_is_high()
+          model.pass(age.hours)
+          if action is :pass_unnoticed(_) { continue }
         }
         :crash => {
           power_loss()
@@ -138,6 +167,7 @@ test "what's published agrees with a plain version of the rules" (actions: Actio
         }
       }
 
+      wait(3s)
       model.expect_published()
     }
   })
