@@ -13,8 +13,6 @@
 - **Which counts does the mean lie between?** A count of 0 under a detection limit of 10 is treated as
   5, so the mean can't also lie between the counts as they were posted. It lies between them as they're
   treated.
-- **Should a mean that rose and fell while the server was down raise an advisory?** It doesn't. On a
-  restart, each beach is judged by the last thirty days as they are then.
 
 ## What must always hold
 1. A beach is under advisory once a valid sample exceeds the single-sample limit, or the geometric mean
@@ -36,6 +34,8 @@
   mean.
 - A low count doesn't lift an advisory while the mean is still over its limit. If the mean then falls
   as samples age, the advisory waits for the next clean sample.
+- A mean that went over its limit while the server was down raises an advisory, even if it has fallen
+  since. The advisory is dated when it went over.
 - A sample taken at the same instant as a high one isn't a resample.
 - If the mean raised the advisory, a resample has to be newer than every sample in that mean.
 - A high count from before the window still raises an advisory when it arrives.

@@ -88,8 +88,10 @@ pub fn high_means_leave_advisories(before: State, after: State) -> Bool {
   })
 }
 
-// If it's the mean that raises one, a resample has to be newer than every sample in that mean.
-pub fn advisories_have_causes(before: State, after: State) -> Bool {
+// If it's the mean that raises one, a resample has to be newer than every sample in that mean. A
+// window that was due to move may have had a high mean that's never saved, and that's left to
+// `only_high_means_are_blamed`.
+pub fn advisories_have_causes(before: State, after: State, now: Moment) -> Bool {
   after.beaches.all_changes(before.beaches, (id, old_beach, new_beach) => {
     beach = new_beach else return true
     advisory = beach.water.advisory else return true
@@ -97,6 +99,7 @@ pub fn advisories_have_causes(before: State, after: State) -> Bool {
 
     match advisory.cause {
       :single_sample => adds_sample(before, after, id, sample => is_high(sample, beach))
+      :geometric_mean if old_beach is some(was) and was.is_window_due(now) => true
       :geometric_mean => has_high_mean(beach)
         and beach.water.window is some(window)
         and beach.water.resample_after >= window.newest
@@ -134,6 +137,26 @@ pub spec fn means_are_true(before: State, after: State, now: Moment) -> Bool {
   }
 }
 
+// A new advisory that blames the mean is dated when the true mean was over the limit, with or
+// without the change's sample, and a resample has to be newer than every sample in that mean.
+pub spec fn only_high_means_are_blamed(before: State, after: State, now: Moment) -> Bool {
+  every id: Text {
+    if before.beaches.row(id)?.water.advisory is none
+        and after.beaches.row(id) is some(beach)
+        and beach.water.advisory is some(advisory)
+        and advisory.cause is :geometric_mean {
+      advisory.raised_at <= now
+        and (waits_on_high_mean(beach, before.samples_at(id), advisory.raised_at)
+          or waits_on_high_mean(beach, after.samples_at(id), advisory.raised_at))
+    }
+  }
+}
+
+spec fn waits_on_high_mean(beach: Beach, samples: [Sample], at: Moment) -> Bool {
+  is_mean_high(samples, beach.standard, at)
+    and in_window(samples, beach.standard, at).all(it => it.taken_at <= beach.water.resample_after)
+}
+
 spec fn leaves_water_alone(before: State, after: State, id: Str, beach: Beach) -> Bool {
   before.beaches.row(id)?.water == beach.water and every key: SampleKey {
     if key.0 == id and before.samples.row(key) is none and after.samples.row(key) is some(sample) {
@@ -142,7 +165,7 @@ spec fn leaves_water_alone(before: State, after: State, id: Str, beach: Beach) -
   }
 }
 
-// What that proof needs to know of the rows that a change doesn't touch.
+// What those proofs need to know of the rows that a change doesn't touch.
 pub spec fn is_consistent(state: State) -> Bool {
   state.has_samples_by_time()
     and every key: SampleKey {

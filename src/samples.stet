@@ -10,7 +10,7 @@ import server/saved_state { Tx }
 import server/verbs { Verbs }
 import ./quota { max_age, max_clock_skew, max_per_instrument_day }
 import ./standard { Count, Standard }
-import ./state { database, SampleKey, State }
+import ./state { database, Beach, SampleKey, State }
 import ./window { Sample, was_held_too_long }
 
 pub fn add_routes(edit router: http.Router<Text>) {
@@ -26,8 +26,17 @@ pub fn add_routes(edit router: http.Router<Text>) {
 // Keeps a beach's mean up to date while no samples arrive.
 fn move_window(edit state: State, edit tx: Tx, id: Str) {
   var beach = state.beaches.get(id) else panic("a row that's due is there")
+  catch_up(edit beach, state, id, tx.now)
   beach.water.age(state.recent_samples(id, tx.now), beach.standard, tx.now)
   state.beaches.put(id, beach)
+}
+
+// Raises the advisory that would stand if the window had moved each time that a sample left it. The
+// job can be late, as after a restart, and by now the mean may have fallen again.
+fn catch_up(edit beach: Beach, state: State, id: Str, now: Moment) {
+  if beach.water.advisory is none and state.missed_rise(id, beach, now) is some(rose_at) {
+    beach.water.age(state.recent_samples(id, rose_at), beach.standard, rose_at)
+  }
 }
 
 data SampleView is Json {
@@ -103,6 +112,8 @@ fn take_in(edit state: State, edit tx: Tx, key: SampleKey, sample: Sample) {
       fail error.conflict(code: "too_many_samples")
     }
   }
+
+  if sample.is_valid(beach.standard) { catch_up(edit beach, state, beach_id, tx.now) }
 
   state.samples.insert(key, sample)
   beach.water.record(sample, state.recent_samples(beach_id, tx.now), beach.standard, tx.now)

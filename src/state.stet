@@ -8,7 +8,7 @@ import ./advisory { Water }
 import ./rules
 import ./standard { Standard }
 import ./status { Decision, Status, status_of }
-import ./window { DetectionLimit, Sample, in_window, window_length }
+import ./window { DetectionLimit, Sample, first_rise, in_window, window_length }
 
 // Staff choose a beach's id, and it appears in paths.
 pub type BeachId = Text
@@ -40,6 +40,10 @@ pub fn Beach.window_moves_at(self) -> Moment? {
   }
 
   ((try @water.window).oldest + window_length).round_up(1ms)
+}
+
+pub fn Beach.is_window_due(self, now: Moment) -> Bool {
+  @water.window is some(window) and now - window.oldest >= window_length
 }
 
 pub data BeachIndexes { window_moves: store.Due }
@@ -115,6 +119,15 @@ pub fn State.recent_samples(self, beach_id: Str, now: Moment) -> List<Sample> {
   proof older_rows_never_count(@samples.entries(), beach_id, now)
 
   @samples_since(beach_id, now - window_length)
+}
+
+// The first time since the beach's window was saved that its mean seems to have gone over the
+// limit.
+pub fn State.missed_rise(self, beach_id: Str, beach: Beach, now: Moment) -> Moment? {
+  claim if result is some(rose_at) { rose_at <= now and beach.is_window_due(now) }
+
+  if not beach.is_window_due(now) { return none }
+  first_rise(@samples_since(beach_id, (try beach.water.window).oldest), beach.standard, now)
 }
 
 // A proof can't follow the order of `values()` over a range, and `to_list()` would copy each key.
@@ -212,7 +225,7 @@ pub State is saved_state.Stored {
 
     kept_cause = tx.keeps_rule(
       "only a high sample or a high mean raises an advisory",
-      rules.advisories_have_causes(before, after),
+      rules.advisories_have_causes(before, after, tx.now),
     )
     proved require kept_cause
 
@@ -232,6 +245,9 @@ pub State is saved_state.Stored {
     if not tx.skips_proof {
       proved require if rules.is_consistent(before) { rules.is_consistent(after) }
       proved require if rules.is_consistent(before) { rules.means_are_true(before, after, tx.now) }
+      proved require if rules.is_consistent(before) {
+        rules.only_high_means_are_blamed(before, after, tx.now)
+      }
     }
   }
 }

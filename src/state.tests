@@ -205,7 +205,7 @@ test "only a high sample or a high mean raises an advisory, which then keeps its
     set_dunes(:geometric_mean, resample_after: noon - 1us, mean: 50),
     change(state => set_water(edit state, "cove", :geometric_mean, mean: 50)),
   ] {
-    expect bad.breaks(rules.advisories_have_causes)
+    expect bad.breaks((before, after) => rules.advisories_have_causes(before, after, evening))
   }
 }
 

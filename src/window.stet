@@ -105,3 +105,32 @@ pub fn window_at(samples: [Sample], standard: Standard, now: Moment) -> Window? 
     newest: try times.max(),
   }
 }
+
+// The first time, up to `now`, that a sample left the window and the mean of the rest was over the
+// limit. The samples have to be oldest first. An exact mean for each time would be quadratic, so
+// this uses floats, and passes over a mean that's within a millionth of the limit.
+pub fn first_rise(samples: [Sample], standard: Standard, now: Moment) -> Moment? {
+  claim if result is some(rose_at) { rose_at <= now }
+
+  limit = F64(standard.mean_limit.units).ln()
+  var rose_at: Moment? = none, next_taken_at: Moment? = none
+
+  // How far the samples after this one are over the limit, as a sum of logarithms.
+  var excess = 0.0
+  for sample in reverse samples {
+    invariant if rose_at is some(it) { it <= now }
+
+    if not sample.is_valid(standard) { continue }
+
+    // Samples that were taken together leave together.
+    leaves_at = sample.taken_at + window_length
+    if leaves_at <= now and next_taken_at != sample.taken_at and excess > 0.000_001 {
+      rose_at = leaves_at
+    }
+
+    excess += F64(sample.factor()).ln() - limit
+    next_taken_at = sample.taken_at
+  }
+
+  rose_at
+}

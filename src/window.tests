@@ -33,3 +33,34 @@ test "a count below the detection limit is treated as half of it" {
   expect mean_of([sample(0), sample(500)]) == 50
   expect mean_of([Sample { ..sample(0), detection_limit: 1 }]) == 0.5
 }
+
+test "the mean first rises when the count that held it down leaves" {
+  samples = [sample(10, 760h), sample(10, 750h), sample(100, 740h), sample(30)]
+  expect first_rise(samples, Standard {}, now) == now - 30h
+  expect first_rise(samples, Standard {}, now - 30h) == now - 30h
+  expect first_rise(samples, Standard {}, now - 30h - 1us) is none
+}
+
+test "a mean that comes to its limit hasn't risen, however many samples it has" {
+  at_limit = List.filled_by(90_000, i => sample(if i < 45_000 { 49 } else { 25 }))
+  expect first_rise([sample(10, 730h)] + at_limit, Standard {}, now) is none
+}
+
+type Day = Int where 26 <= it <= 34
+type Tens = Int where 0 <= it <= 7
+
+test "the first rise is the one that an exact mean finds, with ties and held samples" (
+  drawn: List<(Day, Tens, Bool)>,
+) {
+  samples = drawn.first_items(8)
+    .map(((days, tens, is_held)) => {
+      sample(Tenths.units(tens * 100), 24h * days, held: if is_held { 9h } else { 1h })
+    })
+    .sorted_by(it => it.taken_at)
+  departures = samples.filter(it => it.is_valid(Standard {})).map(it => it.taken_at + 720h)
+  expected = departures.first_where(at => {
+    at <= now and window_at(samples, Standard {}, at) is some(window) and window.mean > 35
+  })
+
+  expect first_rise(samples, Standard {}, now) == expected
+}
