@@ -63,6 +63,18 @@ pub fn keeps_names_and_limits(before: State, after: State) -> Bool {
   })
 }
 
+// So neither a sample nor time reopens a beach that staff closed, and nor does removing it.
+pub fn decisions_stand(before: State, after: State, now: Moment) -> Bool {
+  after.beaches.all_changes(before.beaches, (id, old_beach, new_beach) => {
+    was = old_beach else return true
+    beach = new_beach else return was.status() is :open
+    beach.decision == was.decision
+      or (beach.decision?.decided_at == now
+        and beach.water == was.water
+        and not adds_sample(before, after, id, _ => true))
+  })
+}
+
 pub fn held_samples_change_nothing(before: State, after: State) -> Bool {
   after.samples.all_changes(before.samples, (key, _, new_sample) => {
     sample = new_sample else return true

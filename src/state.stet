@@ -205,6 +205,12 @@ pub State is saved_state.Stored {
     )
     proved require kept_limits
 
+    kept_decisions = tx.keeps_rule(
+      "a decision stands until another, which is a change of its own",
+      rules.decisions_stand(before, after, tx.now),
+    )
+    proved require kept_decisions
+
     kept_held = tx.keeps_rule(
       "a sample that was held too long leaves its beach as it was",
       rules.held_samples_change_nothing(before, after),

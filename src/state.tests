@@ -171,10 +171,44 @@ test "an instrument's beach exists" {
 }
 
 test "a beach's name and limits never change" {
-  closed = Decision { status: :closed, note: "", decided_at: noon }
+  closed = Decision { status: :closed, note: "", decided_at: evening }
   expect edit_dunes(it => it.decision = closed).is_allowed()
   expect edit_dunes(it => it.name = "Dunes").breaks(rules.keeps_names_and_limits)
   expect edit_dunes(it => it.standard.holding_minutes = 600).breaks(rules.keeps_names_and_limits)
+}
+
+// Makes an edit when staff have closed the lake.
+fn change_closed_lake(make_edit: fn(edit State)) -> Change {
+  closed = Decision { status: :closed, note: "", decided_at: noon }
+  var before = State {}
+  before.beaches.put("lake", Beach { name: "Beach", standard: Standard {}, decision: closed })
+  var after = copy before
+  make_edit(edit after)
+  Change { before, after }
+}
+
+fn decide(edit state: State, beach: Str, decided_at: Moment?) {
+  decision = decided_at.map(it => Decision { status: :open, note: "", decided_at: it })
+  _ = state.beaches.update(beach, it => it.decision = decision)
+}
+
+test "a decision stands until another, which is a change of its own" {
+  expect change_closed_lake(state => decide(edit state, "lake", evening)).is_allowed()
+  for bad in [
+    change_closed_lake(state => decide(edit state, "lake", none)),
+    change_closed_lake(state => decide(edit state, "lake", noon)),
+    change_closed_lake(state => state.beaches.remove("lake")),
+    change_closed_lake(state => {
+      set_water(edit state, "lake", none, mean: 20)
+      decide(edit state, "lake", evening)
+    }),
+    change(state => {
+      add_sample(edit state, "dunes", 5, noon)
+      decide(edit state, "dunes", evening)
+    }),
+  ] {
+    expect bad.breaks((before, after) => rules.decisions_stand(before, after, evening))
+  }
 }
 
 test "a sample that was held too long leaves its beach as it was" {
