@@ -58,11 +58,12 @@ function parse(html) {
   return { querySelector, getElementById: (id) => querySelector(`#${id}`) };
 }
 
-// Opens the page. Its timers fire only when `fireTimers` is called.
+// Opens the page. Its timers fire only when `pass` is called.
 async function openPage(network) {
   const html = await get("/");
   const document = parse(html);
   const timers = new Set();
+  let now = 0;
   runInNewContext(await get(html.match(/<script src="(.*?)" defer>/)[1]), {
     AbortSignal,
     ...network,
@@ -70,7 +71,7 @@ async function openPage(network) {
     DOMParser: class { parseFromString = parse; },
     setTimeout(run, ms) {
       assert.ok(1_000 <= ms && ms <= 30_000, "a retry neither floods nor dawdles");
-      const timer = { run };
+      const timer = { run, due: now + ms };
       timers.add(timer);
       return timer;
     },
@@ -80,10 +81,11 @@ async function openPage(network) {
   return {
     text: () => document.querySelector("main")?.content,
     warns: () => !document.getElementById("offline").hidden,
-    fireTimers() {
-      const due = [...timers];
-      timers.clear();
-      for (const timer of due) timer.run();
+    pass(ms) {
+      now += ms;
+      for (const timer of [...timers]) {
+        if (timer.due <= now && timers.delete(timer)) timer.run();
+      }
     },
   };
 }
@@ -128,7 +130,7 @@ test("an open page follows the samples, warns in an outage, and then catches up"
   await send("PUT", "/beaches/cove/decision", token, { status: "closed" });
   assert.ok(page.warns());
 
-  page.fireTimers();
+  page.pass(5_000);
   await until(() => page.text().includes("Closed to swimming") && !page.warns());
 });
 
@@ -180,6 +182,17 @@ test("a fetch that ends after the stream is lost doesn't hide the warning", asyn
   assert.ok(page.warns());
 });
 
+test("a page whose stream goes silent without closing still learns of an advisory", async () => {
+  const page = await openScriptedPage();
+  page.emit("changed");
+  await page.answer("<main>Open</main>");
+
+  page.pass(30_000);
+  assert.equal(page.fetches.length, 1);
+  await page.answer("<main>Advisory</main>");
+  assert.equal(page.text(), "Advisory");
+});
+
 const failures = {
   "a lost stream and fetch": (page) => { page.emit("error"); return page.drop(); },
   "a dropped fetch": (page) => page.drop(),
@@ -196,7 +209,7 @@ for (const [name, fail] of Object.entries(failures)) {
     await fail(page);
     assert.deepEqual([page.text(), page.warns()], [beaches, true]);
 
-    page.fireTimers();
+    page.pass(5_000);
     assert.equal(page.openStreams().length, 1);
     page.emit("changed");
     assert.ok(page.warns());
