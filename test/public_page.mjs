@@ -217,3 +217,32 @@ for (const [name, fail] of Object.entries(failures)) {
     assert.deepEqual([page.text(), page.warns()], ["fresh", false]);
   });
 }
+
+// Each does nothing if there's no stream or fetch for it to happen to.
+const mishaps = [
+  (page) => page.openStreams().length && page.emit("changed"),
+  (page) => page.openStreams().length && page.emit("error"),
+  (page) => page.fetches.length && page.answer("<main>old</main>"),
+  (page) => page.fetches.length && page.drop(),
+  (page) => page.pass(5_000),
+  (page) => page.pass(30_000),
+];
+
+const sequences = (size) =>
+  size === 0 ? [[]] : sequences(size - 1).flatMap((start) => mishaps.map((it) => [...start, it]));
+
+test("whatever came before, a page that hears nothing for 30 s catches up or warns", async () => {
+  for (const sequence of sequences(3)) {
+    for (const isReachable of [true, false]) {
+      const page = await openScriptedPage();
+      for (const mishap of sequence) await mishap(page);
+      while (page.fetches.length) await page.answer("<main>old</main>");
+
+      page.pass(30_000);
+      assert.equal(page.fetches.length, 1, `it asks nothing after: ${sequence.join("; ")}`);
+      await (isReachable ? page.answer("<main>new</main>") : page.stall());
+      assert.ok(isReachable ? page.text() === "new" : page.warns());
+      assert.ok(page.openStreams().length <= 1);
+    }
+  }
+});
