@@ -43,7 +43,7 @@
   is saved, and the beach opens when the advisory is lifted.
 - A beach with no samples is open, and the page says that it has none. The page's times are in UTC.
 - An open page that can't update keeps the beaches that it last had, warns that they may be out of date,
-  and tries again every five seconds.
+  and tries again every five seconds. One that hears nothing for 30 seconds fetches them anyway.
 - A beach's name and limits can't be edited.
 - An instrument belongs to one beach. Its detection limit is a whole number, and can't be over that
   beach's single-sample limit.

@@ -1,8 +1,10 @@
 // Keeps the list of beaches up to date, and says so when it can't.
 const offline = document.getElementById("offline");
 const retryMs = 5000;
+const quietMs = 30000;
 let events;
 let retry;
+let check;
 let isStale = false;
 let isFetching = false;
 
@@ -19,6 +21,13 @@ function reconnect() {
   events.close();
   clearTimeout(retry);
   retry = setTimeout(listen, retryMs);
+}
+
+// A stream can die without closing, and a script can't see the server's pings. So a page that has
+// heard nothing for a while fetches the beaches anyway.
+function refreshIfQuiet() {
+  clearTimeout(check);
+  check = setTimeout(refresh, quietMs);
 }
 
 // One fetch at a time, so that an older page can't replace a newer one.
@@ -42,7 +51,9 @@ async function refresh() {
     reconnect();
   } finally {
     isFetching = false;
+    refreshIfQuiet();
   }
 }
 
 listen();
+refreshIfQuiet();
