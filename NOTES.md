@@ -13,6 +13,17 @@
 - **Which counts does the mean lie between?** A count of 0 under a detection limit of 10 is treated as
   5, so the mean can't also lie between the counts as they were posted. It lies between them as they're
   treated.
+- **Can an instrument have two counts for one time,** as for a second bottle or a lab's correction? It
+  can't. The second gets 409 even if it's high, so it raises nothing until it's sent with another time.
+  It could be kept as a sample of its own instead.
+- **Should a count with two decimal places, or over 10,000,000, be taken?** It gets 400 even if it's
+  high. It could be rounded up, or capped, instead.
+- **Is 300 samples a day enough for a sonde?** One that posts every minute has used them by 05:00 UTC.
+  Until midnight it can raise an advisory by a high count, but can't add to the mean or lift one.
+- **Who can remove an admin?** Nobody, even another admin, so one who leaves keeps their access. Letting
+  admins remove each other would let one stolen session lock the rest out.
+- **Should removing someone revoke the keys that they made?** It doesn't, since the instruments would
+  stop. They saw those keys, so could still post samples, and nothing lists which keys they made.
 
 ## What must always hold
 1. A beach is under advisory once a valid sample exceeds the single-sample limit, or the geometric mean
@@ -26,6 +37,9 @@
 6. A lost instrument can be cut off at once, even if its sample is already on its way, and the others
    keep working.
 7. A sample that was accepted is never lost, changed or counted twice.
+8. No quota keeps a high count from raising an advisory.
+9. One key can store only so much, so it can't crowd out the others.
+10. Neither a sample nor time undoes a decision of staff.
 
 ## Other rules
 - A count or a mean that equals its limit doesn't exceed it, and a sample that's read exactly at its
@@ -38,7 +52,7 @@
   since. The advisory is dated when it went over.
 - A sample taken at the same instant as a high one isn't a resample.
 - If the mean raised the advisory, a resample has to be newer than every sample in that mean.
-- A high count from before the window still raises an advisory when it arrives.
+- A high count from before the window still raises an advisory when it arrives, however old it is.
 - A decision of staff stands until their next. If they decide `open` during an advisory, the decision
   is saved, and the beach opens when the advisory is lifted.
 - A beach with no samples is open, and the page says that it has none. The page's times are in UTC.
@@ -55,7 +69,6 @@
   instruments' clocks are trusted.
 - The quotas are 1,000 beaches, 10 working instruments at a beach, and 300 samples from an instrument
   for each UTC day, going back 90 days. Past one, the reply is 409. But a valid count over the
-  single-sample limit is always taken if the samples have no advisory standing at its beach.
-- A count is at most 10,000,000.
+  single-sample limit is taken past them if the samples have no advisory standing at its beach.
 - Samples are kept for good, in memory as well as on disk. Once either is full they get 507, apart from
   a high count that raises an advisory, for as long as the store's reserve lasts.

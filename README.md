@@ -9,7 +9,7 @@ NOTES.md has the rules, and the questions that the spec leaves open.
     stet build
     ADMIN_NAME=admin ADMIN_PASSWORD='a long password' tmp/main
 
-It listens on `HOST` and `PORT` (127.0.0.1 and 8080), and keeps its data in the folder `DATA` (data/). The two `ADMIN_` settings make the first account. In another shell:
+It listens on `HOST` and `PORT` (127.0.0.1 and 8080), and keeps its data in the folder `DATA` (data/). The two `ADMIN_` settings make the first account. In public, set `HOSTS` to its name. Behind a proxy, set `STET_BEHIND_PROXY` too, or all visitors share one address's 100 event streams. In another shell:
 
     api=http://127.0.0.1:8080
     field() { python3 -c "import json, sys; print(json.load(sys.stdin)['$1'])"; }
@@ -41,7 +41,7 @@ It listens on `HOST` and `PORT` (127.0.0.1 and 8080), and keeps its data in the 
 | | `DELETE /instruments/:id` | Revokes its key |
 | | `GET /beaches/:id/samples` | Lists them, newest first. It takes `?limit=`, and `?from=` with the last page's `next` |
 | | `PUT /password`, `POST /logout` | The first takes `password` and `new_password`, and returns a new `token` |
-| An admin | `POST /staff`, `GET /staff`, `DELETE /staff/:id` | Adds an account by `name` and `password`, lists them, or removes one |
+| An admin | `POST /staff`, `GET /staff`, `DELETE /staff/:id` | Adds an account by `name` and `password`, lists them, or removes one that isn't an admin's |
 
 Counts are per 100 mL, with at most one decimal place, and times are RFC 3339.
 
@@ -53,20 +53,24 @@ Of the calculations, for any samples:
 - After a valid sample, an advisory stands just when that sample is over its limit, or the mean is over its own, or one stood before and this sample isn't a resample. A resample has to be in the window, and taken after the sample that raised the advisory and every other valid one that was over the limit. If the mean raised it, that's after every sample in that mean.
 - As the window moves, a high mean raises an advisory, and nothing lifts one.
 - With no new sample, a window stays right until its oldest sample is thirty days old, and it's due to move within a millisecond of then.
+- No quota leaves a beach open after a new, valid sample that's over the limit.
 - A beach's status is closed just when staff closed it, and open just when neither they nor the samples say otherwise.
 
 Of every route and job (src/rules.stet), and checked again at each save:
 - A saved sample is never changed or removed. It's saved under the time that it was taken, at its instrument's beach, and with that instrument's detection limit.
 - Saving a sample that was held too long leaves its beach as it was.
-- Saving a valid sample that's over the limit, or a mean that's over its own, leaves the beach under advisory. Nothing else raises one, apart from a decision of staff.
-- That advisory is lifted only by saving a valid sample from the same beach that's within the single-sample limit, and only if the mean is then within its own. The sample has to be taken after every valid high one, and if the mean raised the advisory, after every sample in that mean.
+- Saving a valid sample that's over the limit, or a mean that's over its own, leaves the beach under advisory.
+- That advisory is lifted only by saving a valid sample from the same beach that's within the single-sample limit, and only if the mean is then within its own. The sample has to be taken after every valid high one.
+- A decision of staff is only replaced by another, and never in a change that saves a sample at that beach or moves its window. Only an open beach is removed.
+- A sample is saved only if it's within its instrument's quota of days and of samples a day, or is a high one that raises an advisory.
 - A beach's name and limits never change, and one that has had an instrument is never removed.
 - An instrument changes only by being revoked, and that's final.
 
-Of every route and job, but not checked at a save:
+Of every route and job, but not fully checked at a save:
+- Apart from a decision of staff, an advisory is raised only by a valid sample that's over the limit, or by a mean that was truly over its own at the advisory's date. A resample then has to be taken after every sample in that mean.
 - Whenever a beach gets a valid sample, or its window or advisory changes, its saved mean is the true one of all the valid samples that it has from the last thirty days. None is missed, counted twice or taken from another beach. If that mean is over the limit, the beach is under advisory.
 
-The proofs trust the store's library, and the server's clock. The last one is for data that this program wrote, starting from an empty store. They stop at what's saved, so they don't say that a request is accepted, that the job runs, or what a reply shows.
+The proofs trust the store's library, and the server's clock. The last two are for data that this program wrote, starting from an empty store. They stop at what's saved, so they don't say that a request is accepted, that the job runs, or what a reply shows.
 
 ## What's checked as it runs
 
@@ -76,9 +80,11 @@ A revoked instrument never saves a sample. The key's library refuses it first, w
 
 - That a good sample is accepted and saved as it was posted, that impossible times are refused, and that a clean resample does lift an advisory on the server. Generated samples, decisions, waits and power cuts are compared with a plain version of the rules, in src/model.tests.
 - That the job moves each window when it's due, and after a restart.
-- Who may call each route, and the quotas.
+- That a mean which went over its limit while the server was down, or the job was late, is found. That search uses floats, and passes over a mean that was over by less than a millionth.
+- Who may call each route, and the other quotas.
+- That one key can't fill the memory, and that a full server still raises advisories. `slow/run.sh` checks the second, and the gate doesn't run it.
 - That a revoked key gets 401 and the others work, after a crash or a disk fault too, and when a sample is already on its way.
 - That keys and passwords aren't saved or logged, and that outsiders can't tell when a key is made.
 - That a sample which is sent twice counts once, and that an accepted one survives crashes and disk faults.
 - What the JSON and the page say, and the events that they're refreshed by.
-- That the page's script follows those events, warns when it can't, and recovers. test/public_page.sh runs it in Node.js against the built server, with a stand-in for the page's elements, and is skipped if there's no `nodejs`. It hasn't been run in a browser.
+- That the page's script follows those events, fetches anyway if they stop, warns when it can't, and recovers. test/public_page.sh runs it in Node.js against the built server, with a stand-in for the page's elements, and is skipped if there's no `nodejs`. It hasn't been run in a browser.
