@@ -82,7 +82,7 @@ A revoked instrument never saves a sample. The key's library refuses it first, w
 - That the job moves each window when it's due, and after a restart.
 - That a mean which went over its limit while the server was down, or the job was late, is found. That search uses floats, and passes over a mean that was over by less than a millionth.
 - Who may call each route, and the other quotas.
-- That one key can't fill the memory, and that a full server still raises advisories. `slow/run.sh` checks the second, and the gate doesn't run it.
+- That one key can't flood the memory with old or repeated samples, and that a full server still raises advisories. `slow/run.sh` checks the second, and the gate doesn't run it.
 - That a revoked key gets 401 and the others work, after a crash or a disk fault too, and when a sample is already on its way.
 - That keys and passwords aren't saved or logged, and that outsiders can't tell when a key is made.
 - That a sample which is sent twice counts once, and that an accepted one survives crashes and disk faults.
