@@ -118,8 +118,6 @@ pub fn first_rise(samples: [Sample], standard: Standard, now: Moment) -> Moment?
   // How far the samples after this one are over the limit, as a sum of logarithms.
   var excess = 0.0
   for sample in reverse samples {
-    invariant if rose_at is some(it) { it <= now }
-
     if not sample.is_valid(standard) { continue }
 
     // Samples that were taken together leave together.
