@@ -23,6 +23,9 @@ fn main() {
   (cove, dunes) = (add_beach(staff, "cove"), add_beach(staff, "dunes"))
   fillers = List.filled_by(30, i => add_beach(staff, "filler-{i}"))
 
+  // These keep the mean at the cove low.
+  for hours in 2..6 { _ = post(cove, 0, Clock.now() - 1h * hours) }
+
   // The mean at the dunes goes over its limit when the low count leaves the window.
   rises_at = Clock.now() + 2m
   _ = post(dunes, 10, rises_at - 720h)
@@ -40,7 +43,14 @@ fn main() {
 
   top_up(fillers[29])
   if post(cove, 10, Clock.now()) != 507 { panic("the memory isn't full") }
-  if post(cove, 500, Clock.now()) != 201 { panic("a high count was refused") }
+  if post(cove, 500, Clock.now() - 1h) != 201 { panic("a high count was refused") }
   if published("cove").status != "advisory" { panic("a high count raised no advisory") }
+
+  // There's no room for a second high count, but it has to outlast the shortage.
+  _ = post(cove, 5_000, Clock.now())
+  _ = exec.stop(server, :kill, 0s)
+  server = start()
+  if post(cove, 0, Clock.now() - 30m) != 201 { panic("a sample was refused") }
+  if published("cove").status != "advisory" { panic("an earlier sample reopened the beach") }
   _ = exec.stop(server, :term, 10s)
 }

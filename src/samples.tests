@@ -158,6 +158,50 @@ test "an instrument that has used its quota still raises an advisory, but only o
   })
 }
 
+// A time of day in UTC, on the day before a scene starts.
+fn yesterday_at(hour: Int, minute: Int = 0) -> Moment {
+  now().round_down(day) - day + 1h * hour + 1m * minute
+}
+
+// Runs a scene in which a sonde has used yesterday's quota and then raised an advisory at 06:40,
+// and gives it that sonde and a second instrument.
+fn with_spent_sonde(scene: fn(Sonde, Sonde)) {
+  with_cove((staff, sonde) => {
+    for minute in 0..300 {
+      expect sonde.post(10, yesterday_at(0, minute), held: 0s).status() == 201
+    }
+
+    expect sonde.post(900, yesterday_at(6, 40), held: 0s).status() == 201
+    scene(sonde, add_sonde(staff, "cove", "sampler"))
+  })
+}
+
+test "a high count past the quota keeps an earlier sample from reopening the beach" {
+  with_spent_sonde((sonde, sampler) => {
+    _ = sonde.post(5_000, yesterday_at(15), held: 0s)
+    expect sampler.post(10, yesterday_at(8, 20), held: 0s).status() == 201
+    expect published("cove", "status") == `"advisory"`
+    expect published("cove", "advisory.resample_after") == json.encode(yesterday_at(15))
+
+    power_loss()
+    start([])
+    expect published("cove", "status") == `"advisory"`
+    expect published("cove", "advisory.resample_after") == json.encode(yesterday_at(15))
+
+    _ = sampler.post(10, yesterday_at(15, 1), held: 0s)
+    expect published("cove", "status") == `"open"`
+  })
+}
+
+test "a high count past the quota changes nothing if it was held too long" {
+  with_spent_sonde((sonde, sampler) => {
+    expect sonde.post(5_000, yesterday_at(15), held: 8h + 1m).status() == 409
+    expect published("cove", "advisory.resample_after") == json.encode(yesterday_at(6, 40))
+    _ = sampler.post(10, yesterday_at(8, 20), held: 0s)
+    expect published("cove", "status") == `"open"`
+  })
+}
+
 test "a sample from over 90 days ago is refused, unless it raises an advisory" {
   with_cove((_, sonde) => {
     late = now() - day * 90 + 1s
