@@ -1,5 +1,7 @@
 // Runs generated actions on the whole server and on a plain version of its rules. This covers what
 // lies past the proofs: reading a request, the job's timing, the JSON and the page.
+import json
+import time
 import server/scenarios { anonymous, move_clock, power_loss, start, wait }
 import ./scenes { add_sonde, log_in, now, with_cove }
 import ./standard { Tenths }
@@ -42,11 +44,15 @@ fn Model.pass(edit self, hours: Int) {
   }
 }
 
+fn Model.warn(edit self, hour: Int) {
+  if @cause == "" { @cause = "single_sample" }
+  @resample_after = max(@resample_after, hour)
+}
+
 fn Model.take_in(edit self, reading: Reading) {
   @readings.push(reading)
   if reading.counts_as > 150.0 {
-    if @cause == "" { @cause = "single_sample" }
-    @resample_after = max(@resample_after, reading.hour)
+    @warn(reading.hour)
   } else if reading.hour > @resample_after and @hour - reading.hour < 720 and not @is_mean_high() {
     @cause = ""
   }
@@ -54,13 +60,18 @@ fn Model.take_in(edit self, reading: Reading) {
   @raise_if_mean_is_high()
 }
 
-fn Model.expect_published(self) {
+fn Model.expect_published(self, start_time: Moment) {
   beach = anonymous().get("/beaches/lake")
   status: Status = if @decided is :open and @cause != "" { :advisory } else { @decided }
   expect beach.text_at("status") == status.name
   expect anonymous().get("/").body.contains("class=\"{status.name}\"><h2>Lake<")
   expect @cause
     == if beach.json_at("advisory") == "null" { "" } else { beach.text_at("advisory.cause") }
+  if @cause != "" {
+    expect beach.json_at("advisory.resample_after")
+      == json.encode(start_time + 1h * @resample_after)
+  }
+
   expect beach.int_at("samples_in_mean") == @recent().size
 
   // It's rounded up to a tenth.
@@ -81,6 +92,7 @@ table Age | hours: Int {
   old     | 400
   older   | 500
   expired | 721
+  too_old | 2_160
 }
 
 table Source | detection_limit: Int {
@@ -91,6 +103,7 @@ table Source | detection_limit: Int {
 type Action =
   | post(Source, Level, Age)
   | post_held(Source, Level)
+  | use_quota(Source, Age)  // It fills that day with samples that were held too long.
   | post_next_door
   | decide(Status)
   | pass(Age)
@@ -121,6 +134,22 @@ test "it also agrees when only an old count holds the mean down" (
   ])
 }
 
+// Nor do they often post on a day whose quota is used, while an advisory stands.
+test "it also agrees when an instrument has used its quota" (
+  level: Level,
+  age: Age,
+  next: (Level, Age),
+) {
+  set_time_limit(120s)
+  compare_with_model([
+    :post(:sonde, :undetected, :older),
+    :post(:sonde, :high, :old),
+    :use_quota(:sonde, age),
+    :post(:sonde, level, age),
+    :post(:sampler, next.0, next.1),
+  ])
+}
+
 fn compare_with_model(actions: [Action]) {
   with_cove((admin, next_door) => {
     standard = `{"single_sample_limit":150,"mean_limit":40,"holding_minutes":240}`
@@ -128,6 +157,7 @@ fn compare_with_model(actions: [Action]) {
     sondes = Source.all.map(it => add_sonde(admin, "lake", it.name, it.detection_limit))
     start_time = now() - 1m
     var model = Model {}, saved = Map<(Int, Int), (Level, Bool)>()
+    var used = Map<(Int, time.Date), Int>()
 
     for action in actions {
       match action {
@@ -135,12 +165,21 @@ fn compare_with_model(actions: [Action]) {
           is_held = action is :post_held(_, _)
           hour = model.hour - if action is :post(_, _, age) { age.hours } else { 7 }
           held = if is_held { 5h } else { 4h }
-          reply =
-            sondes[Int(source)].post(Tenths.units(level.count * 10), start_time + 1h * hour, held)
+          taken_at = start_time + 1h * hour
+          day = (Int(source), time.date(taken_at))
+          is_high = level is :high and not is_held
+          is_past_quota = (used.get(day) else 0) >= 300 or model.hour - hour >= 90 * 24
+          reply = sondes[Int(source)].post(Tenths.units(level.count * 10), taken_at, held)
           if saved.get((Int(source), hour)) is some(earlier) {
             expect reply.status() == if earlier == (level, is_held) { 200 } else { 409 }
+          } else if is_past_quota and not is_high {
+            expect reply.status() == 409
+          } else if is_past_quota and model.cause != "" {
+            expect reply.status() != 201
+            model.warn(hour)
           } else {
             expect reply.status() == 201
+            used.increment(day)
             saved[(Int(source), hour)] = (level, is_held)
             counts_as = if level.count < source.detection_limit {
               source.detection_limit / 2
@@ -149,6 +188,15 @@ fn compare_with_model(actions: [Action]) {
             }
 
             if not is_held { model.take_in(Reading { hour, counts_as: F64(counts_as) }) }
+          }
+        }
+        :use_quota(_, :too_old) => {}
+        :use_quota(source, age) => {
+          taken_at = start_time + 1h * (model.hour - age.hours)
+          edit count = used.get_or_insert((Int(source), time.date(taken_at)), 0)
+          while count < 300 {
+            count += 1
+            expect sondes[Int(source)].post(0, taken_at + 1ms * count, held: 5h).status() == 201
           }
         }
         :post_next_door => expect next_door.post(9_000, now() - 2h).status() is 200 | 201
@@ -168,7 +216,7 @@ fn compare_with_model(actions: [Action]) {
       }
 
       wait(3s)
-      model.expect_published()
+      model.expect_published(start_time)
     }
   })
 }

@@ -93,11 +93,15 @@ fn add(caller: SignedIn<Text>, request: Request, new: NewSample) -> Response {
 
 // Saves a new sample and weighs it, or fails if it's outside its instrument's quota.
 fn take_in(edit state: State, edit tx: Tx, key: SampleKey, sample: Sample) {
-  // Whatever limits an instrument has, none keeps a high count from warning the public.
+  // Whatever limits an instrument has, none keeps a high count from warning the public, or lets an
+  // earlier sample undo that. It mustn't fail, since then its edits would be discarded.
   claim if (old state).beaches.row(key.0) is some(was)
       and not was_held_too_long(sample, was.standard)
       and sample.count > was.standard.single_sample_limit {
-    state.beaches.row(key.0)?.water.advisory is not none
+    succeeds
+      and state.beaches.row(key.0) is some(beach)
+      and beach.water.advisory is not none
+      and beach.water.resample_after >= sample.taken_at
   }
 
   (beach_id, _, instrument_id) = key
