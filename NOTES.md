@@ -37,7 +37,8 @@
 6. A lost instrument can be cut off at once, even if its sample is already on its way, and the others
    keep working.
 7. A sample that was accepted is never lost, changed or counted twice.
-8. No quota keeps a high count from raising an advisory.
+8. No quota keeps a high count from raising an advisory, or lets a beach reopen on a sample that was
+   taken before a valid high count.
 9. One key can store only so much, so it can't crowd out the others.
 10. Neither a sample nor time undoes a decision of staff.
 
@@ -69,6 +70,9 @@
   instruments' clocks are trusted.
 - The quotas are 1,000 beaches, 10 working instruments at a beach, and 300 samples from an instrument
   for each UTC day, going back 90 days. Past one, the reply is 409. But a valid count over the
-  single-sample limit is taken past them if the samples have no advisory standing at its beach.
+  single-sample limit is saved past them if the samples have no advisory standing at its beach. If they
+  have one, it isn't saved, but a resample has to be taken after it.
+- A high count that wasn't saved isn't remembered as a sample. So if it's sent again once the advisory
+  is lifted, it's saved, and raises another.
 - Samples are kept for good, in memory as well as on disk. Once either is full they get 507, apart from
-  a high count that raises an advisory, for as long as the store's reserve lasts.
+  a valid high count, which is treated as one past a quota for as long as the store's reserve lasts.

@@ -45,6 +45,16 @@ It listens on `HOST` and `PORT` (127.0.0.1 and 8080), and keeps its data in the 
 
 Counts are per 100 mL, with at most one decimal place, and times are RFC 3339.
 
+An instrument is told:
+
+| Status | When |
+|-|-|
+| 201 | The sample is saved |
+| 200 | It was saved before |
+| 202 | It's a valid count over the single-sample limit, the samples already have its beach under advisory, and there's no room for it. It isn't listed or in the mean, but only a sample taken after it can lift the advisory, as the beach's `resample_after` shows. The reply's `not_saved` is `too_many_samples`, `too_old` or `full` |
+| 409 | It's any other sample past a quota (`too_many_samples` or `too_old`), or it differs from the one that's saved (`sample_differs`). Nothing changes |
+| 507 | The server is full. Nothing changes, so send it again |
+
 ## What's proved
 
 Of the calculations, for any samples:
@@ -53,14 +63,15 @@ Of the calculations, for any samples:
 - After a valid sample, an advisory stands just when that sample is over its limit, or the mean is over its own, or one stood before and this sample isn't a resample. A resample has to be in the window, and taken after the sample that raised the advisory and every other valid one that was over the limit. If the mean raised it, that's after every sample in that mean.
 - As the window moves, a high mean raises an advisory, and nothing lifts one.
 - With no new sample, a window stays right until its oldest sample is thirty days old, and it's due to move within a millisecond of then.
-- No quota leaves a beach open after a new, valid sample that's over the limit.
+- No quota leaves a beach open after a new, valid sample that's over the limit. Whether or not it's saved, a resample then has to be taken after it.
+- A sample that isn't saved has no other effect on its beach's mean or advisory, and none unless it's valid and over the limit.
 - A beach's status is closed just when staff closed it, and open just when neither they nor the samples say otherwise.
 
 Of every route and job (src/rules.stet), and checked again at each save:
 - A saved sample is never changed or removed. It's saved under the time that it was taken, at its instrument's beach, and with that instrument's detection limit.
 - Saving a sample that was held too long leaves its beach as it was.
 - Saving a valid sample that's over the limit, or a mean that's over its own, leaves the beach under advisory.
-- That advisory is lifted only by saving a valid sample from the same beach that's within the single-sample limit, and only if the mean is then within its own. The sample has to be taken after every valid high one.
+- That advisory is lifted only by saving a valid sample from the same beach that's within the single-sample limit, and only if the mean is then within its own. The sample has to be taken after the beach's `resample_after`, which never goes back, and is no earlier than any valid high sample.
 - A decision of staff is only replaced by another, and never in a change that saves a sample at that beach or moves its window. Only an open beach is removed.
 - A sample is saved only if it's within its instrument's quota of days and of samples a day, or is a high one that raises an advisory.
 - A beach's name and limits never change, and one that has had an instrument is never removed.
@@ -82,7 +93,7 @@ A revoked instrument never saves a sample. The key's library refuses it first, w
 - That the job moves each window when it's due, and after a restart.
 - That a mean which went over its limit while the server was down, or the job was late, is found. That search uses floats, and passes over a mean that was over by less than a millionth.
 - Who may call each route, and the other quotas.
-- That one key can't flood the memory with old or repeated samples, and that a full server still raises advisories. `slow/run.sh` checks the second, and the gate doesn't run it.
+- That one key can't flood the memory with old or repeated samples, and that a full server still raises advisories and moves `resample_after`. `slow/run.sh` checks the second, and the gate doesn't run it.
 - That a revoked key gets 401 and the others work, after a crash or a disk fault too, and when a sample is already on its way.
 - That keys and passwords aren't saved or logged, and that outsiders can't tell when a key is made.
 - That a sample which is sent twice counts once, and that an accepted one survives crashes and disk faults.

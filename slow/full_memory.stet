@@ -47,7 +47,7 @@ fn main() {
   if published("cove").status != "advisory" { panic("a high count raised no advisory") }
 
   // There's no room for a second high count, but it has to outlast the shortage.
-  _ = post(cove, 5_000, Clock.now())
+  if post(cove, 5_000, Clock.now()) != 202 { panic("a high count was saved or ignored") }
   _ = exec.stop(server, :kill, 0s)
   server = start()
   if post(cove, 0, Clock.now() - 30m) != 201 { panic("a sample was refused") }

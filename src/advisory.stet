@@ -23,7 +23,7 @@ pub spec fn is_mean_high(samples: [Sample], standard: Standard, now: Moment) -> 
 // Whether the sample is a high one at a beach that has no advisory yet. These can't come in a
 // flood, since it takes a clean sample to make way for the next.
 pub fn Water.is_first_warning(self, sample: Sample, standard: Standard) -> Bool {
-  @advisory is none and sample.is_valid(standard) and sample.count > standard.single_sample_limit
+  @advisory is none and sample.is_high(standard)
 }
 
 // Takes in a sample that has just arrived. `samples` has the beach's recent ones, including it.

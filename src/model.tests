@@ -175,7 +175,7 @@ fn compare_with_model(actions: [Action]) {
           } else if is_past_quota and not is_high {
             expect reply.status() == 409
           } else if is_past_quota and model.cause != "" {
-            expect reply.status() != 201
+            expect reply.status() == 202
             model.warn(hour)
           } else {
             expect reply.status() == 201

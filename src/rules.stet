@@ -136,9 +136,9 @@ pub fn only_resamples_lift_advisories(before: State, after: State) -> Bool {
   })
 }
 
-// A change that gives a beach a valid sample, or touches its water, leaves it with the true window
-// of all the samples that it has, and under advisory if their true mean is over the limit. This is
-// only proved, since checking it would work out each mean twice.
+// A change that gives a beach a valid sample, or touches its window or its advisory, leaves it with
+// the true window of all the samples that it has, and under advisory if their true mean is over the
+// limit. This is only proved, since checking it would work out each mean twice.
 pub spec fn means_are_true(before: State, after: State, now: Moment) -> Bool {
   every id: Text {
     if after.beaches.row(id) is some(beach) and not leaves_water_alone(before, after, id, beach) {
@@ -170,11 +170,16 @@ spec fn waits_on_high_mean(beach: Beach, samples: [Sample], at: Moment) -> Bool 
 }
 
 spec fn leaves_water_alone(before: State, after: State, id: Str, beach: Beach) -> Bool {
-  before.beaches.row(id)?.water == beach.water and every key: SampleKey {
-    if key.0 == id and before.samples.row(key) is none and after.samples.row(key) is some(sample) {
-      was_held_too_long(sample, beach.standard)
+  was = before.beaches.row(id) else return false
+  was.water.window == beach.water.window
+    and was.water.advisory == beach.water.advisory
+    and every key: SampleKey {
+      if key.0 == id
+          and before.samples.row(key) is none
+          and after.samples.row(key) is some(sample) {
+        was_held_too_long(sample, beach.standard)
+      }
     }
-  }
 }
 
 // What those proofs need to know of the rows that a change doesn't touch.

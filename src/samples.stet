@@ -3,11 +3,12 @@ import error
 import json { Json }
 import time
 import server/api_keys
-import server/http { Created, Reply, Request, Response, SignedIn }
+import server/http { Accepted, Created, Reply, Request, Response, SignedIn }
 import server/jobs
 import server/rules
 import server/saved_state { Tx }
 import server/verbs { Verbs }
+import ./advisory { Water }
 import ./quota { max_age, max_clock_skew, max_per_instrument_day }
 import ./standard { Count, Standard }
 import ./state { database, Beach, SampleKey, State }
@@ -62,37 +63,90 @@ fn view(instrument: Str, sample: Sample, standard: Standard) -> SampleView {
 data NewSample is Json { count: Count, taken_at: Moment, read_at: Moment }
 
 fn add(caller: SignedIn<Text>, request: Request, new: NewSample) -> Response {
-  NewSample { count, taken_at, read_at } = new
-  if read_at < taken_at { fail error.bad_request("read_at can't be before taken_at") }
+  if new.read_at < new.taken_at { fail error.bad_request("read_at can't be before taken_at") }
 
   // Otherwise a reply would be stored for each idempotency key, which no quota covers.
   author = rules.caller(caller).ignore_idempotency_key()
-  database.write(request, author, (state, tx) => {
-    if read_at > tx.now + max_clock_skew { fail error.bad_request("read_at is in the future") }
+  database.write(
+    request,
+    author,
+    (state, tx) => receive(edit state, edit tx, caller, new),
+  ) catch e {
+    if e.status != 507 { fail e }
 
-    instrument_id =
-      api_keys.team_of(tx.members, caller) else panic("a change checks the caller's key")
-    instrument = state.instruments.get(instrument_id) else panic("each key has an instrument")
-    if instrument.revoked_at is not none { panic("a revoked instrument has no key") }
-
-    beach = state.beaches.get(instrument.beach) else panic("each instrument has a beach")
-    sample = Sample { taken_at, read_at, count, detection_limit: instrument.detection_limit }
-    reply = view(instrument_id, sample, beach.standard)
-
-    // An instrument that missed a reply sends its sample again, and that mustn't count twice.
-    key = (instrument.beach, taken_at, instrument_id)
-    if state.samples.get(key) is some(saved) {
-      if saved != sample { fail error.conflict(code: "sample_differs") }
-      return http.json_of(200, reply)
+    // Even with no room for it, a high count has to hold its beach's advisory. Any other sample
+    // gets the store's own refusal.
+    database.change(
+      author,
+      (state, tx) => receive(edit state, edit tx, caller, new, is_full: true),
+    ) catch error.Error { status: 507, .. } {
+      fail e
     }
-
-    take_in(edit state, edit tx, key, sample)
-    Created(reply).respond()
-  })
+  }
 }
 
-// Saves a new sample and weighs it, or fails if it's outside its instrument's quota.
-fn take_in(edit state: State, edit tx: Tx, key: SampleKey, sample: Sample) {
+data NotSaved is Json { not_saved: Refusal }
+
+fn receive(
+  edit state: State,
+  edit tx: Tx,
+  caller: SignedIn<Text>,
+  new: NewSample,
+  is_full: Bool = false,
+) -> Response {
+  NewSample { count, taken_at, read_at } = new
+  if read_at > tx.now + max_clock_skew { fail error.bad_request("read_at is in the future") }
+
+  instrument_id =
+    api_keys.team_of(tx.members, caller) else panic("a change checks the caller's key")
+  instrument = state.instruments.get(instrument_id) else panic("each key has an instrument")
+  if instrument.revoked_at is not none { panic("a revoked instrument has no key") }
+
+  beach = state.beaches.get(instrument.beach) else panic("each instrument has a beach")
+  sample = Sample { taken_at, read_at, count, detection_limit: instrument.detection_limit }
+  reply = view(instrument_id, sample, beach.standard)
+
+  // An instrument that missed a reply sends its sample again, and that mustn't count twice.
+  key = (instrument.beach, taken_at, instrument_id)
+  if state.samples.get(key) is some(saved) {
+    if saved != sample { fail error.conflict(code: "sample_differs") }
+    return http.json_of(200, reply)
+  }
+
+  match take_in(edit state, edit tx, key, sample, is_full) {
+    none => Created(reply).respond()
+    some(refusal) => Accepted(NotSaved { not_saved: refusal }).respond()
+  }
+}
+
+// Why there's no room for a sample.
+table Refusal      | status: u16 {
+  too_old          | 409
+  too_many_samples | 409
+  full             | 507
+}
+
+fn find_refusal(state: State, key: SampleKey, now: Moment, is_full: Bool) -> Refusal? {
+  (_, taken_at, instrument_id) = key
+  if taken_at < now - max_age { return :too_old }
+
+  day = (instrument_id, time.date(taken_at))
+  if state.samples.count_by(it => it.instrument_day, day) >= max_per_instrument_day {
+    return :too_many_samples
+  }
+
+  if is_full { :full } else { none }
+}
+
+// Saves a new sample and weighs it, or fails if there's no room for it. But a high count with no
+// room still moves the time that a resample has to follow, and this returns why it wasn't saved.
+fn take_in(
+  edit state: State,
+  edit tx: Tx,
+  key: SampleKey,
+  sample: Sample,
+  is_full: Bool,
+) -> Refusal? {
   // Whatever limits an instrument has, none keeps a high count from warning the public, or lets an
   // earlier sample undo that. It mustn't fail, since then its edits would be discarded.
   claim if (old state).beaches.row(key.0) is some(was)
@@ -104,17 +158,34 @@ fn take_in(edit state: State, edit tx: Tx, key: SampleKey, sample: Sample) {
       and beach.water.resample_after >= sample.taken_at
   }
 
-  (beach_id, _, instrument_id) = key
+  // No other sample has any effect without being saved, and a high one has only that one.
+  claim if succeeds {
+    if result is none {
+      state.samples.row(key) == sample
+    } else {
+      identical(state.samples, (old state).samples)
+        and (old state).beaches.row(key.0) is some(was)
+        and not was_held_too_long(sample, was.standard)
+        and sample.count > was.standard.single_sample_limit
+        and state.beaches.row(key.0)?.water
+          == Water { ..was.water, resample_after: max(was.water.resample_after, sample.taken_at) }
+    }
+  }
+
+  beach_id = key.0
   var beach = state.beaches.get(beach_id) else panic("each instrument has a beach")
   if beach.water.is_first_warning(sample, beach.standard) {
     tx.allow_when_full()
-  } else {
-    if sample.taken_at < tx.now - max_age { fail error.conflict(code: "too_old") }
+  } else if find_refusal(state, key, tx.now, is_full) is some(refusal) {
+    if not sample.is_high(beach.standard) { fail error.new(refusal.status, code: "{refusal}") }
 
-    day = (instrument_id, time.date(sample.taken_at))
-    if state.samples.count_by(it => it.instrument_day, day) >= max_per_instrument_day {
-      fail error.conflict(code: "too_many_samples")
+    if sample.taken_at > beach.water.resample_after {
+      beach.water.resample_after = sample.taken_at
+      state.beaches.put(beach_id, beach)
+      tx.allow_when_full()
     }
+
+    return refusal
   }
 
   if sample.is_valid(beach.standard) { catch_up(edit beach, state, beach_id, tx.now) }
@@ -122,6 +193,7 @@ fn take_in(edit state: State, edit tx: Tx, key: SampleKey, sample: Sample) {
   state.samples.insert(key, sample)
   beach.water.record(sample, state.recent_samples(beach_id, tx.now), beach.standard, tx.now)
   state.beaches.put(beach_id, beach)
+  none
 }
 
 type PageSize = Int where 1 <= it <= 500

@@ -5,6 +5,7 @@ import server/scenarios {
   wait,
 }
 import ./scenes { Sonde, add_beach, add_sonde, now, published, with_cove }
+import ./standard { Count }
 
 with scenarios
 
@@ -154,7 +155,7 @@ test "an instrument that has used its quota still raises an advisory, but only o
     expect sonde.post(105, yesterday + 1h).status() == 201
     expect published("cove", "advisory.cause") == `"single_sample"`
     expect sonde.post(105, yesterday + 1h).status() == 200
-    expect sonde.post(105, yesterday + 2h).status() == 409
+    expect sonde.post(105, yesterday + 2h).status() == 202
   })
 }
 
@@ -178,7 +179,10 @@ fn with_spent_sonde(scene: fn(Sonde, Sonde)) {
 
 test "a high count past the quota keeps an earlier sample from reopening the beach" {
   with_spent_sonde((sonde, sampler) => {
-    _ = sonde.post(5_000, yesterday_at(15), held: 0s)
+    unsaved = sonde.post(5_000, yesterday_at(15), held: 0s)
+    expect unsaved.status() == 202 and unsaved.text_at("not_saved") == "too_many_samples"
+    expect published("cove", "samples_in_mean") == "301"
+
     expect sampler.post(10, yesterday_at(8, 20), held: 0s).status() == 201
     expect published("cove", "status") == `"advisory"`
     expect published("cove", "advisory.resample_after") == json.encode(yesterday_at(15))
@@ -195,10 +199,47 @@ test "a high count past the quota keeps an earlier sample from reopening the bea
 
 test "a high count past the quota changes nothing if it was held too long" {
   with_spent_sonde((sonde, sampler) => {
-    expect sonde.post(5_000, yesterday_at(15), held: 8h + 1m).status() == 409
+    refused = sonde.post(5_000, yesterday_at(15), held: 8h + 1m)
+    expect refused.status() == 409 and refused.text_at("error") == "too_many_samples"
     expect published("cove", "advisory.resample_after") == json.encode(yesterday_at(6, 40))
     _ = sampler.post(10, yesterday_at(8, 20), held: 0s)
     expect published("cove", "status") == `"open"`
+  })
+}
+
+test "a high count past the quota and an earlier clean one leave an advisory, whichever is first" {
+  with_spent_sonde((sonde, sampler) => {
+    _ = simulate(
+      only: [],
+      () => tasks.all(
+        () => sonde.post(5_000, yesterday_at(15)),
+        () => sampler.post(10, yesterday_at(8)),
+      ),
+    )
+    expect published("cove", "advisory.resample_after") == json.encode(yesterday_at(15))
+  })
+}
+
+test "a high count past the quota changes nothing if its key was revoked" {
+  with_cove((staff, lost) => {
+    _ = lost.post(500, Moment.epoch())
+    _ = staff.delete("/instruments/{lost.id}")
+    expect lost.post(500, Moment.epoch() + 1h).status() == 401
+    expect published("cove", "advisory.resample_after") == json.encode(Moment.epoch())
+  })
+}
+
+// A scene's disk has no reserve, so slow/full_memory.stet tries the high counts that get through.
+test "an instrument is told to try again if the disk can't take anything" {
+  count: Count = each(10, 5_000)
+  with_cove((_, sonde) => {
+    _ = sonde.post(500, now() - 3h)
+    set_disk_fault(:full)
+    refused = sonde.post(count, now() - 2h)
+    expect refused.status() == 507 and refused.header("retry-after") == "1"
+
+    set_disk_fault(:ok)
+    expect sonde.post(count, now() - 2h).status() == 201
   })
 }
 
@@ -212,7 +253,7 @@ test "a sample from over 90 days ago is refused, unless it raises an advisory" {
     // This is how a sonde's samples are dated once its clock has lost power.
     expect sonde.post(500, Moment.epoch()).status() == 201
     expect published("cove", "status") == `"advisory"`
-    expect sonde.post(500, Moment.epoch() + 5m).status() == 409
+    expect sonde.post(500, Moment.epoch() + 5m).text_at("not_saved") == "too_old"
 
     move_clock(day)
     expect sonde.post(10, late).status() == 200

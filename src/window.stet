@@ -77,6 +77,10 @@ pub fn Sample.is_valid(self, standard: Standard) -> Bool {
   @read_at - @taken_at <= 1m * standard.holding_minutes
 }
 
+pub fn Sample.is_high(self, standard: Standard) -> Bool {
+  @is_valid(standard) and @count > standard.single_sample_limit
+}
+
 pub fn Sample.counts_at(self, standard: Standard, now: Moment) -> Bool {
   claim result == is_in_window(self, standard, now)
 
