@@ -88,6 +88,47 @@ test "a sample that's sent again counts once, and can't be changed" {
   })
 }
 
+test "a second bottle is a sample of its own, and each counts once, after a restart too" {
+  with_cove((staff, sonde) => {
+    taken_at = now() - 1h
+    counts: List<Count> = [20, 900]
+    for count in counts { expect sonde.post(count, taken_at, held: 0s).status() == 201 }
+    expect published("cove", "advisory.cause") == `"single_sample"`
+
+    for restarts in [false, true] {
+      if restarts {
+        power_loss()
+        start([])
+      }
+
+      for count in counts { expect sonde.post(count, taken_at, held: 0s).status() == 200 }
+      expect published("cove", "geometric_mean") == "134.2"
+      expect published("cove", "samples_in_mean") == "2"
+    }
+
+    first = staff.get("/beaches/cove/samples?limit=1")
+    second = staff.get("/beaches/cove/samples?limit=1&from={first.text_at("next")}")
+    expect [first, second].map(it => it.json_at("samples.0.count")) == ["900.0", "20.0"]
+    expect second.json_at("next") == "null"
+
+    reread = sonde.post(900, taken_at, held: 1m)
+    expect reread.status() == 409 and reread.text_at("error") == "sample_differs"
+  })
+}
+
+test "a clean bottle isn't a resample of the high one beside it, whichever arrives first" {
+  counts: List<Count> = each([200, 10], [10, 200])
+  with_cove((_, sonde) => {
+    for days in 1..=9 { _ = sonde.post(10, now() - day * days, held: 0s) }
+    taken_at = now() - 1h
+    for count in counts { expect sonde.post(count, taken_at, held: 0s).status() == 201 }
+
+    expect published("cove", "geometric_mean") == "13.2"
+    expect published("cove", "samples_in_mean") == "11"
+    expect published("cove", "status") == `"advisory"`
+  })
+}
+
 test "a sample that's sent again stores nothing, even with a new idempotency key" {
   with_cove((_, sonde) => {
     taken_at = now() - 2h
