@@ -150,14 +150,22 @@ test "it also agrees when an instrument has used its quota" (
   ])
 }
 
+test "it also agrees on any bottles that were taken together" (bottles: [(Source, Level); 5]) {
+  set_time_limit(120s)
+  earlier: List<Action> = [:post(:sonde, :undetected, :older), :post(:sonde, :high, :old)]
+  compare_with_model(earlier + bottles.map(it => Action.post(it.0, it.1, :fresh)))
+}
+
 fn compare_with_model(actions: [Action]) {
   with_cove((admin, next_door) => {
     standard = `{"single_sample_limit":150,"mean_limit":40,"holding_minutes":240}`
     _ = admin.post("/beaches", "\{\"id\":\"lake\",\"name\":\"Lake\",\"standard\":{standard}}")
     sondes = Source.all.map(it => add_sonde(admin, "lake", it.name, it.detection_limit))
     start_time = now() - 1m
-    var model = Model {}, saved = Map<(Int, Int), (Level, Bool)>()
-    var used = Map<(Int, time.Date), Int>()
+    var model = Model {}, used = Map<(Int, time.Date), Int>()
+
+    // Whether each saved bottle was held too long, by its instrument, hour and count.
+    var saved = Map<(Int, Int, Int), Bool>()
 
     for action in actions {
       match action {
@@ -166,12 +174,13 @@ fn compare_with_model(actions: [Action]) {
           hour = model.hour - if action is :post(_, _, age) { age.hours } else { 7 }
           held = if is_held { 5h } else { 4h }
           taken_at = start_time + 1h * hour
+          bottle = (Int(source), hour, level.count)
           day = (Int(source), time.date(taken_at))
           is_high = level is :high and not is_held
           is_past_quota = (used.get(day) else 0) >= 300 or model.hour - hour >= 90 * 24
           reply = sondes[Int(source)].post(Tenths.units(level.count * 10), taken_at, held)
-          if saved.get((Int(source), hour)) is some(earlier) {
-            expect reply.status() == if earlier == (level, is_held) { 200 } else { 409 }
+          if saved.get(bottle) is some(was_held) {
+            expect reply.status() == if was_held == is_held { 200 } else { 409 }
           } else if is_past_quota and not is_high {
             expect reply.status() == 409
           } else if is_past_quota and model.cause != "" {
@@ -180,7 +189,7 @@ fn compare_with_model(actions: [Action]) {
           } else {
             expect reply.status() == 201
             used.increment(day)
-            saved[(Int(source), hour)] = (level, is_held)
+            saved[bottle] = is_held
             counts_as = if level.count < source.detection_limit {
               source.detection_limit / 2
             } else {
