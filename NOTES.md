@@ -13,9 +13,6 @@
 - **Which counts does the mean lie between?** A count of 0 under a detection limit of 10 is treated as
   5, so the mean can't also lie between the counts as they were posted. It lies between them as they're
   treated.
-- **Can an instrument have two counts for one time,** as for a second bottle or a lab's correction? It
-  can't. The second gets 409 even if it's high, so it raises nothing until it's sent with another time.
-  It could be kept as a sample of its own instead.
 - **Should a count with two decimal places, or over 10,000,000, be taken?** It gets 400 even if it's
   high. It could be rounded up, or capped, instead.
 - **Is 300 samples a day enough for a sonde?** One that posts every minute has used them by 05:00 UTC.
@@ -36,7 +33,8 @@
    limit treated as half that limit. A window with no valid samples has no mean.
 6. A lost instrument can be cut off at once, even if its sample is already on its way, and the others
    keep working.
-7. A sample that was accepted is never lost, changed or counted twice.
+7. A sample that was saved is never lost or changed. One that's sent twice counts once, and a second
+   bottle never replaces the first.
 8. No quota keeps a high count from raising an advisory, or lets a beach reopen on a sample that was
    taken before a valid high count.
 9. One key can store only so much, so it can't crowd out the others.
@@ -51,7 +49,7 @@
   as samples age, the advisory waits for the next clean sample.
 - A mean that went over its limit while the server was down raises an advisory, even if it has fallen
   since. The advisory is dated when it went over.
-- A sample taken at the same instant as a high one isn't a resample.
+- A sample taken at the same instant as a high one isn't a resample, whichever arrives first.
 - If the mean raised the advisory, a resample has to be newer than every sample in that mean.
 - A high count from before the window still raises an advisory when it arrives, however old it is.
 - A decision of staff stands until their next. If they decide `open` during an advisory, the decision
@@ -64,8 +62,9 @@
   beach's single-sample limit.
 - Revoking a key is final, and the samples that it posted still count. If they can't be trusted, staff
   can put the beach under advisory or close it.
-- An instrument has one sample for each `taken_at`. Sending it again gets 200, and a different one for
-  that time gets 409 `sample_differs`. An `idempotency-key` header on a sample is ignored.
+- Each different count from an instrument for one `taken_at` is a bottle, and so a sample, of its own.
+  The same count is the same bottle, and gets 200, or 409 `sample_differs` if its `read_at` differs. An
+  `idempotency-key` header on a sample is ignored.
 - A sample gets 400 if it was read before it was taken, or over five minutes in the future. Otherwise
   instruments' clocks are trusted.
 - The quotas are 1,000 beaches, 10 working instruments at a beach, and 300 samples from an instrument

@@ -23,6 +23,8 @@ It listens on `HOST` and `PORT` (127.0.0.1 and 8080), and keeps its data in the 
     curl $api/samples --oauth2-bearer $key --json "{\"count\": 240, \"taken_at\": \"$now\", \"read_at\": \"$now\"}"
     curl $api/beaches/cove
 
+Data from a build that kept one sample for each instrument and time is upgraded at the first start. That build can't open it afterward, so take a backup first.
+
 ## Routes
 
 | Who | Route | What it does |
@@ -49,10 +51,10 @@ An instrument is told:
 
 | Status | When |
 |-|-|
-| 201 | The sample is saved |
-| 200 | It was saved before |
+| 201 | The sample is saved. A different count for the same `taken_at` is a second bottle, and a sample of its own |
+| 200 | The same count, `taken_at` and `read_at` were saved before |
 | 202 | It's a valid count over the single-sample limit, the samples already have its beach under advisory, and there's no room for it. It isn't listed or in the mean, but only a sample taken after it can lift the advisory, as the beach's `resample_after` shows. The reply's `not_saved` is `too_many_samples`, `too_old` or `full` |
-| 409 | It's any other sample past a quota (`too_many_samples` or `too_old`), or it differs from the one that's saved (`sample_differs`). Nothing changes |
+| 409 | It's any other sample past a quota (`too_many_samples` or `too_old`), or the same count and `taken_at` were saved with another `read_at` (`sample_differs`). Nothing changes |
 | 507 | The server is full. Nothing changes, so send it again |
 
 ## What's proved
@@ -78,10 +80,11 @@ Of every route and job (src/rules.stet), and checked again at each save:
 - An instrument changes only by being revoked, and that's final.
 
 Of every route and job, but not fully checked at a save:
+- No two saved samples have the same instrument, time taken and count.
 - Apart from a decision of staff, an advisory is raised only by a valid sample that's over the limit, or by a mean that was truly over its own at the advisory's date. A resample then has to be taken after every sample in that mean.
 - Whenever a beach gets a valid sample, or its window or advisory changes, its saved mean is the true one of all the valid samples that it has from the last thirty days. None is missed, counted twice or taken from another beach. If that mean is over the limit, the beach is under advisory.
 
-The proofs trust the store's library, and the server's clock. The last two are for data that this program wrote, starting from an empty store. They stop at what's saved, so they don't say that a request is accepted, that the job runs, or what a reply shows.
+The proofs trust the store's library, and the server's clock. The last three are for data that this program wrote, starting from an empty store. They stop at what's saved, so they don't say that a request is accepted, that the job runs, or what a reply shows.
 
 ## What's checked as it runs
 
@@ -96,6 +99,6 @@ A revoked instrument never saves a sample. The key's library refuses it first, w
 - That one key can't flood the memory with old or repeated samples, and that a full server still raises advisories and moves `resample_after`. `slow/run.sh` checks the second, and the gate doesn't run it.
 - That a revoked key gets 401 and the others work, after a crash or a disk fault too, and when a sample is already on its way.
 - That keys and passwords aren't saved or logged, and that outsiders can't tell when a key is made.
-- That a sample which is sent twice counts once, and that an accepted one survives crashes and disk faults.
+- That a repeat gets 200, that a second bottle is accepted, and that a saved sample survives crashes and disk faults.
 - What the JSON and the page say, and the events that they're refreshed by.
 - That the page's script follows those events, fetches anyway if they stop, warns when it can't, and recovers. test/public_page.sh runs it in Node.js against the built server, with a stand-in for the page's elements, and is skipped if there's no `nodejs`. It hasn't been run in a browser.

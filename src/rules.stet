@@ -13,7 +13,7 @@ pub fn keeps_samples(before: State, after: State) -> Bool {
 pub fn samples_come_from_working_instruments(before: State, after: State) -> Bool {
   after.samples.all_changes(before.samples, (key, _, new_sample) => {
     sample = new_sample else return true
-    (beach_id, taken_at, instrument_id) = key
+    (beach_id, taken_at, instrument_id, _) = key
     instrument = before.instruments.get(instrument_id) else return false
     instrument.revoked_at is none
       and beach_id == instrument.beach
@@ -180,6 +180,17 @@ spec fn leaves_water_alone(before: State, after: State, id: Str, beach: Beach) -
         was_held_too_long(sample, beach.standard)
       }
     }
+}
+
+// So a sample that's sent twice counts once.
+pub spec fn has_each_bottle_once(state: State) -> Bool {
+  every key: SampleKey {
+    every bottle: Int {
+      if bottle != key.3 and state.samples.row(key) is some(sample) {
+        state.samples.row((key.0, key.1, key.2, bottle))?.count != sample.count
+      }
+    }
+  }
 }
 
 // What those proofs need to know of the rows that a change doesn't touch.

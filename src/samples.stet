@@ -107,12 +107,13 @@ fn receive(
   reply = view(instrument_id, sample, beach.standard)
 
   // An instrument that missed a reply sends its sample again, and that mustn't count twice.
-  key = (instrument.beach, taken_at, instrument_id)
-  if state.samples.get(key) is some(saved) {
+  sampling = (instrument.beach, taken_at, instrument_id)
+  if state.find_bottle(sampling, count) is some(saved) {
     if saved != sample { fail error.conflict(code: "sample_differs") }
     return http.json_of(200, reply)
   }
 
+  key = (instrument.beach, taken_at, instrument_id, state.samples.count_under(sampling))
   match take_in(edit state, edit tx, key, sample, is_full) {
     none => Created(reply).respond()
     some(refusal) => Accepted(NotSaved { not_saved: refusal }).respond()
@@ -127,7 +128,7 @@ table Refusal      | status: u16 {
 }
 
 fn find_refusal(state: State, key: SampleKey, now: Moment, is_full: Bool) -> Refusal? {
-  (_, taken_at, instrument_id) = key
+  (_, taken_at, instrument_id, _) = key
   if taken_at < now - max_age { return :too_old }
 
   day = (instrument_id, time.date(taken_at))

@@ -5,7 +5,7 @@ import server/scenarios {
   wait,
 }
 import ./scenes { Sonde, add_beach, add_sonde, now, published, with_cove }
-import ./standard { Count }
+import ./standard { Count, Tenths }
 
 with scenarios
 
@@ -83,7 +83,7 @@ test "a sample that's sent again counts once, and can't be changed" {
     taken_at = now() - 2h
     expect sonde.post(500, taken_at).status() == 201
     expect sonde.post(500, taken_at).status() == 200
-    expect sonde.post(5, taken_at).status() == 409
+    expect sonde.post(500, taken_at, held: 90m).status() == 409
     expect published("cove", "samples_in_mean") == "1"
   })
 }
@@ -126,6 +126,31 @@ test "a clean bottle isn't a resample of the high one beside it, whichever arriv
     expect published("cove", "geometric_mean") == "13.2"
     expect published("cove", "samples_in_mean") == "11"
     expect published("cove", "status") == `"advisory"`
+  })
+}
+
+test "bottles that are each sent twice at the same time count once each" {
+  with_cove((_, sonde) => {
+    taken_at = now() - 2h
+    statuses = simulate(
+      only: [],
+      () => tasks.map_index(4, i => sonde.post(if i < 2 { 20 } else { 900 }, taken_at).status()),
+    )
+    expect statuses[..2].sorted() == [200, 201] and statuses[2..].sorted() == [200, 201]
+    expect published("cove", "geometric_mean") == "134.2"
+    expect published("cove", "samples_in_mean") == "2"
+  })
+}
+
+test "each bottle counts toward the day's quota" {
+  with_cove((_, sonde) => {
+    taken_at = now() - 2h
+    for tenths in 0..300 {
+      expect sonde.post(Tenths.units(tenths), taken_at).status() == 201
+    }
+
+    expect sonde.post(30, taken_at).text_at("error") == "too_many_samples"
+    expect sonde.post(29.9, taken_at).status() == 200
   })
 }
 

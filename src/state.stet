@@ -6,7 +6,7 @@ import server/saved_state { Tx }
 import server/store
 import ./advisory { Water }
 import ./rules
-import ./standard { Standard }
+import ./standard { Count, Standard }
 import ./status { Decision, Status, status_of }
 import ./window { DetectionLimit, Sample, first_rise, in_window, window_length }
 
@@ -70,7 +70,13 @@ InstrumentIndexes is store.Indexes<Text, Instrument> {
 }
 
 // A sample's beach, when it was taken, and its instrument.
-pub type SampleKey = (Text, Moment, Text)
+pub type Sampling = (Text, Moment, Text)
+
+// A Sampling, and which of its bottles this is. They're numbered from 0 as they arrive.
+pub type SampleKey = (Text, Moment, Text, Int)
+
+// Version 1 of the keys had room for only one bottle.
+fn first_bottle(sampling: Sampling) -> SampleKey? { (sampling.0, sampling.1, sampling.2, 0) }
 
 pub data SampleIndexes { instrument_day: store.Index<(Text, time.Date)> }
 
@@ -90,7 +96,7 @@ pub type State {
   versions: store.Table<Text, Int> = store.Table(),
 }
 
-pub State is store.Tables
+pub State is store.Tables { samples as store.key_version(2, by: first_bottle) }
 
 pub const database = saved_state.Database<State>.new()
 
@@ -105,6 +111,15 @@ pub spec fn State.has_samples_by_time(self) -> Bool {
   every key: SampleKey {
     if @samples.row(key) is some(sample) { sample.taken_at == key.1 }
   }
+}
+
+// Bottles that were filled together are told apart by their counts.
+pub fn State.find_bottle(self, sampling: Sampling, count: Count) -> Sample? {
+  claim (result is not none) == any bottle: Int {
+    @samples.row((sampling.0, sampling.1, sampling.2, bottle))?.count == count
+  }
+
+  @samples.all().under(sampling).values().first_where(it => it.count == count)
 }
 
 // The beach's samples from the last thirty days, whether or not they're valid.
@@ -249,6 +264,7 @@ pub State is saved_state.Stored {
 
     // Only tests may skip the proof (package.stet).
     if not tx.skips_proof {
+      proved require if rules.has_each_bottle_once(before) { rules.has_each_bottle_once(after) }
       proved require if rules.is_consistent(before) { rules.is_consistent(after) }
       proved require if rules.is_consistent(before) { rules.means_are_true(before, after, tx.now) }
       proved require if rules.is_consistent(before) {
@@ -258,4 +274,6 @@ pub State is saved_state.Stored {
   }
 }
 
-pub proof fn new_state_is_consistent() { claim rules.is_consistent(State {}) }
+pub proof fn new_state_is_consistent() {
+  claim rules.is_consistent(State {}) and rules.has_each_bottle_once(State {})
+}

@@ -9,7 +9,7 @@ const evening = noon + 6h
 
 fn add_sample(edit state: State, beach: Str, count: Count, taken_at: Moment, held: Duration = 1h) {
   sample = Sample { taken_at, read_at: taken_at + held, count, detection_limit: 10 }
-  state.samples.put((beach, taken_at, "{beach} sonde"), sample)
+  state.samples.put((beach, taken_at, "{beach} sonde", 0), sample)
 }
 
 fn add_instrument(edit state: State, id: Str, beach: Str, revoked_at: Moment? = none) {
@@ -98,7 +98,7 @@ fn lift_cove_with(
 test "a sample is never changed or removed" {
   expect post("cove", 5, noon + 1h).is_allowed()
   expect post("cove", 5, noon).breaks(rules.keeps_samples)
-  expect change(state => state.samples.remove(("cove", noon, "cove sonde")))
+  expect change(state => state.samples.remove(("cove", noon, "cove sonde", 0)))
     .breaks(rules.keeps_samples)
 }
 
@@ -108,13 +108,13 @@ fn save_under(key: SampleKey, detection_limit: DetectionLimit = 10) -> Change {
 }
 
 test "a sample is saved under its time and the beach of an instrument that isn't revoked" {
-  expect save_under(("dunes", noon, "dunes sonde")).is_allowed()
+  expect save_under(("dunes", noon, "dunes sonde", 0)).is_allowed()
   for bad in [
-    save_under(("cove", noon, "lost")),
-    save_under(("cove", noon, "unknown")),
-    save_under(("cove", noon, "dunes sonde")),
-    save_under(("dunes", noon + 1us, "dunes sonde")),
-    save_under(("dunes", noon, "dunes sonde"), detection_limit: 1),
+    save_under(("cove", noon, "lost", 0)),
+    save_under(("cove", noon, "unknown", 0)),
+    save_under(("cove", noon, "dunes sonde", 0)),
+    save_under(("dunes", noon + 1us, "dunes sonde", 0)),
+    save_under(("dunes", noon, "dunes sonde", 0), detection_limit: 1),
   ] {
     expect bad.breaks(rules.samples_come_from_working_instruments)
   }
