@@ -57,11 +57,36 @@ test "a sample with an impossible count or times is refused" {
     expect sonde.post(500, now() + 9_000h).status() == 400
 
     times = `"taken_at":"2027-03-01T06:00:00Z","read_at":"2027-03-01T07:00:00Z"`
-    for count in ["-1", "10000001", "null"] {
+    for count in ["-1", "-0.01", "10000001", "10000000.01", "null"] {
       expect sonde.client.post("/samples", "\{\"count\":{count},{times}}").status() == 400
     }
 
     expect staff.get("/beaches/cove/samples").int_at("samples.size") == 0
+  })
+}
+
+test "a count with more decimal places is kept rounded up, and is a repeat if it's kept the same" {
+  with_cove((_, sonde) => {
+    taken_at = now() - 1h
+    reply = sonde.post_text("104.01", taken_at)
+    expect reply.status() == 201 and reply.json_at("count") == "104.1"
+    expect published("cove", "advisory.cause") == `"single_sample"`
+
+    for count in ["104.01", "104.1"] { expect sonde.post_text(count, taken_at).status() == 200 }
+  })
+}
+
+test "a count below the detection limit is rounded down, and the mean uses what's kept" {
+  with_cove((staff, sonde) => {
+    low = sonde.post_text("9.96", now() - 1h)
+    expect low.status() == 201 and low.json_at("count") == "9.9"
+    expect low.json_at("is_below_detection") == "true"
+    expect published("cove", "geometric_mean") == "5.0"
+
+    add_beach(staff, "dunes")
+    third = add_sonde(staff, "dunes").post_text("33.333333333333336", now() - 1h)
+    expect third.status() == 201 and third.json_at("count") == "33.4"
+    expect published("dunes", "geometric_mean") == "33.4"
   })
 }
 

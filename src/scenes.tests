@@ -42,6 +42,12 @@ pub fn Sonde.post(self, count: Count, taken_at: Moment, held: Duration = 1h) -> 
   @client.post("/samples", body.finish())
 }
 
+// Posts a count as it's written in JSON, which is read when it's taken.
+pub fn Sonde.post_text(self, count: Str, taken_at: Moment) -> Reply {
+  body = json.object().raw("count", count).put("taken_at", taken_at).put("read_at", taken_at)
+  @client.post("/samples", body.finish())
+}
+
 // One field of what the public is told about a beach, as JSON.
 pub fn published(beach: Str, field: Str) -> Text {
   anonymous().get("/beaches/{beach}").json_at(field)
