@@ -90,6 +90,54 @@ test "a count below the detection limit is rounded down, and the mean uses what'
   })
 }
 
+// How far a count is past a whole number of tenths. A float can't hold the longer ones.
+type Places = Int where 0 <= it <= 400
+type Excess = nothing | barely(Places) | nearly_a_tenth(Places)
+type Spelling = plain | quoted | negative_exponent | positive_exponent
+
+fn spell(tenths: Int, excess: Excess, spelling: Spelling) -> Text {
+  rest = match excess {
+    :nothing => "0"
+    :barely(places) => "0".repeat(places) + "1"
+    :nearly_a_tenth(places) => "9".repeat(places + 1)
+  }
+
+  plain = "{tenths / 10}.{tenths % 10}{rest}"
+  match spelling {
+    :plain => plain
+    :quoted => json.quote(plain)
+    :negative_exponent => "{tenths}.{rest}e-1"
+    :positive_exponent => "0.{tenths.zero_pad(9)}{rest}E+8"
+  }
+}
+
+test "a count is on the same side of every limit as it was posted, however it's written" (
+  excess: Excess,
+  spelling: Spelling,
+) {
+  set_time_limit(120s)
+  with_cove((_, sonde) => {
+    // These keep the mean from raising an advisory first.
+    for hours in 2..6 { _ = sonde.post(0, now() - 1h * hours) }
+
+    taken_at = now() - 1h
+    for i, tenths in [0, 99, 100, 1_039, 1_040, 24_195, 99_999_999, 100_000_000] {
+      ceiling = if excess is :nothing { tenths } else { tenths + 1 }
+      reply = sonde.post_text(spell(tenths, excess, spelling), taken_at + 1m * i)
+      if ceiling > 100_000_000 {
+        expect reply.status() == 400
+        continue
+      }
+
+      expect reply.status() == 201
+      expect reply.json_at("count")
+        == Tenths.units(if tenths < 100 { tenths } else { ceiling }).text()
+      expect reply.json_at("is_below_detection") == "{tenths < 100}"
+      expect (published("cove", "advisory") != "null") == (ceiling > 1_040)
+    }
+  })
+}
+
 test "a high count from a clock that's five minutes fast holds its beach no longer than that" {
   with_cove((_, sonde) => {
     expect sonde.post(105, now() + 5m + 1s, held: 0s).status() == 400
