@@ -13,8 +13,6 @@
 - **Which counts does the mean lie between?** A count of 0 under a detection limit of 10 is treated as
   5, so the mean can't also lie between the counts as they were posted. It lies between them as they're
   treated.
-- **Should a count with two decimal places, or over 10,000,000, be taken?** It gets 400 even if it's
-  high. It could be rounded up, or capped, instead.
 - **Is 300 samples a day enough for a sonde?** One that posts every minute has used them by 05:00 UTC.
   Until midnight it can raise an advisory by a high count, but can't add to the mean or lift one.
 - **Who can remove an admin?** Nobody, even another admin, so one who leaves keeps their access. Letting
@@ -39,10 +37,13 @@
    taken before a valid high count.
 9. One key can store only so much, so it can't crowd out the others.
 10. Neither a sample nor time undoes a decision of staff.
+11. Rounding never moves a count across the single-sample limit or the detection limit.
 
 ## Other rules
 - A count or a mean that equals its limit doesn't exceed it, and a sample that's read exactly at its
   holding time is valid.
+- A count under 0 or over 10,000,000, however slightly, gets 400, even if it's high. So does one whose
+  exponent has over 15 digits. A count may be in quotes.
 - The window is the last 720 hours, by when each sample was taken. One valid sample is enough for a
   mean.
 - A low count doesn't lift an advisory while the mean is still over its limit. If the mean then falls

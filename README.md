@@ -45,7 +45,7 @@ Data from a build that kept one sample for each instrument and time is upgraded 
 | | `PUT /password`, `POST /logout` | The first takes `password` and `new_password`, and returns a new `token` |
 | An admin | `POST /staff`, `GET /staff`, `DELETE /staff/:id` | Adds an account by `name` and `password`, lists them, or removes one that isn't an admin's |
 
-Counts are per 100 mL, with at most one decimal place, and times are RFC 3339.
+Counts are per 100 mL, and times are RFC 3339. A count is kept rounded up to a tenth, or rounded down if it's below its instrument's detection limit. Replies, means and the test for a repeat all use it as it's kept. A beach's limits have one decimal place at most.
 
 An instrument is told:
 
@@ -60,6 +60,7 @@ An instrument is told:
 ## What's proved
 
 Of the calculations, for any samples:
+- Given the tenths on either side of a count, rounding never moves it across its detection limit, or across a single-sample limit that's no lower than that. Finding those tenths from the request is only tested, and so is refusing an instrument whose detection limit is over its beach's limit.
 - A sample that was held too long is left out of the mean, and its arrival changes nothing about the beach.
 - The mean is the true geometric mean of the last thirty days, rounded up to a tenth, with a count below the detection limit treated as half that limit. It lies between the smallest and the largest of those counts. There's no mean just when the window has no valid sample.
 - After a valid sample, an advisory stands just when that sample is over its limit, or the mean is over its own, or one stood before and this sample isn't a resample. A resample has to be in the window, and taken after the sample that raised the advisory and every other valid one that was over the limit. If the mean raised it, that's after every sample in that mean.
@@ -92,7 +93,7 @@ A revoked instrument never saves a sample. The key's library refuses it first, w
 
 ## What's only tested
 
-- That a good sample is accepted and saved as it was posted, that impossible times are refused, and that a clean resample does lift an advisory on the server. Generated samples, decisions, waits and power cuts are compared with a plain version of the rules, in src/model.tests.
+- That a good sample is accepted and saved as it was posted, apart from rounding, that impossible times are refused, and that a clean resample does lift an advisory on the server. Generated samples, decisions, waits and power cuts are compared with a plain version of the rules, in src/model.tests.
 - That the job moves each window when it's due, and after a restart.
 - That a mean which went over its limit while the server was down, or the job was late, is found. That search uses floats, and passes over a mean that was over by less than a millionth.
 - Who may call each route, and the other quotas.

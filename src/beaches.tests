@@ -31,6 +31,8 @@ test "only staff add a beach, and it needs a usable id, name and limits" {
       `{"id":"North Cove","name":"Cove"}`,
       `{"id":"cove","name":" "}`,
       `{"id":"cove","name":"Cove","standard":{"mean_limit":0}}`,
+      `{"id":"cove","name":"Cove","standard":{"mean_limit":35.01}}`,
+      `{"id":"cove","name":"Cove","standard":{"single_sample_limit":104.01}}`,
       `{"id":"cove","name":"Cove","standard":{"holding_minutes":0}}`,
     ] {
       expect staff.post("/beaches", body).status() == 400

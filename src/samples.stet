@@ -9,6 +9,7 @@ import server/rules
 import server/saved_state { Tx }
 import server/verbs { Verbs }
 import ./advisory { Water }
+import ./posted_count { PostedCount }
 import ./quota { max_age, max_clock_skew, max_per_instrument_day }
 import ./standard { Count, Standard }
 import ./state { database, Beach, SampleKey, State }
@@ -60,7 +61,7 @@ fn view(instrument: Str, sample: Sample, standard: Standard) -> SampleView {
   }
 }
 
-data NewSample is Json { count: Count, taken_at: Moment, read_at: Moment }
+data NewSample is Json { count: PostedCount, taken_at: Moment, read_at: Moment }
 
 fn add(caller: SignedIn<Text>, request: Request, new: NewSample) -> Response {
   if new.read_at < new.taken_at { fail error.bad_request("read_at can't be before taken_at") }
@@ -94,7 +95,7 @@ fn receive(
   new: NewSample,
   is_full: Bool = false,
 ) -> Response {
-  NewSample { count, taken_at, read_at } = new
+  NewSample { taken_at, read_at, .. } = new
   if read_at > tx.now + max_clock_skew { fail error.bad_request("read_at is in the future") }
 
   instrument_id =
@@ -103,6 +104,7 @@ fn receive(
   if instrument.revoked_at is not none { panic("a revoked instrument has no key") }
 
   beach = state.beaches.get(instrument.beach) else panic("each instrument has a beach")
+  count = new.count.round(instrument.detection_limit)
   sample = Sample { taken_at, read_at, count, detection_limit: instrument.detection_limit }
   reply = view(instrument_id, sample, beach.standard)
 

@@ -3,7 +3,7 @@ import json { Json }
 
 pub type Tenths = Decimal(1)
 
-// Bacteria in 100 mL of water. Labs report a most probable number to one decimal place.
+// Bacteria in 100 mL of water. It's kept to one decimal place, as labs report it.
 pub type Count = Tenths where 0 <= it <= 10_000_000
 
 pub type Limit = Tenths where 1 <= it <= 10_000_000
