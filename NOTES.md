@@ -1,24 +1,7 @@
 # Notes
 
 ## Open questions
-- **What closes a beach?** The spec names three states, but gives limits only for an advisory. So
-  samples only raise and lift advisories, and only staff close a beach. The public sees the stricter
-  of the two. "The sample that closed it" is read as the one that raised the advisory.
-- **What are the limits?** The spec gives no numbers. Staff set them for each beach, and the defaults
-  are the usual ones for enterococci in sea water: 104 for one sample, 35 for the mean, and a holding
-  time of 8 hours.
-- **Should a high count that arrives late raise an advisory,** if a clean sample that was taken after
-  it is already in? The spec makes no exception, so it does, and it takes one more clean sample to
-  lift it.
-- **Which counts does the mean lie between?** A count of 0 under a detection limit of 10 is treated as
-  5, so the mean can't also lie between the counts as they were posted. It lies between them as they're
-  treated.
-- **Is 300 samples a day enough for a sonde?** One that posts every minute has used them by 05:00 UTC.
-  Until midnight it can raise an advisory by a high count, but can't add to the mean or lift one.
-- **Who can remove an admin?** Nobody, even another admin, so one who leaves keeps their access. Letting
-  admins remove each other would let one stolen session lock the rest out.
-- **Should removing someone revoke the keys that they made?** It doesn't, since the instruments would
-  stop. They saw those keys, so could still post samples, and nothing lists which keys they made.
+None.
 
 ## What must always hold
 1. A beach is under advisory once a valid sample exceeds the single-sample limit, or the geometric mean
@@ -27,8 +10,8 @@
 3. A beach is never reopened by a sample taken before the one that closed it.
 4. A sample read more than its holding time after it was taken never counts toward a mean or a change
    of state.
-5. A mean lies between its window's smallest and largest valid count, with a count below the detection
-   limit treated as half that limit. A window with no valid samples has no mean.
+5. A mean lies between its window's smallest and largest valid count as they're treated, which for a
+   count below the detection limit is as half that limit. A window with no valid samples has no mean.
 6. A lost instrument can be cut off at once, even if its sample is already on its way, and the others
    keep working.
 7. A sample that was saved is never lost or changed. One that's sent twice counts once, and a second
@@ -40,6 +23,10 @@
 11. Rounding never moves a count across the single-sample limit or the detection limit.
 
 ## Other rules
+- Only staff close a beach. Samples only raise and lift advisories, and the public sees the stricter of
+  the two. So "the sample that closed it" is the one that raised the advisory.
+- Staff set each beach's limits. The defaults are 104 for one sample, 35 for the mean, and a holding
+  time of 8 hours.
 - A count or a mean that equals its limit doesn't exceed it, and a sample that's read exactly at its
   holding time is valid.
 - A count under 0 or over 10,000,000, however slightly, gets 400, even if it's high. So does one whose
@@ -52,7 +39,8 @@
   since. The advisory is dated when it went over.
 - A sample taken at the same instant as a high one isn't a resample, whichever arrives first.
 - If the mean raised the advisory, a resample has to be newer than every sample in that mean.
-- A high count from before the window still raises an advisory when it arrives, however old it is.
+- A high count that arrives late raises an advisory, however old it is, and even if a clean sample that
+  was taken after it is already in. It takes one more clean sample to lift it.
 - A decision of staff stands until their next. If they decide `open` during an advisory, the decision
   is saved, and the beach opens when the advisory is lifted.
 - A beach with no samples is open, and the page says that it has none. The page's times are in UTC.
@@ -61,6 +49,8 @@
 - A beach's name and limits can't be edited.
 - An instrument belongs to one beach. Its detection limit is a whole number, and can't be over that
   beach's single-sample limit.
+- Nobody can remove an admin, not even another admin.
+- A key keeps working after the account that made it is removed.
 - Revoking a key is final, and the samples that it posted still count. If they can't be trusted, staff
   can put the beach under advisory or close it.
 - Each different count from an instrument for one `taken_at` is a bottle, and so a sample, of its own.

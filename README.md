@@ -2,7 +2,7 @@
 
 An HTTP service that turns bacteria counts into swimming advisories. Sondes and samplers post counts, each with its own key. A sample over the single-sample limit, or a 30-day geometric mean over the long-term limit, raises an advisory, and only a clean resample lifts it. County staff can also close a beach, or put it under advisory themselves. The public's page, at `/`, updates as samples arrive.
 
-NOTES.md has the rules, and the questions that the spec leaves open.
+NOTES.md has the rules.
 
 ## Running it
 
@@ -22,6 +22,8 @@ It listens on `HOST` and `PORT` (127.0.0.1 and 8080), and keeps its data in the 
     now=$(date -u +%FT%TZ)
     curl $api/samples --oauth2-bearer $key --json "{\"count\": 240, \"taken_at\": \"$now\", \"read_at\": \"$now\"}"
     curl $api/beaches/cove
+
+When someone leaves, an admin should remove their account and replace the instrument keys that they made, since those keep working and they have seen them. Add a new instrument for each, put its key in the sonde or sampler, and revoke the old one. Nothing lists who made a key, so if in doubt, replace it. An admin's own account can't be removed.
 
 Data from a build that kept one sample for each instrument and time is upgraded at the first start. That build can't open it afterward, so take a backup first.
 
