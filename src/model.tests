@@ -167,6 +167,9 @@ fn compare_with_model(actions: [Action]) {
     // Whether each saved bottle was held too long, by its instrument, hour and count.
     var saved = Map<(Int, Int, Int), Bool>()
 
+    // This lags behind the model until the job has run. A high count that gets in first is saved.
+    var has_published_advisory = false
+
     for action in actions {
       match action {
         :post(source, level, _) | :post_held(source, level) => {
@@ -183,7 +186,7 @@ fn compare_with_model(actions: [Action]) {
             expect reply.status() == if was_held == is_held { 200 } else { 409 }
           } else if is_past_quota and not is_high {
             expect reply.status() == 409
-          } else if is_past_quota and model.cause != "" {
+          } else if is_past_quota and has_published_advisory {
             expect reply.status() == 202
             model.warn(hour)
           } else {
@@ -226,6 +229,7 @@ fn compare_with_model(actions: [Action]) {
 
       wait(3s)
       model.expect_published(start_time)
+      has_published_advisory = model.cause != ""
     }
   })
 }
