@@ -1,7 +1,9 @@
 # Notes
 
 ## Open questions
-None.
+- **Should a high count use a full disk's reserve to move `resample_after`?** It does, or an earlier
+  sample could reopen the beach once there's room. But each one takes a little of the reserve, so while
+  the disk is full, a stolen key could use it all, and other beaches' high counts would then get 507.
 
 ## What must always hold
 1. A beach is under advisory once a valid sample exceeds the single-sample limit, or the geometric mean
