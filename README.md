@@ -68,7 +68,7 @@ Of the calculations, for any samples:
 - After a valid sample, an advisory stands just when that sample is over its limit, or the mean is over its own, or one stood before and this sample isn't a resample. A resample has to be in the window, and taken after the sample that raised the advisory and every other valid one that was over the limit. If the mean raised it, that's after every sample in that mean.
 - As the window moves, a high mean raises an advisory, and nothing lifts one.
 - With no new sample, a window stays right until its oldest sample is thirty days old, and it's due to move within a millisecond of then.
-- No quota leaves a beach open after a new, valid sample that's over the limit. Whether or not it's saved, a resample then has to be taken after it.
+- No quota leaves a beach open after a new, valid sample that's over the limit. Whether or not it's saved, a resample then has to be taken after it. That the route hands each new sample to this calculation is only tested.
 - A sample that isn't saved has no other effect on its beach's mean or advisory, and none unless it's valid and over the limit.
 - A beach's status is closed just when staff closed it, and open just when neither they nor the samples say otherwise.
 
@@ -76,7 +76,7 @@ Of every route and job (src/rules.stet), and checked again at each save:
 - A saved sample is never changed or removed. It's saved under the time that it was taken, at its instrument's beach, and with that instrument's detection limit.
 - Saving a sample that was held too long leaves its beach as it was.
 - Saving a valid sample that's over the limit, or a mean that's over its own, leaves the beach under advisory.
-- That advisory is lifted only by saving a valid sample from the same beach that's within the single-sample limit, and only if the mean is then within its own. The sample has to be taken after the beach's `resample_after`, which never goes back, and is no earlier than any valid high sample.
+- That advisory is lifted only by saving a valid sample from the same beach that's within the single-sample limit, and only if the mean is then within its own. The sample has to be taken after the beach's `resample_after`, which never goes back, and is no earlier than any valid high sample that's saved.
 - A decision of staff is only replaced by another, and never in a change that saves a sample at that beach or moves its window. Only an open beach is removed.
 - A sample is saved only if it's within its instrument's quota of days and of samples a day, or is a high one that raises an advisory.
 - A beach's name and limits never change, and one that has had an instrument is never removed.
@@ -103,5 +103,6 @@ A revoked instrument never saves a sample. The key's library refuses it first, w
 - That a revoked key gets 401 and the others work, after a crash or a disk fault too, and when a sample is already on its way.
 - That keys and passwords aren't saved or logged, and that outsiders can't tell when a key is made.
 - That a repeat gets 200, that a second bottle is accepted, and that a saved sample survives crashes and disk faults.
+- That data from the earlier build opens with the same samples and advisories. `stet check` compares the types, and the data itself was only tried by hand.
 - What the JSON and the page say, and the events that they're refreshed by.
 - That the page's script follows those events, fetches anyway if they stop, warns when it can't, and recovers. test/public_page.sh runs it in Node.js against the built server, with a stand-in for the page's elements, and is skipped if there's no `nodejs`. It hasn't been run in a browser.
