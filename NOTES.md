@@ -1,9 +1,7 @@
 # Notes
 
 ## Open questions
-- **Should a high count use a full disk's reserve to move `resample_after`?** It does, or an earlier
-  sample could reopen the beach once there's room. But each one takes a little of the reserve, so while
-  the disk is full, a stolen key could use it all, and other beaches' high counts would then get 507.
+None.
 
 ## What must always hold
 1. A beach is under advisory once a valid sample exceeds the single-sample limit, or the geometric mean
@@ -12,17 +10,24 @@
 3. A beach is never reopened by a sample taken before the one that closed it.
 4. A sample read more than its holding time after it was taken never counts toward a mean or a change
    of state.
-5. A mean lies between its window's smallest and largest valid count as they're treated, which for a
-   count below the detection limit is as half that limit. A window with no valid samples has no mean.
+5. A mean takes in its window's valid samples that aren't void, and with none there's no mean. It lies
+   between their smallest and largest count as they're treated, which for a count below the detection
+   limit is as half that limit.
 6. A lost instrument can be cut off at once, even if its sample is already on its way, and the others
    keep working.
-7. A sample that was saved is never lost or changed. One that's sent twice counts once, and a second
-   bottle never replaces the first.
+7. A sample that was saved is never lost, and neither its id nor what was posted ever changes. One
+   that's sent twice counts once, and a second bottle never replaces the first.
 8. No quota keeps a high count from raising an advisory, or lets a beach reopen on a sample that was
    taken before a valid high count.
 9. One key can store only so much, so it can't crowd out the others.
-10. Neither a sample nor time undoes a decision of staff.
+10. No sample, voiding or passage of time undoes a decision of staff.
 11. Rounding never moves a count across the single-sample limit or the detection limit.
+12. A void sample never counts again, toward a mean or a change of state, and no beach stays open on a
+    resample that's void.
+13. Voiding never lifts an advisory, or moves `resample_after` back.
+14. Voiding is final, and erases nothing. The sample, and who voided it, when and why, are kept for good.
+15. A call voids all of its samples or none.
+16. Only staff see who voided a sample, when and why.
 
 ## Other rules
 - Only staff close a beach. Samples only raise and lift advisories, and the public sees the stricter of
@@ -53,11 +58,18 @@
   beach's single-sample limit.
 - Nobody can remove an admin, not even another admin.
 - A key keeps working after the account that made it is removed.
-- Revoking a key is final, and the samples that it posted still count. If they can't be trusted, staff
-  can put the beach under advisory or close it.
+- Revoking a key is final, and the samples that it posted still count until staff void them.
+- After a call that voids anything, the beach is judged once, on what's left. A standing advisory stays
+  as it is. Otherwise a mean that's now over its limit raises one, and past days' means aren't
+  reconsidered. Otherwise, if its last advisory was lifted, it needs a valid sample that isn't void, of
+  any age, taken after `resample_after`. With none, it gets an advisory whose cause is `resample_voided`.
+- A mean that had gone over its limit before a voiding raises its advisory, even if the server hadn't yet
+  noticed.
+- A void sample still uses its day's quota. A high count that wasn't saved has no id, and can't be voided.
 - Each different count from an instrument for one `taken_at` is a bottle, and so a sample, of its own.
-  The same count is the same bottle, and gets 200, or 409 `sample_differs` if its `read_at` differs. An
-  `idempotency-key` header on a sample is ignored.
+  The same count is the same bottle, and gets 200, or 409 `sample_differs` if its `read_at` differs. But
+  a new `read_at` makes a new sample if every saved one with that count is void. An `idempotency-key`
+  header on a sample is ignored.
 - A sample gets 400 if it was read before it was taken, or over five minutes in the future. Otherwise
   instruments' clocks are trusted.
 - The quotas are 1,000 beaches, 10 working instruments at a beach, and 300 samples from an instrument
@@ -68,3 +80,4 @@
   is lifted, it's saved, and raises another.
 - Samples are kept for good, in memory as well as on disk. Once either is full they get 507, apart from
   a valid high count, which is treated as one past a quota for as long as the store's reserve lasts.
+  It may use a full disk's reserve, even if it only moves `resample_after`.
