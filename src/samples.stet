@@ -11,6 +11,7 @@ import server/verbs { Verbs }
 import ./advisory { Water }
 import ./posted_count { PostedCount }
 import ./quota { max_age, max_clock_skew, max_per_instrument_day }
+import ./sample_id { SampleId }
 import ./standard { Count, Standard }
 import ./state { database, Beach, SampleKey, State }
 import ./window { Sample, was_held_too_long }
@@ -42,6 +43,7 @@ fn catch_up(edit beach: Beach, state: State, id: Str, now: Moment) {
 }
 
 data SampleView is Json {
+  id: SampleId,
   instrument: Text,
   count: Count,
   taken_at: Moment,
@@ -50,9 +52,10 @@ data SampleView is Json {
   is_below_detection: Bool,
 }
 
-fn view(instrument: Str, sample: Sample, standard: Standard) -> SampleView {
+fn view(key: SampleKey, sample: Sample, standard: Standard) -> SampleView {
   SampleView {
-    instrument,
+    id: SampleId { instrument: key.2, taken_at: key.1, bottle: key.3 },
+    instrument: key.2,
     count: sample.count,
     taken_at: sample.taken_at,
     read_at: sample.read_at,
@@ -106,18 +109,17 @@ fn receive(
   beach = state.beaches.get(instrument.beach) else panic("each instrument has a beach")
   count = new.count.round(instrument.detection_limit)
   sample = Sample { taken_at, read_at, count, detection_limit: instrument.detection_limit }
-  reply = view(instrument_id, sample, beach.standard)
 
   // An instrument that missed a reply sends its sample again, and that mustn't count twice.
   sampling = (instrument.beach, taken_at, instrument_id)
-  if state.find_bottle(sampling, count) is some(saved) {
+  if state.find_bottle(sampling, count) is some((saved_key, saved)) {
     if saved != sample { fail error.conflict(code: "sample_differs") }
-    return http.json_of(200, reply)
+    return http.json_of(200, view(saved_key, saved, beach.standard))
   }
 
   key = (instrument.beach, taken_at, instrument_id, state.samples.count_under(sampling))
   match take_in(edit state, edit tx, key, sample, is_full) {
-    none => Created(reply).respond()
+    none => Created(view(key, sample, beach.standard)).respond()
     some(refusal) => Accepted(NotSaved { not_saved: refusal }).respond()
   }
 }
@@ -211,7 +213,7 @@ fn list(_: SignedIn<Text>, request: Request, id: Str, wanted: Wanted) -> Samples
     standard = error.found(state.beaches.get(id)).standard
     newest_first = state.samples.all().under(id).reversed()
     page =
-      newest_first.page(wanted.from, wanted.limit, (key, sample) => view(key.2, sample, standard))
+      newest_first.page(wanted.from, wanted.limit, (key, sample) => view(key, sample, standard))
     Samples { samples: page.items, next: page.next }
   })
 }

@@ -189,6 +189,21 @@ test "a second bottle is a sample of its own, and each counts once, after a rest
   })
 }
 
+test "each sample has an id of its own, in every reply and after a restart" {
+  with_cove((staff, sonde) => {
+    (sampler, taken_at) = (add_sonde(staff, "cove", "sampler"), now() - 2h)
+    replies = [sonde.post(20, taken_at), sonde.post(30, taken_at), sampler.post(20, taken_at)]
+    ids = replies.map(it => it.text_at("id"))
+    expect Set.of(ids).size == 3
+
+    power_loss()
+    start([])
+    expect sonde.post(20, taken_at).text_at("id") == ids[0]
+    listed = staff.get("/beaches/cove/samples")
+    expect List.filled_by(3, i => listed.text_at("samples.{i}.id")).sorted() == ids.sorted()
+  })
+}
+
 test "a clean bottle isn't a resample of the high one beside it, whichever arrives first" {
   counts: List<Count> = each([200, 10], [10, 200])
   with_cove((_, sonde) => {

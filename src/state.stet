@@ -114,13 +114,13 @@ pub spec fn State.has_samples_by_time(self) -> Bool {
 }
 
 // Bottles that were filled together are told apart by their counts.
-pub fn State.find_bottle(self, sampling: Sampling, count: Count) -> Sample? {
+pub fn State.find_bottle(self, sampling: Sampling, count: Count) -> (SampleKey, Sample)? {
   claim (result is not none) == any key: SampleKey {
     (key.0, key.1, key.2) == sampling and @samples.row(key)?.count == count
   }
 
   rows = @samples.all().under(sampling).to_list()
-  (try rows.first_where(it => it.1.count == count)).1
+  rows.first_where(it => it.1.count == count)
 }
 
 // The beach's samples from the last thirty days, whether or not they're valid.
