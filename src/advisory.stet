@@ -1,8 +1,7 @@
 // When an advisory is raised and lifted.
 import ./standard { Standard }
 import ./window {
-  Sample, Window, has_mean_over, in_window, is_in_window, is_window_of, was_held_too_long,
-  window_at,
+  Sample, Window, has_mean_over, in_window, is_in_window, is_window_of, never_counts, window_at,
 }
 
 pub type Cause = single_sample | geometric_mean
@@ -28,15 +27,15 @@ pub fn Water.is_first_warning(self, sample: Sample, standard: Standard) -> Bool 
 
 // Takes in a sample that has just arrived. `samples` has the beach's recent ones, including it.
 pub fn Water.record(edit self, sample: Sample, samples: [Sample], standard: Standard, now: Moment) {
-  spec is_valid = not was_held_too_long(sample, standard)
+  spec is_trusted = not never_counts(sample, standard)
   spec is_high = sample.count > standard.single_sample_limit
   spec was_under_advisory = (old @advisory) is not none
   spec is_resample = is_in_window(sample, standard, now) and sample.taken_at > (old @resample_after)
 
-  claim if not is_valid { self == old self }
-  claim if is_valid { is_window_of(@window, in_window(samples, standard, now)) }
+  claim if not is_trusted { self == old self }
+  claim if is_trusted { is_window_of(@window, in_window(samples, standard, now)) }
 
-  claim if is_valid {
+  claim if is_trusted {
     (@advisory is not none)
       == (is_high
         or is_mean_high(samples, standard, now)
@@ -44,7 +43,7 @@ pub fn Water.record(edit self, sample: Sample, samples: [Sample], standard: Stan
   }
 
   // With the claim above, these keep an earlier sample from ever undoing this one.
-  claim if is_valid and (is_high or (not was_under_advisory and @advisory is not none)) {
+  claim if is_trusted and (is_high or (not was_under_advisory and @advisory is not none)) {
     @resample_after >= sample.taken_at
   }
 
@@ -68,7 +67,7 @@ pub fn Water.record(edit self, sample: Sample, samples: [Sample], standard: Stan
     or @resample_after == sample.taken_at
     or samples.any(it => is_in_window(it, standard, now) and it.taken_at == @resample_after)
 
-  if not sample.is_valid(standard) { return }
+  if not sample.is_trusted(standard) { return }
 
   @window = window_at(samples, standard, now)
   if sample.count > standard.single_sample_limit {

@@ -83,6 +83,18 @@ test "a sample that was held too long neither raises nor lifts an advisory" {
   expect shore.post(0, taken: 3, held: 9h) == :single_sample
 }
 
+test "a void sample neither raises nor lifts an advisory" {
+  var shore = clean_shore()
+  count: Count = each(0, 9_000)
+  if count == 0 { _ = shore.post(500, taken: 1) }
+
+  was = shore.water
+  taken_at = start + 2h
+  sample = Sample { taken_at, read_at: taken_at, count, detection_limit: 10, voiding: 0 }
+  shore.water.record(sample, shore.samples + [sample], Standard {}, taken_at)
+  expect shore.water == was
+}
+
 test "the mean raises an advisory when a low count leaves the window" {
   var shore = Shore {}
   _ = shore.post(10, taken: 0)

@@ -7,19 +7,28 @@ pub const window_length = 720h
 // It's a whole number, so that half of it is a Count.
 pub type DetectionLimit = Int where 1 <= it <= 10_000_000
 
-// `detection_limit` is that of the instrument that posted it.
-pub data Sample { taken_at: Moment, read_at: Moment, count: Count, detection_limit: DetectionLimit }
+pub data Sample {
+  taken_at: Moment,
+  read_at: Moment,
+  count: Count,
+  detection_limit: DetectionLimit,  // that of the instrument that posted it
+  voiding: Int? = none,  // If staff have voided it, this is the key of the row that says why.
+}
 
-// The valid samples of the last thirty days. `mean` is rounded up to a tenth, and `oldest` and
-// `newest` are when the first and the last of them were taken.
+// The valid samples of the last thirty days that aren't void. `mean` is rounded up to a tenth, and
+// `oldest` and `newest` are when the first and the last of them were taken.
 pub data Window { size: Size, mean: Count, oldest: Moment, newest: Moment }
 
 pub spec fn was_held_too_long(sample: Sample, standard: Standard) -> Bool {
   sample.read_at.micros() - sample.taken_at.micros() > standard.holding_minutes * 60_000_000
 }
 
+pub spec fn never_counts(sample: Sample, standard: Standard) -> Bool {
+  was_held_too_long(sample, standard) or sample.voiding is not none
+}
+
 pub spec fn is_in_window(sample: Sample, standard: Standard, now: Moment) -> Bool {
-  not was_held_too_long(sample, standard)
+  not never_counts(sample, standard)
     and now.micros() - sample.taken_at.micros() < 30 * 24 * 3_600_000_000
 }
 
@@ -77,6 +86,14 @@ pub fn Sample.is_valid(self, standard: Standard) -> Bool {
   @read_at - @taken_at <= 1m * standard.holding_minutes
 }
 
+pub fn Sample.is_void(self) -> Bool { @voiding is not none }
+
+pub fn Sample.is_trusted(self, standard: Standard) -> Bool {
+  claim result == not never_counts(self, standard)
+
+  @is_valid(standard) and not @is_void()
+}
+
 pub fn Sample.is_high(self, standard: Standard) -> Bool {
   @is_valid(standard) and @count > standard.single_sample_limit
 }
@@ -84,7 +101,7 @@ pub fn Sample.is_high(self, standard: Standard) -> Bool {
 pub fn Sample.counts_at(self, standard: Standard, now: Moment) -> Bool {
   claim result == is_in_window(self, standard, now)
 
-  @is_valid(standard) and now - @taken_at < window_length
+  @is_trusted(standard) and now - @taken_at < window_length
 }
 
 pub fn Sample.is_below_detection(self) -> Bool { @count.units < @detection_limit * 10 }
@@ -122,7 +139,7 @@ pub fn first_rise(samples: [Sample], standard: Standard, now: Moment) -> Moment?
   // How far the samples after this one are over the limit, as a sum of logarithms.
   var excess = 0.0
   for sample in reverse samples {
-    if not sample.is_valid(standard) { continue }
+    if not sample.is_trusted(standard) { continue }
 
     // Samples that were taken together leave together.
     leaves_at = sample.taken_at + window_length

@@ -21,6 +21,16 @@ test "a sample counts if it's read at its holding time, but not after" {
   expect mean_of([sample(10), sample(1_000, held: 8h + 1us)]) == 10
 }
 
+fn voided(sample: Sample) -> Sample { Sample { ..sample, voiding: 0 } }
+
+test "a void sample is still valid, but is left out of the mean, the number and the span" {
+  samples = [voided(sample(0, 48h)), sample(20, 24h), voided(sample(24_000, 12h))]
+  expect samples.all(it => it.is_valid(Standard {}))
+  expect window_at(samples, Standard {}, now)
+    == Window { size: 1, mean: 20, oldest: now - 24h, newest: now - 24h }
+  expect mean_of([voided(sample(20))]) is none
+}
+
 test "a sample leaves the window when it's thirty days old" {
   expect mean_of([sample(10), sample(1_000, age: 720h - 1us)]) == 100
   expect mean_of([sample(10), sample(1_000, age: 720h)]) == 10
@@ -49,15 +59,16 @@ test "a mean that comes to its limit hasn't risen, however many samples it has" 
 type Day = Int where 26 <= it <= 34
 type Tens = Int where 0 <= it <= 7
 
-test "the first rise is the one that an exact mean finds, with ties and held samples" (
-  drawn: List<(Day, Tens, Bool)>,
+test "the first rise is the one that an exact mean finds, with ties, held and void samples" (
+  drawn: List<(Day, Tens, Bool, Bool)>,
 ) {
   samples = drawn.first_items(8)
-    .map(((days, tens, is_held)) => {
-      sample(Tenths.units(tens * 100), 24h * days, held: if is_held { 9h } else { 1h })
+    .map(((days, tens, is_held, is_void)) => {
+      posted = sample(Tenths.units(tens * 100), 24h * days, held: if is_held { 9h } else { 1h })
+      if is_void { voided(posted) } else { posted }
     })
     .sorted_by(it => it.taken_at)
-  departures = samples.filter(it => it.is_valid(Standard {})).map(it => it.taken_at + 720h)
+  departures = samples.filter(it => it.is_trusted(Standard {})).map(it => it.taken_at + 720h)
   expected = departures.first_where(at => {
     at <= now and window_at(samples, Standard {}, at) is some(window) and window.mean > 35
   })
