@@ -15,12 +15,14 @@ import ./public_page
 import ./samples
 import ./staff
 import ./state { database }
+import ./voiding
 
 fn add_routes(edit router: http.Router<Text>) {
   staff.add_routes(edit router)
   beaches.add_routes(edit router)
   instruments.add_routes(edit router)
   samples.add_routes(edit router)
+  voiding.add_routes(edit router)
   public_page.add_routes(edit router)
   router.health("/healthz", () => true)
 }

@@ -4,7 +4,7 @@ import server/access_test { Customer }
 import server/request_search
 import server/scenarios { anonymous, checkpoint }
 import server/two_worlds
-import ./scenes { add_beach, add_sonde, hire, log_in, now, with_server }
+import ./scenes { add_beach, add_sonde, hire, log_in, now, void, with_server }
 
 with scenarios
 
@@ -23,6 +23,7 @@ fn set_up_beach(name: Str) -> Customer {
   sonde = add_sonde(clerk, name, "{name} sonde")
   _ = sonde.post(120, now() - 3h)
   _ = sonde.post(0, now() - 2h)
+  _ = void(clerk, sonde.post(20, now() - 4h).text_at("id"), "{name} typo")
   _ = clerk.put("/beaches/{name}/decision", `{"status":"advisory"}`)
 
   lost = add_sonde(clerk, name, "{name} lost sonde")

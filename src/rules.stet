@@ -5,14 +5,27 @@ import ./quota { max_age, max_clock_skew, max_per_instrument_day }
 import ./state { Beach, Instrument, SampleKey, State }
 import ./window { Sample, in_window, is_window_of, was_held_too_long }
 
+// So voiding one is final.
 pub fn keeps_samples(before: State, after: State) -> Bool {
-  after.samples.all_old_rows(before.samples, _ => false)
+  after.samples.all_changes(before.samples, (_, old_sample, new_sample) => {
+    sample = new_sample else return false
+    was = old_sample else return not sample.is_void()
+    not was.is_void() and sample == Sample { ..was, voiding: sample.voiding }
+  })
+}
+
+// The change that voids a sample saves a record of its own, which never changes.
+pub fn keeps_voidings(before: State, after: State, now: Moment) -> Bool {
+  after.voidings.all_old_rows(before.voidings, _ => false)
+    and after.samples.all_changes(before.samples, (_, _, new_sample) => {
+      number = new_sample?.voiding else return true
+      not before.voidings.has(number) and after.voidings.get(number)?.at == now
+    })
 }
 
 // Its key is how it's found for a mean, so that has to have the right beach and time.
 pub fn samples_come_from_working_instruments(before: State, after: State) -> Bool {
-  after.samples.all_changes(before.samples, (key, _, new_sample) => {
-    sample = new_sample else return true
+  all_added_samples(before, after, (key, sample) => {
     (beach_id, taken_at, instrument_id, _) = key
     instrument = before.instruments.get(instrument_id) else return false
     instrument.revoked_at is none
@@ -25,8 +38,7 @@ pub fn samples_come_from_working_instruments(before: State, after: State) -> Boo
 // An instrument has only so many days to post for, and so many samples for each. All that gets past
 // that is the sample that raises an advisory.
 pub fn samples_are_within_quotas(before: State, after: State, now: Moment) -> Bool {
-  after.samples.all_changes(before.samples, (key, _, new_sample) => {
-    sample = new_sample else return true
+  all_added_samples(before, after, (key, sample) => {
     day = (key.2, time.date(sample.taken_at))
     is_within_quota = now - max_age <= sample.taken_at <= now + max_clock_skew
       and after.samples.count_by(it => it.instrument_day, day) <= max_per_instrument_day
@@ -63,7 +75,8 @@ pub fn keeps_names_and_limits(before: State, after: State) -> Bool {
   })
 }
 
-// So neither a sample nor time reopens a beach that staff closed, and nor does removing it.
+// So no sample, voiding or passage of time reopens a beach that staff closed, and nor does removing
+// it.
 pub fn decisions_stand(before: State, after: State, now: Moment) -> Bool {
   after.beaches.all_changes(before.beaches, (id, old_beach, new_beach) => {
     was = old_beach else return true
@@ -71,21 +84,19 @@ pub fn decisions_stand(before: State, after: State, now: Moment) -> Bool {
     beach.decision == was.decision
       or (beach.decision?.decided_at == now
         and beach.water == was.water
-        and not adds_sample(before, after, id, _ => true))
+        and after.samples.all_changes(before.samples, (key, _, _) => key.0 != id))
   })
 }
 
 pub fn held_samples_change_nothing(before: State, after: State) -> Bool {
-  after.samples.all_changes(before.samples, (key, _, new_sample) => {
-    sample = new_sample else return true
+  all_added_samples(before, after, (key, sample) => {
     was = before.beaches.get(key.0) else return false
     sample.is_valid(was.standard) or after.beaches.get(key.0) == was
   })
 }
 
 pub fn high_samples_leave_advisories(before: State, after: State) -> Bool {
-  after.samples.all_changes(before.samples, (key, _, new_sample) => {
-    sample = new_sample else return true
+  all_added_samples(before, after, (key, sample) => {
     beach = after.beaches.get(key.0) else return false
     not is_high(sample, beach)
       or (beach.water.advisory is not none and beach.water.resample_after >= sample.taken_at)
@@ -136,9 +147,9 @@ pub fn only_resamples_lift_advisories(before: State, after: State) -> Bool {
   })
 }
 
-// A change that gives a beach a valid sample, or touches its window or its advisory, leaves it with
-// the true window of all the samples that it has, and under advisory if their true mean is over the
-// limit. This is only proved, since checking it would work out each mean twice.
+// A change that adds or voids a valid sample, or touches a beach's window or its advisory, leaves
+// the beach with the true window of all the samples that it has, and under advisory if their true
+// mean is over the limit. This is only proved, since checking it would work out each mean twice.
 pub spec fn means_are_true(before: State, after: State, now: Moment) -> Bool {
   every id: Text {
     if after.beaches.row(id) is some(beach) and not leaves_water_alone(before, after, id, beach) {
@@ -175,8 +186,8 @@ spec fn leaves_water_alone(before: State, after: State, id: Str, beach: Beach) -
     and was.water.advisory == beach.water.advisory
     and every key: SampleKey {
       if key.0 == id
-          and before.samples.row(key) is none
-          and after.samples.row(key) is some(sample) {
+          and after.samples.row(key) is some(sample)
+          and before.samples.row(key) != sample {
         was_held_too_long(sample, beach.standard)
       }
     }
@@ -222,10 +233,13 @@ fn is_clean_resample(sample: Sample, beach: Beach) -> Bool {
 
 // Whether the change gives the beach a sample that `matches`.
 fn adds_sample(before: State, after: State, beach_id: Str, matches: fn(Sample) -> Bool) -> Bool {
-  adds_none = after.samples.all_changes(before.samples, (key, _, new_sample) => {
-    sample = new_sample else return true
-    key.0 != beach_id or not matches(sample)
-  })
+  not all_added_samples(before, after, (key, sample) => key.0 != beach_id or not matches(sample))
+}
 
-  not adds_none
+// Whether `rule` holds of each sample that the change adds. It isn't asked about one that's voided.
+fn all_added_samples(before: State, after: State, rule: fn(SampleKey, Sample) -> Bool) -> Bool {
+  after.samples.all_changes(before.samples, (key, old_sample, new_sample) => {
+    sample = new_sample else return true
+    old_sample is not none or rule(key, sample)
+  })
 }

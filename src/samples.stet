@@ -36,13 +36,15 @@ fn move_window(edit state: State, edit tx: Tx, id: Str) {
 
 // Raises the advisory that would stand if the window had moved each time that a sample left it. The
 // job can be late, as after a restart, and by now the mean may have fallen again.
-fn catch_up(edit beach: Beach, state: State, id: Str, now: Moment) {
+pub fn catch_up(edit beach: Beach, state: State, id: Str, now: Moment) {
   if beach.water.advisory is none and state.missed_rise(id, beach, now) is some(rose_at) {
     beach.water.age(state.recent_samples(id, rose_at), beach.standard, rose_at)
   }
 }
 
-data SampleView is Json {
+pub data VoidView { by: Text, at: Moment, reason: Text }
+
+pub data SampleView {
   id: SampleId,
   instrument: Text,
   count: Count,
@@ -50,7 +52,11 @@ data SampleView is Json {
   read_at: Moment,
   is_valid: Bool,
   is_below_detection: Bool,
+  is_void: Bool,
+  void: VoidView?? = none,  // It's left out for instruments.
 }
+
+pub SampleView is Json { writes_null = true }
 
 fn view(key: SampleKey, sample: Sample, standard: Standard) -> SampleView {
   SampleView {
@@ -61,7 +67,17 @@ fn view(key: SampleKey, sample: Sample, standard: Standard) -> SampleView {
     read_at: sample.read_at,
     is_valid: sample.is_valid(standard),
     is_below_detection: sample.is_below_detection(),
+    is_void: sample.is_void(),
   }
+}
+
+pub fn staff_view(state: State, key: SampleKey, sample: Sample, standard: Standard) -> SampleView {
+  void = sample.voiding.map(number => {
+    voiding = state.voidings.get(number) else panic("a voiding is kept for good")
+    VoidView { by: voiding.by, at: voiding.at, reason: voiding.reason }
+  })
+
+  SampleView { ..view(key, sample, standard), void: some(void) }
 }
 
 data NewSample is Json { count: PostedCount, taken_at: Moment, read_at: Moment }
@@ -113,7 +129,7 @@ fn receive(
   // An instrument that missed a reply sends its sample again, and that mustn't count twice.
   sampling = (instrument.beach, taken_at, instrument_id)
   if state.find_bottle(sampling, count) is some((saved_key, saved)) {
-    if saved != sample { fail error.conflict(code: "sample_differs") }
+    if saved.read_at != read_at { fail error.conflict(code: "sample_differs") }
     return http.json_of(200, view(saved_key, saved, beach.standard))
   }
 
@@ -212,8 +228,11 @@ fn list(_: SignedIn<Text>, request: Request, id: Str, wanted: Wanted) -> Samples
   database.read(request, state => {
     standard = error.found(state.beaches.get(id)).standard
     newest_first = state.samples.all().under(id).reversed()
-    page =
-      newest_first.page(wanted.from, wanted.limit, (key, sample) => view(key, sample, standard))
+    page = newest_first.page(
+      wanted.from,
+      wanted.limit,
+      (key, sample) => staff_view(state, key, sample, standard),
+    )
     Samples { samples: page.items, next: page.next }
   })
 }

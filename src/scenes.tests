@@ -75,3 +75,7 @@ pub fn hire(admin: TestClient, name: Str) -> Text {
   body = json.object().put("name", name).put("password", "{name} password").finish()
   admin.post("/staff", body).text_at("id")
 }
+
+pub fn void(staff: TestClient, sample_id: Str, reason: Str = "Fouled") -> Reply {
+  staff.post("/samples/{sample_id}/void", json.object().put("reason", reason).finish())
+}

@@ -86,10 +86,18 @@ SampleIndexes is store.Indexes<SampleKey, Sample> {
   }
 }
 
+pub type Reason = Text
+  where not it.is_blank() and it.char_count() <= 500, "must be 1 to 500 characters, and not blank"
+
+// One call that voided samples, which may be many. `by` is the account's name, since the account
+// may be removed.
+pub data Voiding { by: Text, at: Moment, reason: Reason }
+
 pub type State {
   pub beaches: store.Table<Text, Beach, store.InMemory, BeachIndexes> = store.Table(),
   pub instruments: store.Table<Text, Instrument, store.InMemory, InstrumentIndexes> = store.Table(),
   pub samples: store.Table<SampleKey, Sample, store.InMemory, SampleIndexes> = store.Table(),
+  pub voidings: store.Table<Int, Voiding> = store.Table(),  // They're numbered from 0.
 
   // Counts the changes to a table, by its name. It's a row so that other saves don't wake the
   // streams that watch it.
@@ -189,9 +197,17 @@ pub State is saved_state.Stored {
 
   // These run after every change, and are proved of every route and job.
   fn rules(before: State, after: State, edit tx: Tx) {
-    kept_samples =
-      tx.keeps_rule("a sample is never changed or removed", rules.keeps_samples(before, after))
+    kept_samples = tx.keeps_rule(
+      "a sample is never removed, and changes only by being voided",
+      rules.keeps_samples(before, after),
+    )
     proved require kept_samples
+
+    kept_voidings = tx.keeps_rule(
+      "who voided a sample, when and why are kept for good",
+      rules.keeps_voidings(before, after, tx.now),
+    )
+    proved require kept_voidings
 
     kept_source = tx.keeps_rule(
       "a sample is saved under its time and the beach of an instrument that isn't revoked",

@@ -95,11 +95,54 @@ fn lift_cove_with(
   })
 }
 
-test "a sample is never changed or removed" {
+const high_key: SampleKey = ("cove", noon, "cove sonde", 0)
+
+fn void(edit state: State, key: SampleKey, number: Int = 0, at: Moment = evening) {
+  state.voidings.put(number, Voiding { by: "ann", at, reason: "Lab typo" })
+  _ = state.samples.update(key, it => it.voiding = number)
+}
+
+// Makes an edit once the cove's sample has been voided.
+fn change_after_voiding(make_edit: fn(edit State)) -> Change {
+  before = change(state => void(edit state, high_key)).after
+  var after = copy before
+  make_edit(edit after)
+  Change { before: copy before, after }
+}
+
+test "a sample is never removed, and changes only by being voided" {
+  expect change(state => void(edit state, high_key)).is_allowed()
+  for bad in [
+    change(state => {
+      add_sample(edit state, "cove", 5, noon)
+      void(edit state, high_key)
+    }),
+    change(state => {
+      add_sample(edit state, "cove", 5, noon + 1h)
+      void(edit state, ("cove", noon + 1h, "cove sonde", 0))
+    }),
+    change_after_voiding(state => add_sample(edit state, "cove", 500, noon)),
+    change_after_voiding(state => void(edit state, high_key, number: 1)),
+    change_after_voiding(state => state.samples.remove(high_key)),
+  ] {
+    expect bad.breaks(rules.keeps_samples)
+  }
+
   expect post("cove", 5, noon + 1h).is_allowed()
   expect post("cove", 5, noon).breaks(rules.keeps_samples)
   expect change(state => state.samples.remove(("cove", noon, "cove sonde", 0)))
     .breaks(rules.keeps_samples)
+}
+
+test "who voided a sample, when and why are kept for good" {
+  for bad in [
+    change(state => { _ = state.samples.update(high_key, it => it.voiding = 0) }),
+    change(state => void(edit state, high_key, at: noon)),
+    change_after_voiding(state => { _ = state.voidings.update(0, it => it.by = "bo") }),
+    change_after_voiding(state => state.voidings.remove(0)),
+  ] {
+    expect bad.breaks((before, after) => rules.keeps_voidings(before, after, evening))
+  }
 }
 
 fn save_under(key: SampleKey, detection_limit: DetectionLimit = 10) -> Change {
@@ -206,6 +249,10 @@ test "a decision stands until another, which is a change of its own" {
       add_sample(edit state, "dunes", 5, noon)
       decide(edit state, "dunes", evening)
     }),
+    change(state => {
+      void(edit state, high_key)
+      decide(edit state, "cove", evening)
+    }),
   ] {
     expect bad.breaks((before, after) => rules.decisions_stand(before, after, evening))
   }
@@ -257,6 +304,10 @@ test "only a clean resample lifts an advisory" {
     lift_cove_with("dunes", 5, noon + 1h),
     change(state => set_water(edit state, "cove", none)),
     change(state => state.beaches.remove("cove")),
+    change(state => {
+      void(edit state, high_key)
+      set_water(edit state, "cove", none)
+    }),
   ] {
     expect bad.breaks(rules.only_resamples_lift_advisories)
   }

@@ -1,0 +1,46 @@
+// The routes with which staff void samples that can't be trusted.
+import error
+import json { Json }
+import server/http { Request, Response, SignedIn }
+import server/saved_state { Tx }
+import server/verbs { Verbs }
+import ./sample_id { SampleId }
+import ./samples { catch_up, staff_view }
+import ./state { database, Reason, SampleKey, State, Voiding }
+
+pub fn add_routes(edit router: http.Router<Text>) {
+  router.write("POST /samples/:id/void", void_one)
+}
+
+data OneSample is Json { reason: Reason }
+
+fn void_one(caller: SignedIn<Text>, request: Request, id: SampleId, wanted: OneSample) -> Response {
+  database.write(request, caller, (state, tx) => {
+    beach_id = error.found(state.instruments.get(id.instrument)).beach
+    key: SampleKey = (beach_id, id.taken_at, id.instrument, id.bottle)
+    if not error.found(state.samples.get(key)).is_void() {
+      void_samples(edit state, edit tx, beach_id, [key], wanted.reason)
+    }
+
+    sample = state.samples.get(key) else panic("a void sample is kept")
+    beach = state.beaches.get(beach_id) else panic("each instrument has a beach")
+    http.json_of(200, staff_view(state, key, sample, beach.standard))
+  })
+}
+
+// Voids some of a beach's samples that aren't void yet, and judges it once on what's left.
+fn void_samples(edit state: State, edit tx: Tx, beach_id: Str, keys: [SampleKey], reason: Reason) {
+  // If the job is late, voiding mustn't hide an advisory that it would have raised by now.
+  var beach = state.beaches.get(beach_id) else panic("each instrument has a beach")
+  catch_up(edit beach, state, beach_id, tx.now)
+
+  account = tx.members.get(tx.user_id) else panic("a change checks the caller's account")
+  number = state.voidings.size()
+  state.voidings.insert(number, Voiding { by: account.name, at: tx.now, reason })
+  for key in keys {
+    _ = state.samples.update(key, sample => sample.voiding = number)
+  }
+
+  beach.water.age(state.recent_samples(beach_id, tx.now), beach.standard, tx.now)
+  state.beaches.put(beach_id, beach)
+}

@@ -1,0 +1,170 @@
+import json
+import tasks
+import server/scenarios { TestClient, anonymous, becomes_true, day, move_clock, wait }
+import ./scenes {
+  Sonde, add_beach, add_sonde, decide, hire, log_in, now, published, void, with_cove,
+}
+import ./standard { Count }
+
+with scenarios
+
+// Posts a new sample that's read when it's taken, and returns its id.
+fn Sonde.add(self, count: Count, taken_at: Moment) -> Text {
+  reply = @post(count, taken_at, held: 0s)
+  expect reply.status() == 201
+  reply.text_at("id")
+}
+
+// As in "48.6 from 8".
+fn mean_at(beach: Str) -> Text {
+  "{published(beach, "geometric_mean")} from {published(beach, "samples_in_mean")}"
+}
+
+fn listed(staff: TestClient, path: Str) -> Text { staff.get("/beaches/cove/samples").json_at(path) }
+
+test "a typo that's voided leaves the mean, and its advisory waits for a resample" {
+  with_cove((staff, sonde) => {
+    start_time = now()
+    for days in [28, 21, 14, 7] { _ = sonde.add(20, start_time - day * days) }
+    typo = sonde.add(24_000, start_time - day * 4)
+    for days in [3, 2, 1] { _ = sonde.add(20, start_time - day * days) }
+    expect mean_at("cove") == "48.6 from 8"
+
+    advisory = published("cove", "advisory")
+    wait(1m)
+    reply = void(staff, typo, "Lab typo")
+    expect reply.status() == 200 and reply.is_time_near("void.at", 0s)
+    expect mean_at("cove") == "20.0 from 7"
+    expect published("cove", "advisory") == advisory and advisory != "null"
+
+    expect staff.get("/beaches/cove/samples").int_at("samples.size") == 8
+    expect listed(staff, "samples.3") == reply.body.trim()
+    expect reply.text_at("id") == typo and reply.json_at("count") == "24000.0"
+    expect reply.json_at("is_void") == "true" and reply.json_at("is_valid") == "true"
+    expect reply.text_at("void.by") == "admin" and reply.text_at("void.reason") == "Lab typo"
+    expect listed(staff, "samples.2.is_void") == "false"
+      and listed(staff, "samples.2.void") == "null"
+    for path in ["/", "/beaches", "/beaches/cove"] {
+      expect not anonymous().get(path).contains("Lab typo")
+    }
+
+    _ = sonde.add(20, start_time - day * 5)
+    expect published("cove", "advisory") == advisory
+    _ = sonde.add(20, start_time - 1h)
+    expect published("cove", "status") == `"open"`
+  })
+}
+
+test "voiding a low count can raise an advisory, which voiding a high one doesn't lift" {
+  with_cove((staff, sonde) => {
+    start_time = now()
+    (low, high) = (sonde.add(10, start_time - 3h), sonde.add(100, start_time - 2h))
+    _ = sonde.add(20, start_time - 1h)
+
+    _ = void(staff, low)
+    expect mean_at("cove") == "44.8 from 2"
+    expect published("cove", "advisory.cause") == `"geometric_mean"`
+    expect published("cove", "advisory.resample_after") == json.encode(start_time - 1h)
+
+    advisory = published("cove", "advisory")
+    _ = void(staff, high)
+    expect mean_at("cove") == "20.0 from 1" and published("cove", "advisory") == advisory
+  })
+}
+
+test "a beach whose only sample is void has no mean, and a decision of staff stands" {
+  is_closed = each(false, true)
+  with_cove((staff, sonde) => {
+    id = sonde.add(20, now() - 1h)
+    if is_closed { _ = decide(staff, "closed", "Sewage") }
+
+    decision = published("cove", "decision")
+    expect void(staff, id).status() == 200
+    expect mean_at("cove") == "null from 0" and published("cove", "last_sampled_at") == "null"
+    expect published("cove", "decision") == decision and published("cove", "advisory") == "null"
+    expect published("cove", "status") == if is_closed { `"closed"` } else { `"open"` }
+  })
+}
+
+test "only staff void a sample, with a reason, and only one that's there" {
+  with_cove((staff, sonde) => {
+    id = sonde.add(20, now() - 1h)
+    for client in [anonymous(), sonde.client] { expect void(client, id).status() == 401 }
+    for reason in ["", "  ", "\n", "é".repeat(501)] {
+      expect void(staff, id, reason).status() == 400
+    }
+
+    expect staff.post("/samples/{id}/void", "\{}").status() == 400
+    for unknown in ["nothing", sonde.id, "x{id}", "{id}1", "{sonde.id}_0_0"] {
+      expect void(staff, unknown).status() == 404
+    }
+
+    expect listed(staff, "samples.0.is_void") == "false" and mean_at("cove") == "20.0 from 1"
+    expect void(staff, id, "é".repeat(500)).text_at("void.reason") == "é".repeat(500)
+  })
+}
+
+test "voiding again changes nothing, and the first record outlasts its account" {
+  with_cove((admin, sonde) => {
+    id = sonde.add(20, now() - 1h)
+    ann_id = hire(admin, "ann")
+    first = void(log_in("ann"), id, "Fouled")
+    expect first.text_at("void.by") == "ann"
+    expect admin.delete("/staff/{ann_id}").status() == 204
+
+    wait(1m)
+    second = void(admin, id, "Lab typo")
+    expect second.status() == 200 and second.body == first.body
+  })
+}
+
+test "of two who void a sample at the same time, both are told of the one who did" {
+  with_cove((admin, sonde) => {
+    id = sonde.add(20, now() - 1h)
+    _ = hire(admin, "ann")
+    staff = [admin, log_in("ann")]
+    replies = simulate(only: [], () => tasks.map_index(2, i => void(staff[i], id, "Reason {i}")))
+    expect replies.all(it => it.json_at("void") == listed(admin, "samples.0.void"))
+  })
+}
+
+test "a void sample that's sent again stays void, and its instrument isn't told why" {
+  with_cove((staff, sonde) => {
+    taken_at = now() - 1h
+    expect not sonde.post(20, taken_at - 1h).body.contains(`"void"`)
+    id = sonde.add(30, taken_at)
+    _ = void(staff, id, "Lab typo")
+
+    again = sonde.post(30, taken_at, held: 0s)
+    expect again.status() == 200 and again.text_at("id") == id
+    expect again.json_at("is_void") == "true" and mean_at("cove") == "20.0 from 1"
+    expect not again.body.contains(`"void"`) and not again.contains("Lab typo")
+  })
+}
+
+test "voiding ahead of the job doesn't hide a mean that had risen" {
+  with_cove((staff, sonde) => {
+    low_at = now() - day * 29
+    _ = sonde.add(10, low_at)
+    high = sonde.add(100, now() - 3h)
+
+    // Once the job is asleep, it takes a second or two to notice the clock.
+    wait(10s)
+    move_clock(day * 2)
+    expect mean_at("cove") == "31.7 from 2"
+    expect void(staff, high).status() == 200
+    expect mean_at("cove") == "null from 0"
+    expect published("cove", "advisory.raised_at") == json.encode(low_at + day * 30)
+  })
+}
+
+test "a void count doesn't raise the mean when a low one ages out" {
+  with_cove((staff, sonde) => {
+    _ = sonde.add(10, now() - day * 29)
+    _ = sonde.add(20, now() - 4h)
+    _ = void(staff, sonde.add(100, now() - 3h))
+    move_clock(day * 2)
+    expect becomes_true(5s, () => mean_at("cove") == "20.0 from 1")
+    expect published("cove", "status") == `"open"`
+  })
+}
