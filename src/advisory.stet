@@ -4,7 +4,7 @@ import ./window {
   Sample, Window, has_mean_over, in_window, is_in_window, is_window_of, never_counts, window_at,
 }
 
-pub type Cause = single_sample | geometric_mean
+pub type Cause = single_sample | geometric_mean | resample_voided
 pub data Advisory { cause: Cause, raised_at: Moment }
 
 // What the samples say about a beach. Only a sample taken after `resample_after` can lift an

@@ -69,8 +69,9 @@ table headline(status: Status) -> Str {
 }
 
 table reason(cause: Cause) -> Str {
-  :single_sample  => "A sample was over the bacteria limit"
-  :geometric_mean => "The 30-day mean was over the bacteria limit"
+  :single_sample   => "A sample was over the bacteria limit"
+  :geometric_mean  => "The 30-day mean was over the bacteria limit"
+  :resample_voided => "The sample that lifted the last advisory was withdrawn"
 }
 
 fn describe(beach: Beach) -> List<Text> {

@@ -126,6 +126,11 @@ pub fn advisories_have_causes(before: State, after: State, now: Moment) -> Bool 
       :geometric_mean => has_high_mean(beach)
         and beach.water.window is some(window)
         and beach.water.resample_after >= window.newest
+      :resample_voided => voids_sample(before, after, id)
+        and after.lacks_resample(id, beach)
+        and not has_high_mean(beach)
+        and advisory.raised_at == now
+        and old_beach?.water.resample_after == beach.water.resample_after
     }
   })
 }
@@ -234,6 +239,14 @@ fn is_clean_resample(sample: Sample, beach: Beach) -> Bool {
 // Whether the change gives the beach a sample that `matches`.
 fn adds_sample(before: State, after: State, beach_id: Str, matches: fn(Sample) -> Bool) -> Bool {
   not all_added_samples(before, after, (key, sample) => key.0 != beach_id or not matches(sample))
+}
+
+fn voids_sample(before: State, after: State, beach_id: Str) -> Bool {
+  voids_none = after.samples.all_changes(before.samples, (key, _, new_sample) => {
+    key.0 != beach_id or new_sample?.voiding is none
+  })
+
+  not voids_none
 }
 
 // Whether `rule` holds of each sample that the change adds. It isn't asked about one that's voided.

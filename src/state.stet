@@ -154,6 +154,18 @@ pub fn State.missed_rise(self, beach_id: Str, beach: Beach, now: Moment) -> Mome
   first_rise(@samples_since(beach_id, (try beach.water.window).oldest), beach.standard, now)
 }
 
+// Whether the beach has had an advisory, and has no sample left that could have lifted it.
+pub fn State.lacks_resample(self, beach_id: Str, beach: Beach) -> Bool {
+  resample_after = beach.water.resample_after
+  for row in @samples.all().under(beach_id).after((beach_id, resample_after)) {
+    if row.value().is_trusted(beach.standard) { return false }
+  }
+
+  // Each advisory moves `resample_after`, unless it's for a count from a clock that was reset.
+  resample_after > Moment.epoch()
+    or @samples.all().under(beach_id).values().any(it => it.is_high(beach.standard))
+}
+
 // A proof can't follow the order of `values()` over a range, and `to_list()` would copy each key.
 fn State.samples_since(self, beach_id: Str, since: Moment) -> List<Sample> {
   claim result == rows_since(@samples.entries(), beach_id, since).map(it => it.1)
@@ -262,7 +274,7 @@ pub State is saved_state.Stored {
     proved require kept_mean
 
     kept_cause = tx.keeps_rule(
-      "only a high sample or a high mean raises an advisory",
+      "only a high sample, a high mean or a voided resample raises an advisory",
       rules.advisories_have_causes(before, after, tx.now),
     )
     proved require kept_cause

@@ -276,7 +276,7 @@ test "a mean over the limit leaves an advisory" {
   expect lift_cove_with("cove", 5, noon + 1h, mean: 35.1).breaks(rules.high_means_leave_advisories)
 }
 
-test "only a high sample or a high mean raises an advisory, which then keeps its cause" {
+test "an advisory that blames a sample or the mean needs a high one, and then keeps its cause" {
   expect post_and_set_dunes(104.1, :single_sample).is_allowed()
   expect set_dunes(:geometric_mean, mean: 35.1).is_allowed()
   for bad in [
@@ -285,6 +285,42 @@ test "only a high sample or a high mean raises an advisory, which then keeps its
     set_dunes(:geometric_mean, mean: 35),
     set_dunes(:geometric_mean, resample_after: noon - 1us, mean: 50),
     change(state => set_water(edit state, "cove", :geometric_mean, mean: 50)),
+  ] {
+    expect bad.breaks((before, after) => rules.advisories_have_causes(before, after, evening))
+  }
+}
+
+// The dunes reopened after noon, on two samples. This voids some of them, and raises an advisory.
+fn blame_resample(
+  voided_hours: [Int],
+  raised_at: Moment = evening,
+  resample_after: Moment = noon,
+  mean: Count? = none,
+) -> Change {
+  reopened = change(state => {
+    for hours in 1..=2 { add_sample(edit state, "dunes", 5, noon + 1h * hours) }
+    set_water(edit state, "dunes", none)
+  })
+
+  var after = copy reopened.after
+  for hours in voided_hours {
+    void(edit after, ("dunes", noon + 1h * hours, "dunes sonde", 0))
+  }
+
+  set_water(edit after, "dunes", none, resample_after, mean)
+  advisory = Advisory { cause: :resample_voided, raised_at }
+  _ = after.beaches.update("dunes", it => it.water.advisory = advisory)
+  Change { before: copy reopened.after, after }
+}
+
+test "an advisory that blames a voided resample needs the last one to be voided" {
+  expect blame_resample([1, 2]).is_allowed()
+  for bad in [
+    blame_resample([1]),
+    blame_resample([1, 2], raised_at: noon),
+    blame_resample([1, 2], resample_after: noon + 3h),
+    blame_resample([1, 2], mean: 35.1),
+    edit_dunes(it => it.water.advisory = Advisory { cause: :resample_voided, raised_at: evening }),
   ] {
     expect bad.breaks((before, after) => rules.advisories_have_causes(before, after, evening))
   }

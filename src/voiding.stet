@@ -4,6 +4,7 @@ import json { Json }
 import server/http { Request, Response, SignedIn }
 import server/saved_state { Tx }
 import server/verbs { Verbs }
+import ./advisory { Advisory }
 import ./sample_id { SampleId }
 import ./samples { catch_up, staff_view }
 import ./state { database, Reason, SampleKey, State, Voiding }
@@ -42,5 +43,9 @@ fn void_samples(edit state: State, edit tx: Tx, beach_id: Str, keys: [SampleKey]
   }
 
   beach.water.age(state.recent_samples(beach_id, tx.now), beach.standard, tx.now)
+  if beach.water.advisory is none and state.lacks_resample(beach_id, beach) {
+    beach.water.advisory = Advisory { cause: :resample_voided, raised_at: tx.now }
+  }
+
   state.beaches.put(beach_id, beach)
 }

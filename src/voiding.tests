@@ -1,6 +1,8 @@
 import json
 import tasks
-import server/scenarios { TestClient, anonymous, becomes_true, day, move_clock, wait }
+import server/scenarios {
+  TestClient, anonymous, becomes_true, day, move_clock, power_loss, start, wait,
+}
 import ./scenes {
   Sonde, add_beach, add_sonde, decide, hire, log_in, now, published, void, with_cove,
 }
@@ -166,5 +168,86 @@ test "a void count doesn't raise the mean when a low one ages out" {
     move_clock(day * 2)
     expect becomes_true(5s, () => mean_at("cove") == "20.0 from 1")
     expect published("cove", "status") == `"open"`
+  })
+}
+
+test "a beach whose last resample is voided goes back under advisory, until it has another" {
+  with_cove((staff, sonde) => {
+    start_time = now()
+    for days in 1..=9 { _ = sonde.add(10, start_time - day * days) }
+    _ = sonde.add(200, start_time - 3h)
+    (first, last) = (sonde.add(10, start_time - 2h), sonde.add(10, start_time - 1h))
+
+    _ = void(staff, first)
+    expect published("cove", "status") == `"open"` and mean_at("cove") == "13.2 from 11"
+
+    voided_at = void(staff, last, "Lost").json_at("void.at")
+    expect published("cove", "advisory.cause") == `"resample_voided"`
+    expect published("cove", "advisory.raised_at") == voided_at
+    expect published("cove", "advisory.resample_after") == json.encode(start_time - 3h)
+    expect mean_at("cove") == "13.5 from 10"
+    expect anonymous().get("/").contains("The sample that lifted the last advisory was withdrawn.")
+
+    (beach, samples) = (anonymous().get("/beaches/cove").body, listed(staff, "samples"))
+    power_loss()
+    start([])
+    again = sonde.post(10, start_time - 1h, held: 0s)
+    expect again.status() == 200 and again.json_at("is_void") == "true"
+    expect not again.contains("Lost")
+    expect anonymous().get("/beaches/cove").body == beach and listed(staff, "samples") == samples
+
+    _ = sonde.add(10, start_time - 30m)
+    expect published("cove", "status") == `"open"`
+  })
+}
+
+type Leftover = later | later_from_sampler | same_instant | held_too_long | next_door
+
+test "what's left has to be a valid sample from after the high one, of any age or instrument" {
+  leftover = each(Leftover.all)
+  with_cove((staff, sonde) => {
+    add_beach(staff, "dunes")
+    high_at = now() - day * 40
+    _ = sonde.add(200, high_at)
+    _ = match leftover {
+      :later => sonde.post(10, high_at + 1us)
+      :later_from_sampler => add_sonde(staff, "cove", "sampler").post(10, high_at + 1h)
+      :same_instant => sonde.post(10, high_at)
+      :held_too_long => sonde.post(10, high_at + 1h, held: 9h)
+      :next_door => add_sonde(staff, "dunes").post(10, high_at + 1h)
+    }
+
+    resample = sonde.add(10, now() - 1h)
+    expect published("cove", "status") == `"open"`
+    _ = void(staff, resample)
+    is_enough = leftover is :later | :later_from_sampler
+    expect published("cove", "status") == if is_enough { `"open"` } else { `"advisory"` }
+  })
+}
+
+// Such a count leaves `resample_after` as it is at a beach that has never had an advisory.
+test "a resample is needed for a high count from a clock that was reset, even a void one" {
+  (high_at, voids_high) = (Moment.epoch() - each(0h, 5h), each(false, true))
+  with_cove((staff, sonde) => {
+    high = sonde.add(500, high_at)
+    resample = sonde.add(10, now() - 1h)
+    if voids_high { expect void(staff, high).status() == 200 }
+    expect published("cove", "status") == `"open"`
+
+    _ = void(staff, resample)
+    expect published("cove", "advisory.cause") == `"resample_voided"`
+  })
+}
+
+test "voiding a resample as another arrives leaves the beach open, whichever is first" {
+  with_cove((staff, sonde) => {
+    start_time = now()
+    _ = sonde.add(105, start_time - 3h)
+    resample = sonde.add(0, start_time - 2h)
+    _ = simulate(
+      only: [],
+      () => tasks.all(() => void(staff, resample), () => sonde.post(0, start_time - 1h)),
+    )
+    expect published("cove", "status") == `"open"` and mean_at("cove") == "23.0 from 2"
   })
 }
