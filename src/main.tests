@@ -4,7 +4,7 @@ import server/access_test { Customer }
 import server/request_search
 import server/scenarios { anonymous, checkpoint }
 import server/two_worlds
-import ./scenes { add_beach, add_sonde, hire, log_in, now, void, with_server }
+import ./scenes { add_beach, add_sonde, hire, log_in, now, void, void_span, with_server }
 
 with scenarios
 
@@ -27,7 +27,9 @@ fn set_up_beach(name: Str) -> Customer {
   _ = clerk.put("/beaches/{name}/decision", `{"status":"advisory"}`)
 
   lost = add_sonde(clerk, name, "{name} lost sonde")
+  _ = lost.post(0, now() - 1h)
   _ = clerk.delete("/instruments/{lost.id}")
+  _ = void_span(clerk, lost.id, now() - 2h, reason: "{name} lost it")
 
   public = "/ /live.js /events /healthz /login /beaches /beaches/:id"
   staff_writes = "POST PUT DELETE /beaches/*"

@@ -79,3 +79,15 @@ pub fn hire(admin: TestClient, name: Str) -> Text {
 pub fn void(staff: TestClient, sample_id: Str, reason: Str = "Fouled") -> Reply {
   staff.post("/samples/{sample_id}/void", json.object().put("reason", reason).finish())
 }
+
+pub fn void_span(
+  staff: TestClient,
+  instrument_id: Str,
+  from: Moment,
+  until: Moment? = none,
+  reason: Str = "Lost",
+) -> Reply {
+  var body = json.object().put("reason", reason).put("from", from)
+  if until is some(end) { body = body.put("until", end) }
+  staff.post("/instruments/{instrument_id}/void", body.finish())
+}

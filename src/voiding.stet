@@ -11,6 +11,7 @@ import ./state { database, Reason, SampleKey, State, Voiding }
 
 pub fn add_routes(edit router: http.Router<Text>) {
   router.write("POST /samples/:id/void", void_one)
+  router.write("POST /instruments/:id/void", void_many)
 }
 
 data OneSample is Json { reason: Reason }
@@ -27,6 +28,44 @@ fn void_one(caller: SignedIn<Text>, request: Request, id: SampleId, wanted: OneS
     beach = state.beaches.get(beach_id) else panic("each instrument has a beach")
     http.json_of(200, staff_view(state, key, sample, beach.standard))
   })
+}
+
+data Span is Json { reason: Reason, from: Moment, until: Moment? }
+data Voided is Json { voided: Int }
+
+fn void_many(caller: SignedIn<Text>, request: Request, id: Str, wanted: Span) -> Response {
+  if wanted.until is some(until) and until <= wanted.from {
+    fail error.bad_request("until has to be after from")
+  }
+
+  database.write(request, caller, (state, tx) => {
+    beach_id = error.found(state.instruments.get(id)).beach
+    keys = find_unvoided(state, beach_id, id, wanted.from, wanted.until)
+    if not keys.is_empty() {
+      void_samples(edit state, edit tx, beach_id, keys, wanted.reason)
+    }
+
+    http.json_of(200, Voided { voided: keys.size })
+  })
+}
+
+fn find_unvoided(
+  state: State,
+  beach_id: Str,
+  instrument_id: Str,
+  from: Moment,
+  until: Moment?,
+) -> List<SampleKey> {
+  var rows = state.samples.all().under(beach_id).from((beach_id, from))
+  if until is some(end) { rows = rows.before((beach_id, end)) }
+
+  var keys = List<SampleKey>()
+  for row in take rows {
+    key = row.key()
+    if key.2 == instrument_id and not row.value().is_void() { keys.push(key) }
+  }
+
+  keys
 }
 
 // Voids some of a beach's samples that aren't void yet, and judges it once on what's left.

@@ -1,10 +1,10 @@
 import json
 import tasks
 import server/scenarios {
-  TestClient, anonymous, becomes_true, day, move_clock, power_loss, start, wait,
+  TestClient, anonymous, becomes_true, day, move_clock, power_loss, start, stored_rows, wait,
 }
 import ./scenes {
-  Sonde, add_beach, add_sonde, decide, hire, log_in, now, published, void, with_cove,
+  Sonde, add_beach, add_sonde, decide, hire, log_in, now, published, void, void_span, with_cove,
 }
 import ./standard { Count }
 
@@ -249,5 +249,130 @@ test "voiding a resample as another arrives leaves the beach open, whichever is 
       () => tasks.all(() => void(staff, resample), () => sonde.post(0, start_time - 1h)),
     )
     expect published("cove", "status") == `"open"` and mean_at("cove") == "23.0 from 2"
+  })
+}
+
+test "voiding a lost sampler's zeros brings back the advisory that they lifted" {
+  with_cove((staff, sonde) => {
+    (start_time, lost) = (now(), add_sonde(staff, "cove", "sampler"))
+    _ = sonde.add(900, start_time - 5h)
+    for i in 0..20 { _ = lost.add(0, start_time - 4h + 1m * i) }
+    expect published("cove", "status") == `"open"` and mean_at("cove") == "6.5 from 21"
+
+    expect staff.delete("/instruments/{lost.id}").status() == 204
+    live = anonymous().stream("/events")
+    expect live.read_for(1s).size == 1
+
+    reply = void_span(staff, lost.id, start_time - 4h)
+    expect reply.status() == 200 and reply.int_at("voided") == 20
+    expect live.next(100ms).contains("changed")
+    expect published("cove", "advisory.cause") == `"geometric_mean"`
+    expect mean_at("cove") == "900.0 from 1"
+    expect published("cove", "last_sampled_at") == json.encode(start_time - 5h)
+
+    rows = stored_rows()
+    expect void_span(staff, lost.id, start_time - 4h).int_at("voided") == 0
+    expect stored_rows() == rows and live.read_for(2s).is_empty()
+  })
+}
+
+test "a span takes in its start but not its end, and the beach is judged once" {
+  with_cove((staff, sonde) => {
+    start_time = now()
+    _ = sonde.add(10, start_time - 3h)
+    _ = sonde.add(100, start_time - 2h)
+    _ = sonde.add(20, start_time - 1h)
+
+    expect void_span(staff, sonde.id, start_time - 3h, start_time - 1h).int_at("voided") == 2
+    expect published("cove", "status") == `"open"` and mean_at("cove") == "20.0 from 1"
+  })
+}
+
+test "a span voids each of its instrument's bottles that isn't void yet, and nothing else" {
+  with_cove((staff, sonde) => {
+    from = now() - 12h
+    _ = sonde.add(20, from - 1us)
+    _ = add_sonde(staff, "cove", "sampler").add(20, from)
+    typo = sonde.add(11, from)
+    _ = void(staff, typo, "Lab typo")
+    _ = sonde.add(12, from)
+    _ = sonde.post(13, from, held: 9h)
+    _ = sonde.add(14, now() + 4m)
+
+    expect void_span(staff, sonde.id, from).int_at("voided") == 3
+    expect mean_at("cove") == "20.0 from 2"
+    expect listed(staff, "samples.0.void.reason") == `"Lost"`
+    expect void(staff, typo).text_at("void.reason") == "Lab typo"
+  })
+}
+
+test "only staff void a span, with a reason and an end that's after its start" {
+  with_cove((staff, sonde) => {
+    from = now() - 1h
+    _ = sonde.add(20, from)
+    for client in [anonymous(), sonde.client] {
+      expect void_span(client, sonde.id, from).status() == 401
+    }
+
+    for reason in ["", "  ", "x".repeat(501)] {
+      expect void_span(staff, sonde.id, from, reason: reason).status() == 400
+    }
+
+    for until in [from, from - 1us] {
+      expect void_span(staff, sonde.id, from, until).status() == 400
+    }
+
+    expect staff.post("/instruments/{sonde.id}/void", `{"reason":"Lost"}`).status() == 400
+    expect void_span(staff, "nothing", from).status() == 404
+    expect listed(staff, "samples.0.is_void") == "false"
+  })
+}
+
+test "void samples still use their day's quota, and those that arrive afterward count" {
+  with_cove((staff, sonde) => {
+    yesterday = now().round_down(day) - day
+    for i in 0..300 { _ = sonde.add(10, yesterday + 1m * i) }
+    expect void_span(staff, sonde.id, yesterday).int_at("voided") == 300
+
+    refused = sonde.post(10, yesterday + 6h, held: 0s)
+    expect refused.status() == 409 and refused.text_at("error") == "too_many_samples"
+    for i, taken_at in [yesterday - day, yesterday + day] {
+      later = sonde.post(10, taken_at, held: 0s)
+      expect later.status() == 201 and later.json_at("is_void") == "false"
+      expect mean_at("cove") == "10.0 from {i + 1}"
+    }
+  })
+}
+
+test "whatever fails, a call voids all of its samples and judges the beach, or does nothing" {
+  with_cove((staff, sonde) => {
+    from = now() - 2h
+    _ = sonde.add(105, from - 1h)
+    for i in 0..3 { _ = sonde.add(0, from + 1m * i) }
+    reply = simulate(() => void_span(staff, sonde.id, from))
+
+    is_done = published("cove", "status") == `"advisory"`
+    expect is_done or reply.end is not :status(200)
+    expect mean_at("cove") == if is_done { "105.0 from 1" } else { "10.8 from 4" }
+    for i in 0..3 { expect listed(staff, "samples.{i}.is_void") == "{is_done}" }
+  })
+}
+
+test "calls that overlap, and a sample that arrives among them, void each sample once" {
+  with_cove((staff, sonde) => {
+    from = now() - 2h
+    for i in 0..3 { _ = sonde.add(20, from + 1m * i) }
+    (first, second, _) = simulate(
+      only: [],
+      () => tasks.all(
+        () => void_span(staff, sonde.id, from),
+        () => void_span(staff, sonde.id, from + 1m),
+        () => sonde.add(20, from + 1h),
+      ),
+    )
+
+    is_late_one_void = listed(staff, "samples.0.is_void") == "true"
+    expect first.int_at("voided") + second.int_at("voided") == if is_late_one_void { 4 } else { 3 }
+    expect mean_at("cove") == if is_late_one_void { "null from 0" } else { "20.0 from 1" }
   })
 }
