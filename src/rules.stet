@@ -198,12 +198,16 @@ spec fn leaves_water_alone(before: State, after: State, id: Str, beach: Beach) -
     }
 }
 
-// So a sample that's sent twice counts once.
+// So a sample that's sent twice counts once, and a void one that's sent again stays void. A bottle
+// is only saved again to correct the reading time of one that's void.
 pub spec fn has_each_bottle_once(state: State) -> Bool {
   every key: SampleKey {
     every bottle: Int {
-      if bottle != key.3 and state.samples.row(key) is some(sample) {
-        state.samples.row((key.0, key.1, key.2, bottle))?.count != sample.count
+      if bottle != key.3
+          and state.samples.row(key) is some(sample)
+          and state.samples.row((key.0, key.1, key.2, bottle)) is some(other)
+          and other.count == sample.count {
+        other.read_at != sample.read_at and (other.is_void() or sample.is_void())
       }
     }
   }

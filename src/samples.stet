@@ -128,7 +128,7 @@ fn receive(
 
   // An instrument that missed a reply sends its sample again, and that mustn't count twice.
   sampling = (instrument.beach, taken_at, instrument_id)
-  if state.find_bottle(sampling, count) is some((saved_key, saved)) {
+  if state.find_bottle(sampling, count, read_at) is some((saved_key, saved)) {
     if saved.read_at != read_at { fail error.conflict(code: "sample_differs") }
     return http.json_of(200, view(saved_key, saved, beach.standard))
   }

@@ -121,14 +121,24 @@ pub spec fn State.has_samples_by_time(self) -> Bool {
   }
 }
 
-// Bottles that were filled together are told apart by their counts.
-pub fn State.find_bottle(self, sampling: Sampling, count: Count) -> (SampleKey, Sample)? {
+// Bottles that were filled together are told apart by their counts. This finds the one that a post
+// repeats, or else one that it contradicts by its `read_at`, unless that's void.
+pub fn State.find_bottle(
+  self,
+  sampling: Sampling,
+  count: Count,
+  read_at: Moment,
+) -> (SampleKey, Sample)? {
   claim (result is not none) == any key: SampleKey {
-    (key.0, key.1, key.2) == sampling and @samples.row(key)?.count == count
+    (key.0, key.1, key.2) == sampling
+      and @samples.row(key) is some(saved)
+      and saved.count == count
+      and (saved.read_at == read_at or saved.voiding is none)
   }
 
   rows = @samples.all().under(sampling).to_list()
-  rows.first_where(it => it.1.count == count)
+  rows.first_where(it => it.1.count == count and it.1.read_at == read_at)
+    else rows.first_where(it => it.1.count == count and not it.1.is_void())
 }
 
 // The beach's samples from the last thirty days, whether or not they're valid.

@@ -144,6 +144,46 @@ test "a void sample that's sent again stays void, and its instrument isn't told 
   })
 }
 
+test "a lab can correct a reading time once the first is void" {
+  with_cove((staff, sonde) => {
+    taken_at = now() - 10h
+    held = sonde.post(900, taken_at, held: 9h).text_at("id")
+    expect sonde.post(900, taken_at, held: 2h).text_at("error") == "sample_differs"
+
+    beach = anonymous().get("/beaches/cove").body
+    expect void(staff, held).json_at("is_valid") == "false"
+    expect anonymous().get("/beaches/cove").body == beach
+
+    corrected = sonde.post(900, taken_at, held: 2h)
+    expect corrected.status() == 201 and corrected.text_at("id") != held
+    expect published("cove", "advisory.cause") == `"single_sample"`
+    expect mean_at("cove") == "900.0 from 1"
+
+    for (time, id) in [(9h, held), (2h, corrected.text_at("id"))] {
+      again = sonde.post(900, taken_at, held: time)
+      expect again.status() == 200 and again.text_at("id") == id
+    }
+
+    third = sonde.post(900, taken_at, held: 3h)
+    expect third.status() == 409 and third.text_at("error") == "sample_differs"
+
+    _ = void(staff, corrected.text_at("id"))
+    expect sonde.post(900, taken_at, held: 3h).status() == 201
+  })
+}
+
+test "of two corrections that are sent at the same time, one is taken" {
+  with_cove((staff, sonde) => {
+    taken_at = now() - 10h
+    _ = void(staff, sonde.add(20, taken_at))
+    statuses = simulate(
+      only: [],
+      () => tasks.map_index(2, i => sonde.post(20, taken_at, held: 1h * (i + 1)).status()),
+    )
+    expect statuses.sorted() == [201, 409] and mean_at("cove") == "20.0 from 1"
+  })
+}
+
 test "voiding ahead of the job doesn't hide a mean that had risen" {
   with_cove((staff, sonde) => {
     low_at = now() - day * 29
