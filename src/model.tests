@@ -3,7 +3,7 @@
 import json
 import time
 import server/scenarios { anonymous, move_clock, power_loss, start, wait }
-import ./scenes { add_sonde, log_in, now, with_cove }
+import ./scenes { add_sonde, log_in, now, void, void_span, with_cove }
 import ./standard { Tenths }
 import ./status { Status }
 
@@ -12,16 +12,27 @@ with scenarios
 // A plain version of NOTES.md for one beach, whose limits are 150, 40 and 4 hours. Times are in
 // hours from the start.
 data Reading { hour: Int, counts_as: F64 }
+data Bottle { source: Source, hour: Int, count: Int, is_held: Bool }
+data Saved { id: Text, bottle: Bottle, is_void: Bool = false }
 
 type Model {
-  readings: List<Reading> = [],
+  saved: List<Saved> = [],
   hour: Int = 0,
   cause: Text = "",
   resample_after: Int = -9_999,
+  has_been_lifted: Bool = false,
   decided: Status = :open,
 }
 
-fn Model.recent(self) -> List<Reading> { @readings.filter(it => @hour - it.hour < 720) }
+fn Model.readings(self) -> List<Reading> {
+  @saved.filter(it => not it.bottle.is_held and not it.is_void).map(it => {
+    Bottle { source, hour, count, .. } = it.bottle
+    limit = source.detection_limit
+    Reading { hour, counts_as: F64(if count < limit { limit / 2 } else { count }) }
+  })
+}
+
+fn Model.recent(self) -> List<Reading> { @readings().filter(it => @hour - it.hour < 720) }
 
 fn Model.mean(self) -> F64? {
   recent = @recent()
@@ -49,15 +60,34 @@ fn Model.warn(edit self, hour: Int) {
   @resample_after = max(@resample_after, hour)
 }
 
-fn Model.take_in(edit self, reading: Reading) {
-  @readings.push(reading)
-  if reading.counts_as > 150.0 {
-    @warn(reading.hour)
-  } else if reading.hour > @resample_after and @hour - reading.hour < 720 and not @is_mean_high() {
+fn Model.take_in(edit self, sample: Saved) {
+  @saved.push(sample)
+  Bottle { hour, count, is_held, .. } = sample.bottle
+  if is_held { return }
+
+  if count > 150 {
+    @warn(hour)
+  } else if hour > @resample_after and @hour - hour < 720 and not @is_mean_high() {
+    if @cause != "" { @has_been_lifted = true }
     @cause = ""
   }
 
   @raise_if_mean_is_high()
+}
+
+// Returns how many were newly voided.
+fn Model.void(edit self, is_chosen: fn(Saved) -> Bool) -> Int {
+  voided = @saved.count(it => is_chosen(it) and not it.is_void)
+  for edit sample in @saved {
+    if is_chosen(sample) { sample.is_void = true }
+  }
+
+  @raise_if_mean_is_high()
+  if @cause == "" and @has_been_lifted and not @readings().any(it => it.hour > @resample_after) {
+    @cause = "resample_voided"
+  }
+
+  voided
 }
 
 fn Model.expect_published(self, start_time: Moment) {
@@ -73,6 +103,9 @@ fn Model.expect_published(self, start_time: Moment) {
   }
 
   expect beach.int_at("samples_in_mean") == @recent().size
+
+  newest = @recent().map(it => start_time + 1h * it.hour).max()
+  expect beach.json_at("last_sampled_at") == (newest.map(it => json.encode(it)) else "null")
 
   // It's rounded up to a tenth.
   rounded = @mean().map(mean => ((mean * 10.0 - 0.000_001).ceil() / 10.0).to_fixed(1))
@@ -100,9 +133,15 @@ table Source | detection_limit: Int {
   sampler    | 20
 }
 
+// One of the last samples that were saved, counting back from the newest.
+type Pick = Int where 0 <= it <= 3
+
 type Action =
   | post(Source, Level, Age)
   | post_held(Source, Level)
+  | resend(Pick, is_reread: Bool)
+  | void(Pick)
+  | void_span(Source, from: Age, until: Age?)
   | use_quota(Source, Age)  // It fills that day with samples that were held too long.
   | post_next_door
   | decide(Status)
@@ -111,6 +150,27 @@ type Action =
   | crash
 
 type Actions = List<Action> where it.size <= 14
+
+fn Model.pick(self, pick: Pick) -> Saved? { @saved.get(@saved.size - 1 - pick) }
+
+fn Model.bottle_for(self, action: Action) -> Bottle? {
+  match action {
+    :post(source, level, age) => {
+      Bottle { source, hour: @hour - age.hours, count: level.count, is_held: false }
+    }
+    :post_held(source, level) => Bottle {
+      source,
+      hour: @hour - 7,
+      count: level.count,
+      is_held: true,
+    }
+    :resend(pick, is_reread) => {
+      bottle = (try @pick(pick)).bottle
+      Bottle { ..bottle, is_held: bottle.is_held != is_reread }
+    }
+    else => none
+  }
+}
 
 test "what's published agrees with a plain version of the rules" (actions: Actions) {
   set_time_limit(120s)
@@ -156,6 +216,27 @@ test "it also agrees on any bottles that were taken together" (bottles: [(Source
   compare_with_model(earlier + bottles.map(it => Action.post(it.0, it.1, :fresh)))
 }
 
+// Nor do they often void anything at a beach whose advisory was lifted.
+test "it also agrees when samples are voided and sent again after a resample" (
+  resample: (Source, Age),
+  gap: Age?,
+  picks: [Pick; 3],
+  is_reread: Bool,
+) {
+  set_time_limit(120s)
+  lifted: List<Action> = [
+    :post(:sonde, :undetected, :older),
+    :post(:sonde, :high, :old),
+    :post(resample.0, :low, resample.1),
+    :post(:sampler, :undetected, :fresh),
+  ]
+
+  pause: List<Action> = if gap is some(age) { [:pass_unnoticed(age)] } else { [] }
+  compare_with_model(
+    lifted + pause + [:void(picks[0]), :void(picks[1]), :resend(picks[2], is_reread)]
+  )
+}
+
 fn compare_with_model(actions: [Action]) {
   with_cove((admin, next_door) => {
     standard = `{"single_sample_limit":150,"mean_limit":40,"holding_minutes":240}`
@@ -164,26 +245,26 @@ fn compare_with_model(actions: [Action]) {
     start_time = now() - 1m
     var model = Model {}, used = Map<(Int, time.Date), Int>()
 
-    // Whether each saved bottle was held too long, by its instrument, hour and count.
-    var saved = Map<(Int, Int, Int), Bool>()
-
     // This lags behind the model until the job has run. A high count that gets in first is saved.
     var has_published_advisory = false
 
     for action in actions {
       match action {
-        :post(source, level, _) | :post_held(source, level) => {
-          is_held = action is :post_held(_, _)
-          hour = model.hour - if action is :post(_, _, age) { age.hours } else { 7 }
-          held = if is_held { 5h } else { 4h }
+        :post(_, _, _) | :post_held(_, _) | :resend(_, _) => {
+          bottle = model.bottle_for(action) else continue
+          Bottle { source, hour, count, is_held } = bottle
           taken_at = start_time + 1h * hour
-          bottle = (Int(source), hour, level.count)
           day = (Int(source), time.date(taken_at))
-          is_high = level is :high and not is_held
+          is_high = count > 150 and not is_held
           is_past_quota = (used.get(day) else 0) >= 300 or model.hour - hour >= 90 * 24
-          reply = sondes[Int(source)].post(Tenths.units(level.count * 10), taken_at, held)
-          if saved.get(bottle) is some(was_held) {
-            expect reply.status() == if was_held == is_held { 200 } else { 409 }
+          held = if is_held { 5h } else { 4h }
+          reply = sondes[Int(source)].post(Tenths.units(count * 10), taken_at, held)
+          reread = Bottle { ..bottle, is_held: not is_held }
+          if model.saved.first_where(it => it.bottle == bottle) is some(saved) {
+            expect reply.status() == 200 and reply.text_at("id") == saved.id
+            expect reply.json_at("is_void") == "{saved.is_void}"
+          } else if model.saved.any(it => it.bottle == reread and not it.is_void) {
+            expect reply.status() == 409
           } else if is_past_quota and not is_high {
             expect reply.status() == 409
           } else if is_past_quota and has_published_advisory {
@@ -192,23 +273,44 @@ fn compare_with_model(actions: [Action]) {
           } else {
             expect reply.status() == 201
             used.increment(day)
-            saved[bottle] = is_held
-            counts_as = if level.count < source.detection_limit {
-              source.detection_limit / 2
-            } else {
-              level.count
-            }
+            model.take_in(Saved { id: reply.text_at("id"), bottle })
+          }
+        }
+        :void(pick) => {
+          id = model.pick(pick)?.id else continue
+          expect void(log_in("admin"), id).status() == 200
+          _ = model.void(it => it.id == id)
+        }
+        :void_span(source, from_age, until_age) => {
+          (from, until) = (model.hour - from_age.hours, until_age.map(it => model.hour - it.hours))
+          reply = void_span(
+            log_in("admin"),
+            sondes[Int(source)].id,
+            start_time + 1h * from,
+            until.map(it => start_time + 1h * it),
+          )
+          if until is some(end) and end <= from {
+            expect reply.status() == 400
+          } else {
+            voided = model.void(it => {
+              Bottle { hour, .. } = it.bottle
+              it.bottle.source == source and hour >= from and hour < (until else Int.max_value())
+            })
 
-            if not is_held { model.take_in(Reading { hour, counts_as: F64(counts_as) }) }
+            expect reply.int_at("voided") == voided
           }
         }
         :use_quota(_, :too_old) => {}
         :use_quota(source, age) => {
-          taken_at = start_time + 1h * (model.hour - age.hours)
+          hour = model.hour - age.hours
+          taken_at = start_time + 1h * hour
           edit count = used.get_or_insert((Int(source), time.date(taken_at)), 0)
           while count < 300 {
             count += 1
-            expect sondes[Int(source)].post(0, taken_at + 1ms * count, held: 5h).status() == 201
+            reply = sondes[Int(source)].post(Tenths.units(10_000 + count * 10), taken_at, held: 5h)
+            expect reply.status() == 201
+            bottle = Bottle { source, hour, count: 1_000 + count, is_held: true }
+            model.take_in(Saved { id: reply.text_at("id"), bottle })
           }
         }
         :post_next_door => expect next_door.post(9_000, now() - 2h).status() is 200 | 201
