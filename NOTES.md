@@ -80,4 +80,5 @@ None.
   is lifted, it's saved, and raises another.
 - Samples are kept for good, in memory as well as on disk. Once either is full they get 507, apart from
   a valid high count, which is treated as one past a quota for as long as the store's reserve lasts.
-  It may use a full disk's reserve, even if it only moves `resample_after`.
+  It may use a full disk's reserve, even if it only moves `resample_after`. Voiding may use the reserve
+  too, and gets 507 if it needs more than is left.

@@ -3,7 +3,7 @@
 import exec
 import tasks
 import web
-import /test/built { add_beach, log_in, post, published, start }
+import /test/built { add_beach, log_in, post, published, start, void_all }
 
 // Posts 59 days of samples from before the window, and returns whether there was room for them.
 fn fits_backlog(sonde: web.Client, max_tasks: Int = 16) -> Bool {
@@ -22,6 +22,11 @@ fn main() {
   staff = log_in()
   (cove, dunes) = (add_beach(staff, "cove"), add_beach(staff, "dunes"))
   fillers = List.filled_by(30, i => add_beach(staff, "filler-{i}"))
+
+  // The lake is reopened by a sample that will be voided.
+  lake = add_beach(staff, "lake")
+  _ = post(lake, 105, Clock.now() - 2h)
+  _ = post(lake, 0, Clock.now() - 1h)
 
   // These keep the mean at the cove low.
   for hours in 2..6 { _ = post(cove, 0, Clock.now() - 1h * hours) }
@@ -45,6 +50,10 @@ fn main() {
   if post(cove, 10, Clock.now()) != 507 { panic("the memory isn't full") }
   if post(cove, 500, Clock.now() - 1h) != 201 { panic("a high count was refused") }
   if published("cove").status != "advisory" { panic("a high count raised no advisory") }
+
+  if published("lake").status != "open" { panic("a resample lifted no advisory") }
+  if void_all(staff, "lake", "Lost") != 2 { panic("some samples weren't voided") }
+  if published("lake").status != "advisory" { panic("a void resample left its beach open") }
 
   // There's no room for a second high count, but it has to outlast the shortage.
   if post(cove, 5_000, Clock.now()) != 202 { panic("a high count was saved or ignored") }

@@ -42,9 +42,12 @@ fn main() {
     logged_params: ["id"],  // The log shows each write's :id, so it mustn't be a secret.
   }
 
+  // Voiding a span rewrites each of its samples in one change. Every other change is small.
+  store_options = saved_state.Options { max_change_bytes: system.no_limit }
+
   // Check the settings first, since opening the data may upgrade it, and that can't be undone.
   http_config.validate(host)
-  with saved_state.Store = database.open() {
+  with saved_state.Store = database.open(store_options) {
     members.add_admin_from_env("ADMIN_NAME", "ADMIN_PASSWORD", database, role: staff.admin_role)
     cores.each(config.core_count(port), _ => {
       http.serve(

@@ -1,6 +1,7 @@
 // Samples as they arrive from instruments, as they age, and as staff read them.
 import error
 import json { Json }
+import system
 import time
 import server/api_keys
 import server/http { Accepted, Created, Reply, Request, Response, SignedIn }
@@ -232,6 +233,7 @@ fn list(_: SignedIn<Text>, request: Request, id: Str, wanted: Wanted) -> Samples
       wanted.from,
       wanted.limit,
       (key, sample) => staff_view(state, key, sample, standard),
+      max_bytes: system.no_limit,  // Long reasons mustn't cut a page short of its `limit`.
     )
     Samples { samples: page.items, next: page.next }
   })

@@ -1,6 +1,7 @@
 // The routes with which staff void samples that can't be trusted.
 import error
 import json { Json }
+import system
 import server/http { Request, Response, SignedIn }
 import server/saved_state { Tx }
 import server/verbs { Verbs }
@@ -11,7 +12,10 @@ import ./state { database, Reason, SampleKey, State, Voiding }
 
 pub fn add_routes(edit router: http.Router<Text>) {
   router.write("POST /samples/:id/void", void_one)
-  router.write("POST /instruments/:id/void", void_many)
+
+  // A span may have years of samples, and they're all voided in one change.
+  long_change = http.Options { time_limit: 10m, memory: system.no_limit }
+  router.with(long_change, group => group.write("POST /instruments/:id/void", void_many))
 }
 
 data OneSample is Json { reason: Reason }
@@ -87,4 +91,5 @@ fn void_samples(edit state: State, edit tx: Tx, beach_id: Str, keys: [SampleKey]
   }
 
   state.beaches.put(beach_id, beach)
+  tx.allow_when_full()
 }

@@ -10,6 +10,10 @@ data NewBeach is Json { id: Text, name: Text }
 data NewInstrument is Json { name: Text, detection_limit: Int }
 data Instrument is Json { key: Text }
 data Sample is Json { count: Int, taken_at: Moment, read_at: Moment }
+data Listed is Json { id: Text }
+data Instruments is Json { instruments: List<Listed> }
+data Span is Json { reason: Text, from: Moment }
+data Voided is Json { voided: Int }
 pub data Beach is Json { status: Text, geometric_mean: F64?, samples_in_mean: Int }
 
 const admin = Login { name: "admin", password: "a long password" }
@@ -59,6 +63,13 @@ pub fn post(sonde: web.Client, count: Int, taken_at: Moment) -> Int {
   call = web.Request { method: "POST", body: :json(sample) }
   :response(response) = sonde.send("/samples", call) else panic("the server didn't answer")
   response.status
+}
+
+// Voids every sample from the sonde that `add_beach` added, and returns how many weren't void yet.
+pub fn void_all(staff: web.Client, beach: Str, reason: Str) -> Int {
+  sonde = staff.get_json<Instruments>("/beaches/{beach}/instruments").instruments[0]
+  span = json.encode(Span { reason, from: Moment.epoch() })
+  staff.post_json<Voided>("/instruments/{sonde.id}/void", span).voided
 }
 
 pub fn published(id: Str) -> Beach { anonymous().get_json<Beach>("/beaches/{id}") }
