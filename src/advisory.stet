@@ -97,6 +97,7 @@ pub fn Water.age(edit self, samples: [Sample], standard: Standard, now: Moment) 
   }
 
   claim @resample_after >= old @resample_after
+  claim if (old @advisory is none) == (@advisory is none) { @resample_after == old @resample_after }
   claim @resample_after == old @resample_after
     or samples.any(it => is_in_window(it, standard, now) and it.taken_at == @resample_after)
 

@@ -126,7 +126,7 @@ pub fn advisories_have_causes(before: State, after: State, now: Moment) -> Bool 
       :geometric_mean => has_high_mean(beach)
         and beach.water.window is some(window)
         and beach.water.resample_after >= window.newest
-      :resample_voided => voids_sample(before, after, id)
+      :resample_voided => after.voidings.size() > before.voidings.size()
         and after.lacks_resample(id, beach)
         and not has_high_mean(beach)
         and advisory.raised_at == now
@@ -213,6 +213,17 @@ pub spec fn has_each_bottle_once(state: State) -> Bool {
   }
 }
 
+// So no beach stays open on a resample that's void.
+pub spec fn reopened_beaches_have_resamples(state: State) -> Bool {
+  every id: Text {
+    if state.beaches.row(id) is some(beach)
+        and beach.water.advisory is none
+        and state.has_had_advisory(id, beach) {
+      state.has_resample(id, beach)
+    }
+  }
+}
+
 // What those proofs need to know of the rows that a change doesn't touch.
 pub spec fn is_consistent(state: State) -> Bool {
   state.has_samples_by_time()
@@ -243,14 +254,6 @@ fn is_clean_resample(sample: Sample, beach: Beach) -> Bool {
 // Whether the change gives the beach a sample that `matches`.
 fn adds_sample(before: State, after: State, beach_id: Str, matches: fn(Sample) -> Bool) -> Bool {
   not all_added_samples(before, after, (key, sample) => key.0 != beach_id or not matches(sample))
-}
-
-fn voids_sample(before: State, after: State, beach_id: Str) -> Bool {
-  voids_none = after.samples.all_changes(before.samples, (key, _, new_sample) => {
-    key.0 != beach_id or new_sample?.voiding is none
-  })
-
-  not voids_none
 }
 
 // Whether `rule` holds of each sample that the change adds. It isn't asked about one that's voided.

@@ -12,6 +12,7 @@ import server/verbs { Verbs }
 import ./advisory { Water }
 import ./posted_count { PostedCount }
 import ./quota { max_age, max_clock_skew, max_per_instrument_day }
+import ./rules as state_rules
 import ./sample_id { SampleId }
 import ./standard { Count, Standard }
 import ./state { database, Beach, SampleKey, State }
@@ -169,6 +170,8 @@ fn take_in(
   sample: Sample,
   is_full: Bool,
 ) -> Refusal? {
+  require not sample.is_void()
+
   // Whatever limits an instrument has, none keeps a high count from warning the public, or lets an
   // earlier sample undo that. It mustn't fail, since then its edits would be discarded.
   claim if (old state).beaches.row(key.0) is some(was)
@@ -192,6 +195,13 @@ fn take_in(
         and state.beaches.row(key.0)?.water
           == Water { ..was.water, resample_after: max(was.water.resample_after, sample.taken_at) }
     }
+  }
+
+  // `State.rules` asks these of every change, and they're quicker to prove here.
+  spec starts_right = (old state).has_samples_by_time() and key.1 == sample.taken_at
+  claim if succeeds and starts_right { state_rules.means_are_true(old state, state, tx.now) }
+  claim if succeeds and starts_right {
+    state_rules.only_high_means_are_blamed(old state, state, tx.now)
   }
 
   beach_id = key.0

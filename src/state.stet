@@ -8,7 +8,9 @@ import ./advisory { Water }
 import ./rules
 import ./standard { Count, Standard }
 import ./status { Decision, Status, status_of }
-import ./window { DetectionLimit, Sample, first_rise, in_window, window_length }
+import ./window {
+  DetectionLimit, Sample, first_rise, in_window, never_counts, was_held_too_long, window_length,
+}
 
 // Staff choose a beach's id, and it appears in paths.
 pub type BeachId = Text
@@ -164,14 +166,36 @@ pub fn State.missed_rise(self, beach_id: Str, beach: Beach, now: Moment) -> Mome
   first_rise(@samples_since(beach_id, (try beach.water.window).oldest), beach.standard, now)
 }
 
+// Nothing else records it. Each advisory moves `resample_after` past the epoch, unless it's for a
+// high count from a clock that was reset, and that count is kept for good.
+pub spec fn State.has_had_advisory(self, beach_id: Str, beach: Beach) -> Bool {
+  beach.water.resample_after > Moment.epoch() or any key: SampleKey {
+    key.0 == beach_id
+      and @samples.row(key) is some(sample)
+      and not was_held_too_long(sample, beach.standard)
+      and sample.count > beach.standard.single_sample_limit
+  }
+}
+
+pub spec fn State.has_resample(self, beach_id: Str, beach: Beach) -> Bool {
+  any key: SampleKey {
+    key.0 == beach_id
+      and key.1 > beach.water.resample_after
+      and @samples.row(key) is some(sample)
+      and not never_counts(sample, beach.standard)
+  }
+}
+
 // Whether the beach has had an advisory, and has no sample left that could have lifted it.
 pub fn State.lacks_resample(self, beach_id: Str, beach: Beach) -> Bool {
+  claim result == (@has_had_advisory(beach_id, beach) and not @has_resample(beach_id, beach))
+
   resample_after = beach.water.resample_after
+  proof keys_go_by_time(beach_id, resample_after)
   for row in @samples.all().under(beach_id).after((beach_id, resample_after)) {
     if row.value().is_trusted(beach.standard) { return false }
   }
 
-  // Each advisory moves `resample_after`, unless it's for a count from a clock that was reset.
   resample_after > Moment.epoch()
     or @samples.all().under(beach_id).values().any(it => it.is_high(beach.standard))
 }
@@ -309,10 +333,16 @@ pub State is saved_state.Stored {
       proved require if rules.is_consistent(before) {
         rules.only_high_means_are_blamed(before, after, tx.now)
       }
+
+      proved require if rules.is_consistent(before)
+          and rules.reopened_beaches_have_resamples(before) {
+        rules.reopened_beaches_have_resamples(after)
+      }
     }
   }
 }
 
 pub proof fn new_state_is_consistent() {
   claim rules.is_consistent(State {}) and rules.has_each_bottle_once(State {})
+  claim rules.reopened_beaches_have_resamples(State {})
 }

@@ -7,11 +7,16 @@ spec fn rows_since(rows: [SampleRow], beach_id: Str, since: Moment) -> [SampleRo
   rows.filter(it => it.0.0 == beach_id and it.0.1 >= since)
 }
 
-spec fn walk_start(beach_id: Str, since: Moment) -> store.Prefix<SampleKey> { (beach_id, since) }
+pub spec fn walk_start(beach_id: Str, since: Moment) -> store.Prefix<SampleKey> {
+  (beach_id, since)
+}
 
-proof fn keys_go_by_time(beach_id: Str, since: Moment) {
+pub proof fn keys_go_by_time(beach_id: Str, since: Moment) {
   claim every key: SampleKey {
-    if key.0 == beach_id { walk_start(beach_id, since).follows(key) == (key.1 < since) }
+    if key.0 == beach_id {
+      walk_start(beach_id, since).follows(key) == (key.1 < since)
+        and walk_start(beach_id, since).covers(key) == (key.1 == since)
+    }
   } by {
     if key.0 == beach_id { key_goes_by_time(key, beach_id, since) }
   }
@@ -20,6 +25,7 @@ proof fn keys_go_by_time(beach_id: Str, since: Moment) {
 proof fn key_goes_by_time(key: SampleKey, beach_id: Str, since: Moment) {
   require key.0 == beach_id
   claim walk_start(beach_id, since).follows(key) == (key.1 < since)
+  claim walk_start(beach_id, since).covers(key) == (key.1 == since)
 }
 
 proof fn are_rows_since(rows: [SampleRow], state: State, beach_id: Str, since: Moment) {
