@@ -1,6 +1,6 @@
 # Beach Water Advisories
 
-An HTTP service that turns bacteria counts into swimming advisories. Sondes and samplers post counts, each with its own key. A sample over the single-sample limit, or a 30-day geometric mean over the long-term limit, raises an advisory, and only a clean resample lifts it. County staff can also close a beach, or put it under advisory themselves. The public's page, at `/`, updates as samples arrive.
+An HTTP service that turns bacteria counts into swimming advisories. Sondes and samplers post counts, each with its own key. A sample over the single-sample limit, or a 30-day geometric mean over the long-term limit, raises an advisory, and only a clean resample lifts it. County staff can also close a beach, put it under advisory themselves, or void a sample that can't be trusted. The public's page, at `/`, updates as samples arrive.
 
 NOTES.md has the rules.
 
@@ -25,7 +25,31 @@ It listens on `HOST` and `PORT` (127.0.0.1 and 8080), and keeps its data in the 
 
 When someone leaves, an admin should remove their account and replace the instrument keys that they made, since those keep working and they have seen them. Add a new instrument for each, put its key in the sonde or sampler, and revoke the old one. Nothing lists who made a key, so if in doubt, replace it. An admin's own account can't be removed.
 
-Data from a build that kept one sample for each instrument and time is upgraded at the first start. That build can't open it afterward, so take a backup first.
+Data from a build that kept one sample for each instrument and time is upgraded at the first start. That build can't open it afterward, so take a backup first. Data from before voiding opens with nothing void, but once a sample is voided, earlier builds can't open it.
+
+## When a sample can't be trusted
+
+Void it. It stays listed, but never counts again. That's final, so check the id or the times first.
+
+**A typo.** Find the sample's `id` in its beach's list, and give a reason:
+
+    curl $api/beaches/cove/samples --oauth2-bearer $token
+    curl $api/samples/$sample_id/void --oauth2-bearer $token --json '{"reason": "Lab typo: 240 for 24"}'
+
+Then have the lab post the right count, or the same count with the right `read_at`. If the typo raised an advisory, that stays until a clean sample arrives that was taken after the beach's `resample_after`. So a corrected count for the same time doesn't lift it.
+
+**A lost sampler.** Revoke its key first, since voiding doesn't stop new samples. Then void what it posted:
+
+    curl $api/beaches/cove/instruments --oauth2-bearer $token
+    curl -X DELETE $api/instruments/$instrument_id --oauth2-bearer $token
+    curl $api/instruments/$instrument_id/void --oauth2-bearer $token \
+      --json '{"reason": "Lost from the pier", "from": "2027-01-05T00:00:00Z"}'
+
+`from` goes by when each sample says that it was taken, and whoever has the key can backdate one. So read the beach's list for any that are dated earlier. For a sonde that was fouled and has been cleaned, add `until`, and keep its key.
+
+Look at the beach afterward. It goes under advisory if the mean of what's left is over its limit, or if its last advisory was lifted and no valid sample from after `resample_after` is left. The cause is then `resample_voided`. Either way, it takes a new clean sample to lift it.
+
+Other writes wait while a span is voided, which takes under a second for each year of a busy sonde's samples, and about 60 MB. If there isn't that much memory, the reply is 507 and nothing is voided.
 
 ## Routes
 
@@ -36,14 +60,16 @@ Data from a build that kept one sample for each instrument and time is upgraded 
 | | `GET /events` | A server-sent event, `changed`, whenever a beach changes |
 | | `GET /healthz` | Says whether the server is up |
 | | `POST /login` | Takes `name` and `password`, and returns a bearer `token` |
-| An instrument | `POST /samples` | Takes `count`, `taken_at` and `read_at`. The reply's `is_valid` is false if it was held too long |
+| An instrument | `POST /samples` | Takes `count`, `taken_at` and `read_at`. The reply has its `id` and `is_void`, and `is_valid` is false if it was held too long |
 | Staff | `POST /beaches` | Takes `id`, `name` and an optional `standard`, with `single_sample_limit` (104), `mean_limit` (35) and `holding_minutes` (480) |
 | | `DELETE /beaches/:id` | Removes an open beach that has never had an instrument |
 | | `PUT /beaches/:id/decision` | Takes a `status` of `open`, `advisory` or `closed`, and an optional public `note` |
 | | `POST /beaches/:id/instruments` | Takes `name` and `detection_limit`, and returns the `key`, once. Ten minutes after logging in, it needs your `password` too |
 | | `GET /beaches/:id/instruments` | Lists them |
 | | `DELETE /instruments/:id` | Revokes its key |
-| | `GET /beaches/:id/samples` | Lists them, newest first. It takes `?limit=`, and `?from=` with the last page's `next` |
+| | `GET /beaches/:id/samples` | Lists them, newest first. It takes `?limit=`, and `?from=` with the last page's `next`. Each has `void`, which is null or has `by`, `at` and `reason` |
+| | `POST /samples/:id/void` | Takes a `reason` of 1 to 500 characters, and returns the sample |
+| | `POST /instruments/:id/void` | Takes `reason`, `from` and an optional `until`. Voids its samples taken at or after `from` and before `until`, and returns `voided`, the number that weren't void yet |
 | | `PUT /password`, `POST /logout` | The first takes `password` and `new_password`, and returns a new `token` |
 | An admin | `POST /staff`, `GET /staff`, `DELETE /staff/:id` | Adds an account by `name` and `password`, lists them, or removes one that isn't an admin's |
 
@@ -54,40 +80,46 @@ An instrument is told:
 | Status | When |
 |-|-|
 | 201 | The sample is saved. A different count for the same `taken_at` is a second bottle, and a sample of its own |
-| 200 | The same count, `taken_at` and `read_at` were saved before |
+| 200 | The same count, `taken_at` and `read_at` were saved before. If that sample is void, it stays void |
 | 202 | It's a valid count over the single-sample limit, the samples already have its beach under advisory, and there's no room for it. It isn't listed or in the mean, but only a sample taken after it can lift the advisory, as the beach's `resample_after` shows. The reply's `not_saved` is `too_many_samples`, `too_old` or `full` |
-| 409 | It's any other sample past a quota (`too_many_samples` or `too_old`), or the same count and `taken_at` were saved with another `read_at` (`sample_differs`). Nothing changes |
+| 409 | It's any other sample past a quota (`too_many_samples` or `too_old`), or the same count and `taken_at` were saved with another `read_at`, in a sample that isn't void (`sample_differs`). Nothing changes |
 | 507 | The server is full. Nothing changes, so send it again |
 
 ## What's proved
 
+Here a valid sample is one that was read in time, and isn't void.
+
 Of the calculations, for any samples:
 - Given the tenths on either side of a count, rounding never moves it across its detection limit, or across a single-sample limit that's no lower than that. Finding those tenths from the request is only tested, and so is refusing an instrument whose detection limit is over its beach's limit.
-- A sample that was held too long is left out of the mean, and its arrival changes nothing about the beach.
+- A sample that was held too long, or is void, is left out of the mean. The arrival of one that was held too long changes nothing about the beach.
 - The mean is the true geometric mean of the last thirty days, rounded up to a tenth, with a count below the detection limit treated as half that limit. It lies between the smallest and the largest of those counts. There's no mean just when the window has no valid sample.
 - After a valid sample, an advisory stands just when that sample is over its limit, or the mean is over its own, or one stood before and this sample isn't a resample. A resample has to be in the window, and taken after the sample that raised the advisory and every other valid one that was over the limit. If the mean raised it, that's after every sample in that mean.
 - As the window moves, a high mean raises an advisory, and nothing lifts one.
 - With no new sample, a window stays right until its oldest sample is thirty days old, and it's due to move within a millisecond of then.
 - No quota leaves a beach open after a new, valid sample that's over the limit. Whether or not it's saved, a resample then has to be taken after it. That the route hands each new sample to this calculation is only tested.
 - A sample that isn't saved has no other effect on its beach's mean or advisory, and none unless it's valid and over the limit.
+- A span finds just its instrument's samples that were taken in it and aren't void yet, and a voiding marks just the samples that it's given. That each route passes on what was asked for is only tested.
+- A voiding leaves a decision of staff, and a standing advisory with its cause, date and `resample_after`, as they were. If no advisory stands and the window is up to date, it raises one just when the mean is now over its limit, or the beach has had an advisory and has no valid sample left from after `resample_after`.
 - A beach's status is closed just when staff closed it, and open just when neither they nor the samples say otherwise.
 
 Of every route and job (src/rules.stet), and checked again at each save:
-- A saved sample is never changed or removed. It's saved under the time that it was taken, at its instrument's beach, and with that instrument's detection limit.
+- A saved sample is never removed, and changes only by being voided, which is final. The record of that is saved in the same change, with its time, and never changes. That it has the caller's name and reason is only tested.
+- A sample is saved under the time that it was taken, at its instrument's beach, and with that instrument's detection limit.
 - Saving a sample that was held too long leaves its beach as it was.
 - Saving a valid sample that's over the limit, or a mean that's over its own, leaves the beach under advisory.
-- That advisory is lifted only by saving a valid sample from the same beach that's within the single-sample limit, and only if the mean is then within its own. The sample has to be taken after the beach's `resample_after`, which never goes back, and is no earlier than any valid high sample that's saved.
-- A decision of staff is only replaced by another, and never in a change that saves a sample at that beach or moves its window. Only an open beach is removed.
+- That advisory is lifted only by saving a new, valid sample from the same beach that's within the single-sample limit, and only if the mean is then within its own. The sample has to be taken after the beach's `resample_after`, which never goes back, and is no earlier than any valid high sample that's saved. So voiding never lifts one.
+- A decision of staff is only replaced by another, and never in a change that saves or voids a sample at that beach or moves its window. Only an open beach is removed.
 - A sample is saved only if it's within its instrument's quota of days and of samples a day, or is a high one that raises an advisory.
 - A beach's name and limits never change, and one that has had an instrument is never removed.
 - An instrument changes only by being revoked, and that's final.
 
 Of every route and job, but not fully checked at a save:
-- No two saved samples have the same instrument, time taken and count.
-- Apart from a decision of staff, an advisory is raised only by a valid sample that's over the limit, or by a mean that was truly over its own at the advisory's date. A resample then has to be taken after every sample in that mean.
-- Whenever a beach gets a valid sample, or its window or advisory changes, its saved mean is the true one of all the valid samples that it has from the last thirty days. None is missed, counted twice or taken from another beach. If that mean is over the limit, the beach is under advisory.
+- No two saved samples have the same instrument, time taken and count, unless they differ in `read_at` and at least one is void.
+- A beach that has had an advisory is only out of it while it has a valid sample that was taken after its `resample_after`.
+- Apart from a decision of staff, an advisory is raised only by a valid sample that's over the limit, by a voiding that leaves no resample, or by a mean that was truly over its own at the advisory's date. A resample then has to be taken after every sample in that mean.
+- Whenever a beach gets a valid sample or has one voided, or its window or advisory changes, its saved mean is the true one of all the valid samples that it has from the last thirty days. None is missed, counted twice or taken from another beach. If that mean is over the limit, the beach is under advisory.
 
-The proofs trust the store's library, and the server's clock. The last three are for data that this program wrote, starting from an empty store. They stop at what's saved, so they don't say that a request is accepted, that the job runs, or what a reply shows.
+The proofs trust the store's library, and the server's clock. The last four are for data that this program wrote, starting from an empty store. They take a beach to have had an advisory if its `resample_after` is later than the start of 1970, or it ever saved a high count that was read in time. That this covers every advisory is only tested. They stop at what's saved, so they don't say that a request is accepted, that the job runs, or what a reply shows.
 
 ## What's checked as it runs
 
@@ -95,14 +127,15 @@ A revoked instrument never saves a sample. The key's library refuses it first, w
 
 ## What's only tested
 
-- That a good sample is accepted and saved as it was posted, apart from rounding, that impossible times are refused, and that a clean resample does lift an advisory on the server. Generated samples, decisions, waits and power cuts are compared with a plain version of the rules, in src/model.tests.
+- That a good sample is accepted and saved as it was posted, apart from rounding, that impossible times are refused, and that a clean resample does lift an advisory on the server. Generated samples, voidings, decisions, waits and power cuts are compared with a plain version of the rules, in src/model.tests.
 - That the job moves each window when it's due, and after a restart.
 - That a mean which went over its limit while the server was down, or the job was late, is found. That search uses floats, and passes over a mean that was over by less than a millionth.
-- Who may call each route, and the other quotas.
-- That one key can't flood the memory with old or repeated samples, and that a full server still raises advisories and moves `resample_after`. `slow/run.sh` checks the second, and the gate doesn't run it.
+- Who may call each route, that only staff see who voided a sample and why, and the other quotas.
+- That a sample keeps its id, that bad reasons and spans are refused, and that a call voids all of its samples or none, through crashes and disk faults. test/void_backlog.stet voids 26,700 in one call. Longer spans were only tried by hand, up to 525,600.
+- That one key can't flood the memory with old or repeated samples, and that a full server still raises advisories, moves `resample_after` and voids a few samples. `slow/run.sh` checks the second, and the gate doesn't run it.
 - That a revoked key gets 401 and the others work, after a crash or a disk fault too, and when a sample is already on its way.
 - That keys and passwords aren't saved or logged, and that outsiders can't tell when a key is made.
-- That a repeat gets 200, that a second bottle is accepted, and that a saved sample survives crashes and disk faults.
-- That data from the earlier build opens with the same samples and advisories. `stet check` compares the types, and the data itself was only tried by hand.
+- That a repeat gets 200, that a second bottle or a corrected reading time is accepted, and that a saved sample survives crashes and disk faults.
+- That data from earlier builds opens with the same samples and advisories. `stet check` compares the types, and the data itself was only tried by hand.
 - What the JSON and the page say, and the events that they're refreshed by.
 - That the page's script follows those events, fetches anyway if they stop, warns when it can't, and recovers. test/public_page.sh runs it in Node.js against the built server, with a stand-in for the page's elements, and is skipped if there's no `nodejs`. It hasn't been run in a browser.
