@@ -1,7 +1,11 @@
 # Notes
 
 ## Open questions
-None.
+- Should a result that could be on either side of the single-sample limit raise an advisory? With a limit
+  of 104, those are such as `">80"` and `"<200"`. The ticket only says what they are in a mean. For now
+  they're *inconclusive*: they don't show that the limit was exceeded, so they raise no advisory except
+  through the mean, and they don't show clean water, so they lift none. So a `">80"` can leave an open
+  beach open, though there was too much to count.
 
 ## What must always hold
 1. A beach is under advisory once a valid sample exceeds the single-sample limit, or the geometric mean
@@ -12,7 +16,7 @@ None.
    of state.
 5. A mean takes in its window's valid samples that aren't void, and with none there's no mean. It lies
    between their smallest and largest count as they're treated, which for a count below the detection
-   limit is as half that limit.
+   limit is as half that limit. `"<N"` is half of N, and `">N"` is N.
 6. A lost instrument can be cut off at once, even if its sample is already on its way, and the others
    keep working.
 7. A sample that was saved is never lost, and neither its id nor what was posted ever changes. One
@@ -28,6 +32,9 @@ None.
 14. Voiding is final, and erases nothing. The sample, and who voided it, when and why, are kept for good.
 15. A call voids all of its samples or none.
 16. Only staff see who voided a sample, when and why.
+17. A result keeps its sign for good.
+18. A plain count means just what it did before there were signs.
+19. A result that could be over the single-sample limit is never a clean resample.
 
 ## Other rules
 - Only staff close a beach. Samples only raise and lift advisories, and the public sees the stricter of
@@ -36,6 +43,10 @@ None.
   time of 8 hours.
 - A count or a mean that equals its limit doesn't exceed it, and a sample that's read exactly at its
   holding time is valid.
+- `">N"` is over the single-sample limit, or *high*, if N is at or over that limit, and is never clean.
+  `"<N"` is clean if N is at or under the limit, and is never high. Any other result with a sign is
+  inconclusive. It's saved, within the quotas, and is in the mean, but is neither high nor a resample.
+- Only spaces may come between a sign and its number, and nothing may come before or after them.
 - A count under 0 or over 10,000,000, however slightly, gets 400, even if it's high. So does one whose
   exponent has over 15 digits. A count may be in quotes.
 - The window is the last 720 hours, by when each sample was taken. One valid sample is enough for a
@@ -61,15 +72,16 @@ None.
 - Revoking a key is final, and the samples that it posted still count until staff void them.
 - After a call that voids anything, the beach is judged once, on what's left. A standing advisory stays
   as it is. Otherwise a mean that's now over its limit raises one, and past days' means aren't
-  reconsidered. Otherwise, if its last advisory was lifted, it needs a valid sample that isn't void, of
-  any age, taken after `resample_after`. With none, it gets an advisory whose cause is `resample_voided`.
+  reconsidered. Otherwise, if its last advisory was lifted, it needs a valid, clean sample that isn't
+  void, of any age, taken after `resample_after`. With none, it gets an advisory whose cause is
+  `resample_voided`.
 - A mean that had gone over its limit before a voiding raises its advisory, even if the server hadn't yet
   noticed.
 - A void sample still uses its day's quota. A high count that wasn't saved has no id, and can't be voided.
 - Each different count from an instrument for one `taken_at` is a bottle, and so a sample, of its own.
-  The same count is the same bottle, and gets 200, or 409 `sample_differs` if its `read_at` differs. But
-  a new `read_at` makes a new sample if every saved one with that count is void. An `idempotency-key`
-  header on a sample is ignored.
+  The sign is part of the count. The same count is the same bottle, and gets 200, or 409 `sample_differs`
+  if its `read_at` differs. But a new `read_at` makes a new sample if every saved one with that count is
+  void. An `idempotency-key` header on a sample is ignored.
 - A sample gets 400 if it was read before it was taken, or over five minutes in the future. Otherwise
   instruments' clocks are trusted.
 - The quotas are 1,000 beaches, 10 working instruments at a beach, and 300 samples from an instrument
