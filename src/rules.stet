@@ -31,8 +31,18 @@ pub fn samples_come_from_working_instruments(before: State, after: State) -> Boo
     instrument.revoked_at is none
       and beach_id == instrument.beach
       and taken_at == sample.taken_at
-      and sample.detection_limit == instrument.detection_limit
+      and has_right_detection_limit(sample, instrument)
   })
+}
+
+// A mean goes by the detection limit, so this is what makes "<N" half of N there, and ">N" N.
+fn has_right_detection_limit(sample: Sample, instrument: Instrument) -> Bool {
+  is_instruments = sample.detection_limit == instrument.detection_limit
+  match sample.qualifier {
+    none => is_instruments
+    some(:less_than) => sample.count.units == sample.detection_limit * 10
+    some(:greater_than) => is_instruments and sample.count.units >= sample.detection_limit * 10
+  }
 }
 
 // An instrument has only so many days to post for, and so many samples for each. All that gets past

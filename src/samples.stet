@@ -16,7 +16,7 @@ import ./rules as state_rules
 import ./sample_id { SampleId }
 import ./standard { Count, Standard }
 import ./state { database, Beach, SampleKey, State }
-import ./window { Sample, was_held_too_long }
+import ./window { Qualifier, Sample, was_held_too_long }
 
 pub fn add_routes(edit router: http.Router<Text>) {
   // A sonde may hang up as soon as it has sent a sample, and never send it again.
@@ -50,6 +50,7 @@ pub data SampleView {
   id: SampleId,
   instrument: Text,
   count: Count,
+  qualifier: Qualifier?,
   taken_at: Moment,
   read_at: Moment,
   is_valid: Bool,
@@ -65,6 +66,7 @@ fn view(key: SampleKey, sample: Sample, standard: Standard) -> SampleView {
     id: SampleId { instrument: key.2, taken_at: key.1, bottle: key.3 },
     instrument: key.2,
     count: sample.count,
+    qualifier: sample.qualifier,
     taken_at: sample.taken_at,
     read_at: sample.read_at,
     is_valid: sample.is_valid(standard),

@@ -80,7 +80,7 @@ test "a count below the detection limit is rounded down, and the mean uses what'
   with_cove((staff, sonde) => {
     low = sonde.post_text("9.96", now() - 1h)
     expect low.status() == 201 and low.json_at("count") == "9.9"
-    expect low.json_at("is_below_detection") == "true"
+    expect low.json_at("is_below_detection") == "true" and low.json_at("qualifier") == "null"
     expect published("cove", "geometric_mean") == "5.0"
 
     add_beach(staff, "dunes")

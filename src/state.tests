@@ -2,7 +2,7 @@
 // were weakened.
 import ./advisory { Advisory, Cause }
 import ./standard { Count }
-import ./window { Window }
+import ./window { Qualifier, Window }
 
 const noon = Moment.from_seconds(1_800_000_000)
 const evening = noon + 6h
@@ -161,6 +161,33 @@ test "a sample is saved under its time and the beach of an instrument that isn't
   ] {
     expect bad.breaks(rules.samples_come_from_working_instruments)
   }
+}
+
+fn save_signed(qualifier: Qualifier, count: Count, detection_limit: DetectionLimit = 10) -> Change {
+  sample = Sample { taken_at: noon, read_at: noon, count, qualifier, detection_limit }
+  change(state => state.samples.put(("dunes", noon, "dunes sonde", 0), sample))
+}
+
+test "less than N has N as its detection limit, and greater than N was detected" {
+  expect save_signed(:less_than, 20, detection_limit: 20).is_allowed()
+  expect save_signed(:greater_than, 10).is_allowed()
+  for bad in [
+    save_signed(:less_than, 20),
+    save_signed(:greater_than, 9.9),
+    save_signed(:greater_than, 20, detection_limit: 20),
+  ] {
+    expect bad.breaks(rules.samples_come_from_working_instruments)
+  }
+}
+
+test "a result keeps its sign for good, even as it's voided" {
+  key: SampleKey = ("dunes", noon, "dunes sonde", 0)
+  before = save_signed(:less_than, 10).after
+  qualifier: Qualifier? = each(none, :greater_than)
+  var after = copy before
+  _ = after.samples.update(key, it => it.qualifier = qualifier)
+  if each(false, true) { void(edit after, key) }
+  expect Change { before: copy before, after }.breaks(rules.keeps_samples)
 }
 
 fn post_many(size: Int) -> Change {

@@ -1,4 +1,5 @@
 // Samples, which of them count, and what the last thirty days of them come to.
+import json { Json }
 import ./mean { Factor, geometric_mean, mean_exceeds }
 import ./standard { Count, Standard, Tenths }
 
@@ -7,11 +8,20 @@ pub const window_length = 720h
 // It's a whole number, so that half of it is a Count.
 pub type DetectionLimit = Int where 1 <= it <= 10_000_000
 
+// A lab's sign, which says that the true count is less than the one given, or greater.
+pub type Qualifier = less_than | greater_than
+
+pub Qualifier is Json {
+  less_than as "<"
+  greater_than as ">"
+}
+
 pub data Sample {
   taken_at: Moment,
   read_at: Moment,
   count: Count,
-  detection_limit: DetectionLimit,  // that of the instrument that posted it
+  qualifier: Qualifier? = none,
+  detection_limit: DetectionLimit,  // N for "<N", and otherwise that of its instrument
   voiding: Int? = none,  // If staff have voided it, this is the key of the row that says why.
 }
 
@@ -35,7 +45,11 @@ pub spec fn is_in_window(sample: Sample, standard: Standard, now: Moment) -> Boo
 // What a sample counts as in a mean, in tenths.
 pub spec fn treated_as(sample: Sample) -> Factor {
   limit = sample.detection_limit * 10
-  if sample.count.units < limit { limit / 2 } else { sample.count.units }
+  if sample.qualifier == :less_than or sample.count.units < limit {
+    limit / 2
+  } else {
+    sample.count.units
+  }
 }
 
 pub spec fn in_window(samples: [Sample], standard: Standard, now: Moment) -> [Sample] {
@@ -104,7 +118,9 @@ pub fn Sample.counts_at(self, standard: Standard, now: Moment) -> Bool {
   @is_trusted(standard) and now - @taken_at < window_length
 }
 
-pub fn Sample.is_below_detection(self) -> Bool { @count.units < @detection_limit * 10 }
+pub fn Sample.is_below_detection(self) -> Bool {
+  @qualifier == :less_than or @count.units < @detection_limit * 10
+}
 
 fn Sample.factor(self) -> Factor {
   claim result == treated_as(self)

@@ -44,6 +44,20 @@ test "a count below the detection limit is treated as half of it" {
   expect mean_of([Sample { ..sample(0), detection_limit: 1 }]) == 0.5
 }
 
+fn less_than(limit: DetectionLimit) -> Sample {
+  Sample { ..sample(Tenths.units(limit * 10)), qualifier: :less_than, detection_limit: limit }
+}
+
+fn greater_than(count: Count) -> Sample { Sample { ..sample(count), qualifier: :greater_than } }
+
+test "less than N is half of N in a mean, and greater than N is N" {
+  expect mean_of([less_than(1)]) == 0.5
+  expect mean_of([less_than(10)]) == 5
+  expect mean_of([less_than(10_000_000)]) == 5_000_000
+  expect mean_of([greater_than(10)]) == 10
+  expect mean_of([less_than(20), greater_than(1_000)]) == 100
+}
+
 test "the mean first rises when the count that held it down leaves" {
   samples = [sample(10, 760h), sample(10, 750h), sample(100, 740h), sample(30)]
   expect first_rise(samples, Standard {}, now) == now - 30h
