@@ -1,7 +1,8 @@
 // When an advisory is raised and lifted.
 import ./standard { Standard }
 import ./window {
-  Sample, Window, has_mean_over, in_window, is_in_window, is_window_of, never_counts, window_at,
+  Sample, Window, has_mean_over, in_window, is_in_window, is_surely_over, is_surely_within,
+  is_window_of, never_counts, window_at,
 }
 
 pub type Cause = single_sample | geometric_mean | resample_voided
@@ -28,9 +29,11 @@ pub fn Water.is_first_warning(self, sample: Sample, standard: Standard) -> Bool 
 // Takes in a sample that has just arrived. `samples` has the beach's recent ones, including it.
 pub fn Water.record(edit self, sample: Sample, samples: [Sample], standard: Standard, now: Moment) {
   spec is_trusted = not never_counts(sample, standard)
-  spec is_high = sample.count > standard.single_sample_limit
+  spec is_high = is_surely_over(sample, standard.single_sample_limit)
   spec was_under_advisory = (old @advisory) is not none
-  spec is_resample = is_in_window(sample, standard, now) and sample.taken_at > (old @resample_after)
+  spec is_resample = is_surely_within(sample, standard.single_sample_limit)
+    and is_in_window(sample, standard, now)
+    and sample.taken_at > (old @resample_after)
 
   claim if not is_trusted { self == old self }
   claim if is_trusted { is_window_of(@window, in_window(samples, standard, now)) }
@@ -70,13 +73,16 @@ pub fn Water.record(edit self, sample: Sample, samples: [Sample], standard: Stan
   if not sample.is_trusted(standard) { return }
 
   @window = window_at(samples, standard, now)
-  if sample.count > standard.single_sample_limit {
+  verdict = sample.verdict(standard.single_sample_limit)
+  if verdict is :high {
     @raise(:single_sample, sample.taken_at, now)
   } else if high_window(@window, standard) is some(window) {
     if @advisory is none {
       @raise(:geometric_mean, max(window.newest, sample.taken_at), now)
     }
-  } else if sample.counts_at(standard, now) and sample.taken_at > @resample_after {
+  } else if verdict is :clean
+      and sample.counts_at(standard, now)
+      and sample.taken_at > @resample_after {
     @advisory = none
   }
 }

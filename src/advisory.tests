@@ -1,4 +1,5 @@
 import ./standard { Count }
+import ./window { DetectionLimit, Qualifier }
 
 const start = Moment.from_seconds(1_800_000_000)
 
@@ -9,6 +10,16 @@ type Shore { water: Water = Water {}, samples: List<Sample> = [], now: Moment = 
 fn Shore.post(edit self, count: Count, taken: Int, held: Duration = 1h) -> Cause? {
   taken_at = start + 1h * taken
   sample = Sample { taken_at, read_at: taken_at + held, count, detection_limit: 10 }
+  @take_in(sample)
+}
+
+fn Shore.post_signed(edit self, qualifier: Qualifier, count: Count, taken: Int) -> Cause? {
+  taken_at = start + 1h * taken
+  detection_limit: DetectionLimit = if qualifier is :less_than { count.units / 10 } else { 10 }
+  @take_in(Sample { taken_at, read_at: taken_at, count, qualifier, detection_limit })
+}
+
+fn Shore.take_in(edit self, sample: Sample) -> Cause? {
   @now = max(@now, sample.read_at)
   @samples.push(sample)
   @water.record(sample, @samples, Standard {}, @now)
@@ -33,6 +44,30 @@ test "a sample over the limit raises an advisory, and a clean resample lifts it"
   expect shore.post(104, taken: 1) is none
   expect shore.post(104.1, taken: 2) == :single_sample
   expect shore.post(104, taken: 3) is none
+}
+
+test "greater than the limit raises an advisory, and less than the limit lifts it" {
+  var shore = clean_shore()
+  expect shore.post_signed(:greater_than, 104, taken: 1) == :single_sample
+  expect shore.post_signed(:less_than, 104, taken: 2) is none
+}
+
+test "a result that could be on either side of the limit neither raises nor lifts an advisory" {
+  result: (Qualifier, Count) =
+    each((:greater_than, 10), (:greater_than, 103.9), (:less_than, 105), (:less_than, 1_000))
+  var shore = clean_shore()
+  expect shore.post_signed(result.0, result.1, taken: 1) is none
+  _ = shore.post(500, taken: 2)
+  expect shore.post_signed(result.0, result.1, taken: 4) == :single_sample
+  expect shore.post(0, taken: 3) is none
+}
+
+test "such a result can still raise one through the mean" {
+  var shore = Shore {}
+  expect shore.post_signed(:greater_than, 80, taken: 1) == :geometric_mean
+
+  shore = Shore {}
+  expect shore.post_signed(:less_than, 200, taken: 1) == :geometric_mean
 }
 
 test "a mean over the limit raises an advisory, and one at the limit doesn't" {

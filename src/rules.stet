@@ -248,7 +248,10 @@ pub spec fn is_consistent(state: State) -> Bool {
 }
 
 fn is_high(sample: Sample, beach: Beach) -> Bool {
-  sample.is_valid(beach.standard) and sample.count > beach.standard.single_sample_limit
+  limit = beach.standard.single_sample_limit
+  sample.is_valid(beach.standard)
+    and sample.qualifier != :less_than
+    and (sample.count > limit or (sample.count == limit and sample.qualifier == :greater_than))
 }
 
 fn has_high_mean(beach: Beach) -> Bool {
@@ -257,6 +260,7 @@ fn has_high_mean(beach: Beach) -> Bool {
 
 fn is_clean_resample(sample: Sample, beach: Beach) -> Bool {
   sample.is_valid(beach.standard)
+    and sample.qualifier != :greater_than
     and sample.count <= beach.standard.single_sample_limit
     and sample.taken_at > beach.water.resample_after
 }

@@ -16,7 +16,7 @@ import ./rules as state_rules
 import ./sample_id { SampleId }
 import ./standard { Count, Standard }
 import ./state { database, Beach, SampleKey, State }
-import ./window { Qualifier, Sample, was_held_too_long }
+import ./window { Qualifier, Sample, is_surely_over, was_held_too_long }
 
 pub fn add_routes(edit router: http.Router<Text>) {
   // A sonde may hang up as soon as it has sent a sample, and never send it again.
@@ -178,7 +178,7 @@ fn take_in(
   // earlier sample undo that. It mustn't fail, since then its edits would be discarded.
   claim if (old state).beaches.row(key.0) is some(was)
       and not was_held_too_long(sample, was.standard)
-      and sample.count > was.standard.single_sample_limit {
+      and is_surely_over(sample, was.standard.single_sample_limit) {
     succeeds
       and state.beaches.row(key.0) is some(beach)
       and beach.water.advisory is not none
@@ -193,7 +193,7 @@ fn take_in(
       identical(state.samples, (old state).samples)
         and (old state).beaches.row(key.0) is some(was)
         and not was_held_too_long(sample, was.standard)
-        and sample.count > was.standard.single_sample_limit
+        and is_surely_over(sample, was.standard.single_sample_limit)
         and state.beaches.row(key.0)?.water
           == Water { ..was.water, resample_after: max(was.water.resample_after, sample.taken_at) }
     }

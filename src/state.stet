@@ -9,7 +9,8 @@ import ./rules
 import ./standard { Count, Standard }
 import ./status { Decision, Status, status_of }
 import ./window {
-  DetectionLimit, Sample, first_rise, in_window, never_counts, was_held_too_long, window_length,
+  DetectionLimit, Sample, first_rise, in_window, is_surely_over, never_counts, was_held_too_long,
+  window_length,
 }
 
 // Staff choose a beach's id, and it appears in paths.
@@ -173,7 +174,7 @@ pub spec fn State.has_had_advisory(self, beach_id: Str, beach: Beach) -> Bool {
     key.0 == beach_id
       and @samples.row(key) is some(sample)
       and not was_held_too_long(sample, beach.standard)
-      and sample.count > beach.standard.single_sample_limit
+      and is_surely_over(sample, beach.standard.single_sample_limit)
   }
 }
 

@@ -375,3 +375,26 @@ test "only a clean resample lifts an advisory" {
     expect bad.breaks(rules.only_resamples_lift_advisories)
   }
 }
+
+// Saves a result with a sign that was taken after noon, and leaves its beach with that advisory.
+fn post_signed(beach: Str, qualifier: Qualifier, count: Count, cause: Cause?) -> Change {
+  taken_at = noon + 1h
+  detection_limit: DetectionLimit = if qualifier is :less_than { count.units / 10 } else { 10 }
+  sample = Sample { taken_at, read_at: taken_at, count, qualifier, detection_limit }
+  change(state => {
+    state.samples.put((beach, taken_at, "{beach} sonde", 0), sample)
+    set_water(edit state, beach, cause, taken_at)
+  })
+}
+
+test "a result with a sign raises or lifts an advisory only if it's on one side of the limit" {
+  expect post_signed("dunes", :greater_than, 104, :single_sample).is_allowed()
+  expect post_signed("dunes", :greater_than, 104, none).breaks(rules.high_samples_leave_advisories)
+  expect post_signed("cove", :less_than, 104, none).is_allowed()
+
+  result: (Qualifier, Count) = each((:greater_than, 103.9), (:less_than, 105))
+  expect post_signed("dunes", result.0, result.1, none).is_allowed()
+  expect post_signed("dunes", result.0, result.1, :single_sample)
+    .breaks((before, after) => rules.advisories_have_causes(before, after, evening))
+  expect post_signed("cove", result.0, result.1, none).breaks(rules.only_resamples_lift_advisories)
+}

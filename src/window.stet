@@ -1,7 +1,7 @@
 // Samples, which of them count, and what the last thirty days of them come to.
 import json { Json }
 import ./mean { Factor, geometric_mean, mean_exceeds }
-import ./standard { Count, Standard, Tenths }
+import ./standard { Count, Limit, Standard, Tenths }
 
 pub const window_length = 720h
 
@@ -40,6 +40,20 @@ pub spec fn never_counts(sample: Sample, standard: Standard) -> Bool {
 pub spec fn is_in_window(sample: Sample, standard: Standard, now: Moment) -> Bool {
   not never_counts(sample, standard)
     and now.micros() - sample.taken_at.micros() < 30 * 24 * 3_600_000_000
+}
+
+// Whether the true count is known to be over the limit.
+pub spec fn is_surely_over(sample: Sample, limit: Limit) -> Bool {
+  match sample.qualifier {
+    none => sample.count > limit
+    some(:less_than) => false
+    some(:greater_than) => sample.count >= limit
+  }
+}
+
+// Whether it's known not to be. A result with a sign may be neither.
+pub spec fn is_surely_within(sample: Sample, limit: Limit) -> Bool {
+  sample.qualifier != :greater_than and sample.count <= limit
 }
 
 // What a sample counts as in a mean, in tenths.
@@ -109,7 +123,22 @@ pub fn Sample.is_trusted(self, standard: Standard) -> Bool {
 }
 
 pub fn Sample.is_high(self, standard: Standard) -> Bool {
-  @is_valid(standard) and @count > standard.single_sample_limit
+  @is_valid(standard) and @verdict(standard.single_sample_limit) is :high
+}
+
+// How a result stands to the single-sample limit. An inconclusive one could be on either side of
+// it, as ">80" and "<200" could be of 104.
+pub type Verdict = clean | high | inconclusive
+
+pub fn Sample.verdict(self, limit: Limit) -> Verdict {
+  claim (result is :high) == is_surely_over(self, limit)
+  claim (result is :clean) == is_surely_within(self, limit)
+
+  match @qualifier {
+    none => if @count > limit { :high } else { :clean }
+    some(:less_than) => if @count > limit { :inconclusive } else { :clean }
+    some(:greater_than) => if @count < limit { :inconclusive } else { :high }
+  }
 }
 
 pub fn Sample.counts_at(self, standard: Standard, now: Moment) -> Bool {
