@@ -9,8 +9,8 @@ import ./rules
 import ./standard { Count, Standard }
 import ./status { Decision, Status, status_of }
 import ./window {
-  DetectionLimit, Sample, first_rise, in_window, is_surely_over, never_counts, was_held_too_long,
-  window_length,
+  DetectionLimit, Sample, first_rise, in_window, is_surely_over, is_surely_within, never_counts,
+  was_held_too_long, window_length,
 }
 
 // Staff choose a beach's id, and it appears in paths.
@@ -184,6 +184,7 @@ pub spec fn State.has_resample(self, beach_id: Str, beach: Beach) -> Bool {
       and key.1 > beach.water.resample_after
       and @samples.row(key) is some(sample)
       and not never_counts(sample, beach.standard)
+      and is_surely_within(sample, beach.standard.single_sample_limit)
   }
 }
 
@@ -194,7 +195,9 @@ pub fn State.lacks_resample(self, beach_id: Str, beach: Beach) -> Bool {
   resample_after = beach.water.resample_after
   proof keys_go_by_time(beach_id, resample_after)
   for row in @samples.all().under(beach_id).after((beach_id, resample_after)) {
-    if row.value().is_trusted(beach.standard) { return false }
+    sample = row.value()
+    is_clean = sample.verdict(beach.standard.single_sample_limit) is :clean
+    if is_clean and sample.is_trusted(beach.standard) { return false }
   }
 
   resample_after > Moment.epoch()

@@ -398,3 +398,14 @@ test "a result with a sign raises or lifts an advisory only if it's on one side 
     .breaks((before, after) => rules.advisories_have_causes(before, after, evening))
   expect post_signed("cove", result.0, result.1, none).breaks(rules.only_resamples_lift_advisories)
 }
+
+test "a result that could be over the limit can't stand in for a resample" {
+  for (posted, lacks_resample) in [
+    (post_signed("cove", :less_than, 104, none), false),
+    (post_signed("cove", :less_than, 105, none), true),
+    (post_signed("cove", :greater_than, 10, none), true),
+  ] {
+    cove = posted.before.beaches.get("cove") else panic("the cove is there")
+    expect posted.after.lacks_resample("cove", cove) == lacks_resample
+  }
+}
