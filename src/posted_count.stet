@@ -1,31 +1,53 @@
-// A count as an instrument posts it, with any number of decimal places, and how it's rounded.
+// A count as an instrument posts it, with any sign and any number of decimal places, and how it's
+// kept.
+import error
 import json
 import ./standard { Count, Limit, Tenths }
-import ./window { DetectionLimit }
+import ./window { DetectionLimit, Qualifier, Sample }
 
-// The tenths on either side of the count, which are the same if it needs no rounding.
-pub type PostedCount { floor: Count, ceiling: Count } where 0 <= ceiling.units - floor.units <= 1
+// The tenths on either side of the number, which are the same if it needs no rounding.
+pub type PostedCount { qualifier: Qualifier?, floor: Count, ceiling: Count }
+  where 0 <= ceiling.units - floor.units <= 1
 
 pub PostedCount is Shown, FromText {
   is_number = true
-  misfit = "must be a number from 0 to 10000000"
+  misfit = "must be a number from 0 to 10000000, which may follow < or >"
 
   // Its other places are gone, so this gives a count that's rounded in the same way.
   fn text(self) -> Text {
-    if @floor == @ceiling { "{@floor}" } else { "{@floor}5" }
+    sign = match @qualifier {
+      none => ""
+      some(:less_than) => "<"
+      some(:greater_than) => ">"
+    }
+
+    if @floor == @ceiling { "{sign}{@floor}" } else { "{sign}{@floor}5" }
   }
 
   // A float would lose a last digit that takes the count past a limit, so it only finds the
   // nearest tenth, and the digits decide which side of that the count is on.
   fn read(text: Str) -> PostedCount? {
-    number = try json.Number.of(text)
+    (qualifier, digits) = split_sign(text)
+    number = try json.Number.of(digits)
     nearest = try Count.of(try Tenths.from_float(try number.float(), :half_even))
     side = try number.compare(json.Number.of("{nearest}") else panic("a Count prints as a number"))
     PostedCount {
+      qualifier,
       floor: if side < 0 { try Count.of(nearest - 0.1) } else { nearest },
       ceiling: if side > 0 { try Count.of(nearest + 0.1) } else { nearest },
     }
   }
+}
+
+// Takes off any sign, and the spaces after it.
+fn split_sign(text: Str) -> (Qualifier?, Str) {
+  qualifier: Qualifier = match text.get(0) {
+    some('<') => :less_than
+    some('>') => :greater_than
+    else => return (none, text)
+  }
+
+  (qualifier, text[text.skip(1, " ")..])
 }
 
 // Whether the count could be exactly `tenths / divisor` tenths.
@@ -34,8 +56,8 @@ spec fn PostedCount.could_be(self, tenths: Int, divisor: Int) -> Bool {
   divisor > 0 and (low == tenths == high or low < tenths < high)
 }
 
-// The count as it's kept.
-pub fn PostedCount.round(self, detection_limit: DetectionLimit) -> Count {
+// A plain count as it's kept.
+fn PostedCount.round(self, detection_limit: DetectionLimit) -> Count {
   spec lowest_detected = detection_limit * 10
   claim result == if result.units < lowest_detected { @floor } else { @ceiling }
 
@@ -54,4 +76,38 @@ pub fn PostedCount.round(self, detection_limit: DetectionLimit) -> Count {
   }
 
   if @floor.units < detection_limit * 10 { @floor } else { @ceiling }
+}
+
+// The sample as it's kept, or a 400 if the number is one that its sign can't take.
+pub fn PostedCount.to_sample(
+  self,
+  taken_at: Moment,
+  read_at: Moment,
+  instrument_limit: DetectionLimit,
+) -> Sample {
+  rounded_down = Sample {
+    taken_at,
+    read_at,
+    count: @floor,
+    qualifier: @qualifier,
+    detection_limit: instrument_limit,
+  }
+
+  match @qualifier {
+    none => Sample { ..rounded_down, count: @round(instrument_limit) }
+    some(:less_than) => {
+      if @floor != @ceiling or @floor.units % 10 != 0 or @floor < 1 {
+        fail error.bad_request("a count after < has to be a whole number from 1 to 10000000")
+      }
+
+      Sample { ..rounded_down, detection_limit: @floor.units / 10 }
+    }
+    some(:greater_than) => {
+      if @floor.units < instrument_limit * 10 {
+        fail error.bad_request("a count after > can't be under the instrument's detection limit")
+      }
+
+      rounded_down
+    }
+  }
 }

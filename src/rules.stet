@@ -216,7 +216,8 @@ pub spec fn has_each_bottle_once(state: State) -> Bool {
       if bottle != key.3
           and state.samples.row(key) is some(sample)
           and state.samples.row((key.0, key.1, key.2, bottle)) is some(other)
-          and other.count == sample.count {
+          and other.count == sample.count
+          and other.qualifier == sample.qualifier {
         other.read_at != sample.read_at and (other.is_void() or sample.is_void())
       }
     }

@@ -127,12 +127,11 @@ fn receive(
   if instrument.revoked_at is not none { panic("a revoked instrument has no key") }
 
   beach = state.beaches.get(instrument.beach) else panic("each instrument has a beach")
-  count = new.count.round(instrument.detection_limit)
-  sample = Sample { taken_at, read_at, count, detection_limit: instrument.detection_limit }
+  sample = new.count.to_sample(taken_at, read_at, instrument.detection_limit)
 
   // An instrument that missed a reply sends its sample again, and that mustn't count twice.
   sampling = (instrument.beach, taken_at, instrument_id)
-  if state.find_bottle(sampling, count, read_at) is some((saved_key, saved)) {
+  if state.find_bottle(sampling, sample) is some((saved_key, saved)) {
     if saved.read_at != read_at { fail error.conflict(code: "sample_differs") }
     return http.json_of(200, view(saved_key, saved, beach.standard))
   }

@@ -4,7 +4,7 @@ import server/scenarios {
   anonymous, becomes_true, day, kill, move_clock, power_loss, set_disk_fault, start, stored_rows,
   wait,
 }
-import ./scenes { Sonde, add_beach, add_sonde, now, published, with_cove }
+import ./scenes { Sonde, add_beach, add_sonde, mean_at, now, published, with_cove }
 import ./standard { Count, Tenths }
 
 with scenarios
@@ -515,5 +515,88 @@ test "an earlier sample that gets in ahead of the job doesn't hide a mean that h
     wait(5s)
     expect published("cove", "geometric_mean") == "22.4"
     expect published("cove", "status") == if is_resample { `"open"` } else { `"advisory"` }
+  })
+}
+
+// The `count`, `qualifier` and `is_below_detection` of a sample.
+fn result_in(reply: scenarios.Reply) -> Text {
+  ["count", "qualifier", "is_below_detection"].map(it => reply.json_at(it)).join(" ")
+}
+
+test "less than N is taken as it's written, and is below detection" {
+  with_cove((staff, sonde) => {
+    reply = sonde.post_result("<10", now() - 1h)
+    expect reply.status() == 201 and result_in(reply) == `10.0 "<" true`
+    listed = staff.get("/beaches/cove/samples")
+    for field in ["id", "count", "qualifier", "is_below_detection"] {
+      expect listed.json_at("samples.0.{field}") == reply.json_at(field)
+    }
+
+    expect published("cove", "status") == `"open"` and mean_at("cove") == "5.0 from 1"
+  })
+}
+
+test "less than N is half of N in the mean, and leaves its instrument's limit as it was" {
+  with_cove((_, sonde) => {
+    _ = sonde.post_result("< 20", now() - 3h)
+    expect result_in(sonde.post_text("40", now() - 2h)) == "40.0 null false"
+    expect mean_at("cove") == "20.0 from 2"
+    _ = sonde.post_result("<2.0", now() - 1h)
+    expect mean_at("cove") == "7.4 from 3"
+    _ = sonde.post_text("4", now() - 30m)
+    expect mean_at("cove") == "6.7 from 4"
+  })
+}
+
+test "too much to count raises an advisory, nothing grown lifts it, and both outlast a restart" {
+  with_cove((staff, sonde) => {
+    start_time = now()
+    for days in reverse 1..=9 { _ = sonde.post(10, start_time - day * days, held: 0s) }
+    reply = sonde.post_result(">2419.67", start_time - 3h)
+    expect reply.status() == 201 and result_in(reply) == `2419.6 ">" false`
+    expect published("cove", "advisory.cause") == `"single_sample"`
+    expect published("cove", "advisory.resample_after") == json.encode(start_time - 3h)
+    expect mean_at("cove") == "17.4 from 10"
+
+    _ = sonde.post_result("<10", start_time - 2h)
+    expect published("cove", "status") == `"open"` and mean_at("cove") == "15.5 from 11"
+
+    paths = ["/beaches/cove", "/beaches/cove/samples"]
+    bodies = paths.map(it => staff.get(it).body)
+    power_loss()
+    start([])
+    expect paths.map(it => staff.get(it).body) == bodies
+  })
+}
+
+test "a sign is part of the count that tells a repeat from a second bottle" {
+  with_cove((_, sonde) => {
+    taken_at = now() - 1h
+    first = sonde.post_result("<10", taken_at)
+    expect first.status() == 201
+
+    // Some JSON writers escape the sign.
+    for again in [sonde.post_result("<10.0", taken_at), sonde.post_text(`"\u003c10"`, taken_at)] {
+      expect again.status() == 200 and again.text_at("id") == first.text_at("id")
+    }
+
+    reread = sonde.post_result("<10", taken_at, held: 30m)
+    expect reread.status() == 409 and reread.text_at("error") == "sample_differs"
+
+    others = [sonde.post_text("10", taken_at), sonde.post_text("0", taken_at)]
+    expect others.all(it => it.status() == 201)
+    expect Set.of((others[..] + [first]).map(it => it.text_at("id"))).size == 3
+    expect mean_at("cove") == "6.3 from 3"
+    expect sonde.post_result(">10", taken_at).status() == 201
+  })
+}
+
+test "any other form of a result is refused" {
+  with_cove((staff, sonde) => {
+    for result in ["<", "<0", "<2.5", "<=10", "10<", ">many", ">-200", ">10000001", ">9.99"] {
+      expect sonde.post_result(result, now() - 1h).status() == 400
+    }
+
+    expect staff.get("/beaches/cove/samples").int_at("samples.size") == 0
   })
 }

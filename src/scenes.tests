@@ -48,9 +48,21 @@ pub fn Sonde.post_text(self, count: Str, taken_at: Moment) -> Reply {
   @client.post("/samples", body.finish())
 }
 
+// Posts a result as a lab writes it, such as "<10".
+pub fn Sonde.post_result(self, result: Str, taken_at: Moment, held: Duration = 0s) -> Reply {
+  body =
+    json.object().put("count", result).put("taken_at", taken_at).put("read_at", taken_at + held)
+  @client.post("/samples", body.finish())
+}
+
 // One field of what the public is told about a beach, as JSON.
 pub fn published(beach: Str, field: Str) -> Text {
   anonymous().get("/beaches/{beach}").json_at(field)
+}
+
+// As in "48.6 from 8".
+pub fn mean_at(beach: Str) -> Text {
+  "{published(beach, "geometric_mean")} from {published(beach, "samples_in_mean")}"
 }
 
 // Runs a scene in which the beach "cove" has one sonde, and gives it the admin and that sonde.

@@ -6,7 +6,7 @@ import server/saved_state { Tx }
 import server/store
 import ./advisory { Water }
 import ./rules
-import ./standard { Count, Standard }
+import ./standard { Standard }
 import ./status { Decision, Status, status_of }
 import ./window {
   DetectionLimit, Sample, first_rise, in_window, is_surely_over, is_surely_within, never_counts,
@@ -124,24 +124,20 @@ pub spec fn State.has_samples_by_time(self) -> Bool {
   }
 }
 
-// Bottles that were filled together are told apart by their counts. This finds the one that a post
-// repeats, or else one that it contradicts by its `read_at`, unless that's void.
-pub fn State.find_bottle(
-  self,
-  sampling: Sampling,
-  count: Count,
-  read_at: Moment,
-) -> (SampleKey, Sample)? {
+// Bottles that were filled together are told apart by their counts and signs. This finds the one
+// that a post repeats, or else one that it contradicts by its `read_at`, unless that's void.
+pub fn State.find_bottle(self, sampling: Sampling, posted: Sample) -> (SampleKey, Sample)? {
   claim (result is not none) == any key: SampleKey {
     (key.0, key.1, key.2) == sampling
       and @samples.row(key) is some(saved)
-      and saved.count == count
-      and (saved.read_at == read_at or saved.voiding is none)
+      and saved.count == posted.count
+      and saved.qualifier == posted.qualifier
+      and (saved.read_at == posted.read_at or saved.voiding is none)
   }
 
   rows = @samples.all().under(sampling).to_list()
-  rows.first_where(it => it.1.count == count and it.1.read_at == read_at)
-    else rows.first_where(it => it.1.count == count and not it.1.is_void())
+  rows.first_where(it => it.1.has_same_result(posted) and it.1.read_at == posted.read_at)
+    else rows.first_where(it => it.1.has_same_result(posted) and not it.1.is_void())
 }
 
 // The beach's samples from the last thirty days, whether or not they're valid.

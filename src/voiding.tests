@@ -4,7 +4,8 @@ import server/scenarios {
   TestClient, anonymous, becomes_true, day, move_clock, power_loss, start, stored_rows, wait,
 }
 import ./scenes {
-  Sonde, add_beach, add_sonde, decide, hire, log_in, now, published, void, void_span, with_cove,
+  Sonde, add_beach, add_sonde, decide, hire, log_in, mean_at, now, published, void, void_span,
+  with_cove,
 }
 import ./standard { Count }
 
@@ -15,11 +16,6 @@ fn Sonde.add(self, count: Count, taken_at: Moment) -> Text {
   reply = @post(count, taken_at, held: 0s)
   expect reply.status() == 201
   reply.text_at("id")
-}
-
-// As in "48.6 from 8".
-fn mean_at(beach: Str) -> Text {
-  "{published(beach, "geometric_mean")} from {published(beach, "samples_in_mean")}"
 }
 
 fn listed(staff: TestClient, path: Str) -> Text { staff.get("/beaches/cove/samples").json_at(path) }

@@ -116,6 +116,10 @@ pub fn Sample.is_valid(self, standard: Standard) -> Bool {
 
 pub fn Sample.is_void(self) -> Bool { @voiding is not none }
 
+pub fn Sample.has_same_result(self, other: Sample) -> Bool {
+  @count == other.count and @qualifier == other.qualifier
+}
+
 pub fn Sample.is_trusted(self, standard: Standard) -> Bool {
   claim result == not never_counts(self, standard)
 
