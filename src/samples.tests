@@ -600,3 +600,35 @@ test "any other form of a result is refused" {
     expect staff.get("/beaches/cove/samples").int_at("samples.size") == 0
   })
 }
+
+test "results with and without a sign that are each sent twice at the same time count once each" {
+  with_cove((_, sonde) => {
+    (taken_at, results) = (now() - 1h, ["<20", "20", ">20"])
+    statuses = simulate(
+      only: [],
+      () => tasks.map_index(6, i => sonde.post_result(results[i / 2], taken_at).status()),
+    )
+    for i in 0..6 by 2 { expect statuses[i..i + 2].sorted() == [200, 201] }
+    expect mean_at("cove") == "15.9 from 3"
+  })
+}
+
+test "past the quota, only a result that's known to be over the limit gets through" {
+  with_cove((_, sonde) => {
+    for minute in 0..300 {
+      expect sonde.post_result("<10", yesterday_at(0, minute)).status() == 201
+    }
+
+    for result in ["<10", "<1000", ">103.9"] {
+      refused = sonde.post_result(result, yesterday_at(6))
+      expect refused.status() == 409 and refused.text_at("error") == "too_many_samples"
+    }
+
+    expect sonde.post_result(">2419.6", yesterday_at(7)).status() == 201
+    expect published("cove", "advisory.cause") == `"single_sample"`
+    for (result, hour) in [(">24196", 8), (">104", 9)] {
+      expect sonde.post_result(result, yesterday_at(hour)).status() == 202
+      expect published("cove", "advisory.resample_after") == json.encode(yesterday_at(hour))
+    }
+  })
+}

@@ -412,3 +412,34 @@ test "calls that overlap, and a sample that arrives among them, void each sample
     expect mean_at("cove") == if is_late_one_void { "null from 0" } else { "20.0 from 1" }
   })
 }
+
+test "a result with a sign can be held too long or voided, and keeps its sign" {
+  with_cove((staff, sonde) => {
+    held = sonde.post_result(">2419.6", now() - 10h, held: 9h)
+    expect held.status() == 201 and held.json_at("is_valid") == "false"
+    expect published("cove", "status") == `"open"` and mean_at("cove") == "null from 0"
+
+    id = sonde.post_result("<20", now() - 2h).text_at("id")
+    expect mean_at("cove") == "10.0 from 1"
+    expect void(staff, id).text_at("qualifier") == "<"
+    expect listed(staff, "samples.0.count") == "20.0"
+      and listed(staff, "samples.0.qualifier") == `"<"`
+    expect mean_at("cove") == "null from 0"
+  })
+}
+
+test "a result that could be over the limit neither reopens a beach nor keeps it open" {
+  result = each(">80", "<200")
+  with_cove((staff, sonde) => {
+    start_time = now()
+    for days in 1..=9 { _ = sonde.add(10, start_time - day * days) }
+    _ = sonde.post_result(">104.05", start_time - 3h)
+    expect sonde.post_result(result, start_time - 1h).status() == 201
+    expect published("cove", "advisory.cause") == `"single_sample"`
+
+    resample = sonde.post_result("<104", start_time - 2h).text_at("id")
+    expect published("cove", "status") == `"open"`
+    _ = void(staff, resample)
+    expect published("cove", "advisory.cause") == `"resample_voided"`
+  })
+}
