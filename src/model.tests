@@ -11,9 +11,24 @@ with scenarios
 
 // A plain version of NOTES.md for one beach, whose limits are 150, 40 and 4 hours. Times are in
 // hours from the start.
-data Reading { hour: Int, counts_as: F64 }
-data Bottle { source: Source, hour: Int, count: Int, is_held: Bool }
+data Reading { hour: Int, counts_as: F64, is_clean: Bool }
+data Bottle { source: Source, hour: Int, sign: Sign = :plain, count: Int, is_held: Bool }
 data Saved { id: Text, bottle: Bottle, is_void: Bool = false }
+
+type Sign = plain | less | greater
+
+// The least and the most that the water could have had.
+fn Bottle.range(self) -> (F64, F64) {
+  count = F64(@count)
+  match @sign {
+    :plain => (count, count)
+    :less => (0.0, count - 0.01)
+    :greater => (count + 0.01, F64.infinity())
+  }
+}
+
+fn Bottle.is_high(self) -> Bool { @range().0 > 150.0 }
+fn Bottle.is_clean(self) -> Bool { @range().1 <= 150.0 }
 
 type Model {
   saved: List<Saved> = [],
@@ -26,9 +41,15 @@ type Model {
 
 fn Model.readings(self) -> List<Reading> {
   @saved.filter(it => not it.bottle.is_held and not it.is_void).map(it => {
-    Bottle { source, hour, count, .. } = it.bottle
+    Bottle { source, hour, sign, count, .. } = it.bottle
     limit = source.detection_limit
-    Reading { hour, counts_as: F64(if count < limit { limit / 2 } else { count }) }
+    counts_as = match sign {
+      :plain => F64(if count < limit { limit / 2 } else { count })
+      :less => F64(count) / 2.0
+      :greater => F64(count)
+    }
+
+    Reading { hour, counts_as, is_clean: it.bottle.is_clean() }
   })
 }
 
@@ -62,12 +83,15 @@ fn Model.warn(edit self, hour: Int) {
 
 fn Model.take_in(edit self, sample: Saved) {
   @saved.push(sample)
-  Bottle { hour, count, is_held, .. } = sample.bottle
+  Bottle { hour, is_held, .. } = sample.bottle
   if is_held { return }
 
-  if count > 150 {
+  if sample.bottle.is_high() {
     @warn(hour)
-  } else if hour > @resample_after and @hour - hour < 720 and not @is_mean_high() {
+  } else if sample.bottle.is_clean()
+      and hour > @resample_after
+      and @hour - hour < 720
+      and not @is_mean_high() {
     if @cause != "" { @has_been_lifted = true }
     @cause = ""
   }
@@ -83,7 +107,9 @@ fn Model.void(edit self, is_chosen: fn(Saved) -> Bool) -> Int {
   }
 
   @raise_if_mean_is_high()
-  if @cause == "" and @has_been_lifted and not @readings().any(it => it.hour > @resample_after) {
+  if @cause == ""
+      and @has_been_lifted
+      and not @readings().any(it => it.is_clean and it.hour > @resample_after) {
     @cause = "resample_voided"
   }
 
@@ -112,11 +138,16 @@ fn Model.expect_published(self, start_time: Moment) {
   expect beach.json_at("geometric_mean") == (rounded else "null")
 }
 
-table Level  | count: Int {
-  undetected | 0
-  low        | 12
-  at_limit   | 150
-  high       | 151
+table Level   | sign: Sign | count: Int {
+  undetected  | :plain     | 0
+  low         | :plain     | 12
+  at_limit    | :plain     | 150
+  high        | :plain     | 151
+  under_low   | :less      | 12
+  under_limit | :less      | 150
+  under_high  | :less      | 151
+  over_low    | :greater   | 12
+  over_limit  | :greater   | 150
 }
 
 table Age | hours: Int {
@@ -156,11 +187,18 @@ fn Model.pick(self, pick: Pick) -> Saved? { @saved.get(@saved.size - 1 - pick) }
 fn Model.bottle_for(self, action: Action) -> Bottle? {
   match action {
     :post(source, level, age) => {
-      Bottle { source, hour: @hour - age.hours, count: level.count, is_held: false }
+      Bottle {
+        source,
+        hour: @hour - age.hours,
+        sign: level.sign,
+        count: level.count,
+        is_held: false,
+      }
     }
     :post_held(source, level) => Bottle {
       source,
       hour: @hour - 7,
+      sign: level.sign,
       count: level.count,
       is_held: true,
     }
@@ -237,6 +275,18 @@ test "it also agrees when samples are voided and sent again after a resample" (
   )
 }
 
+test "it also agrees on which results can lift an advisory, or stand in for a void resample" {
+  set_time_limit(120s)
+  compare_with_model([
+    :post(:sonde, :undetected, :older),
+    :post(:sonde, :undetected, :old),
+    :post(:sonde, :over_limit, :old),
+    :post(:sonde, each(Level.all), :late),
+    :post(:sampler, :under_low, :fresh),
+    :void(0),
+  ])
+}
+
 fn compare_with_model(actions: [Action]) {
   with_cove((admin, next_door) => {
     standard = `{"single_sample_limit":150,"mean_limit":40,"holding_minutes":240}`
@@ -252,15 +302,23 @@ fn compare_with_model(actions: [Action]) {
       match action {
         :post(_, _, _) | :post_held(_, _) | :resend(_, _) => {
           bottle = model.bottle_for(action) else continue
-          Bottle { source, hour, count, is_held } = bottle
+          Bottle { source, hour, sign, count, is_held } = bottle
           taken_at = start_time + 1h * hour
           day = (Int(source), time.date(taken_at))
-          is_high = count > 150 and not is_held
+          is_high = bottle.is_high() and not is_held
           is_past_quota = (used.get(day) else 0) >= 300 or model.hour - hour >= 90 * 24
           held = if is_held { 5h } else { 4h }
-          reply = sondes[Int(source)].post(Tenths.units(count * 10), taken_at, held)
+          sonde = sondes[Int(source)]
+          reply = match sign {
+            :plain => sonde.post(Tenths.units(count * 10), taken_at, held)
+            :less => sonde.post_result("<{count}", taken_at, held)
+            :greater => sonde.post_result(">{count}", taken_at, held)
+          }
+
           reread = Bottle { ..bottle, is_held: not is_held }
-          if model.saved.first_where(it => it.bottle == bottle) is some(saved) {
+          if sign is :greater and count < source.detection_limit {
+            expect reply.status() == 400
+          } else if model.saved.first_where(it => it.bottle == bottle) is some(saved) {
             expect reply.status() == 200 and reply.text_at("id") == saved.id
             expect reply.json_at("is_void") == "{saved.is_void}"
           } else if model.saved.any(it => it.bottle == reread and not it.is_void) {
