@@ -3,7 +3,7 @@
 import error
 import json
 import ./standard { Count, Limit, Tenths }
-import ./window { DetectionLimit, Qualifier, Sample }
+import ./window { DetectionLimit, Qualifier, Sample, is_surely_over, is_surely_within, treated_as }
 
 // The tenths on either side of the number, which are the same if it needs no rounding.
 pub type PostedCount { qualifier: Qualifier?, floor: Count, ceiling: Count }
@@ -78,6 +78,15 @@ fn PostedCount.round(self, detection_limit: DetectionLimit) -> Count {
   if @floor.units < detection_limit * 10 { @floor } else { @ceiling }
 }
 
+// Whether a lab could rightly give that sign and number for water that had that count.
+spec fn is_true_of(qualifier: Qualifier?, number: Int, water: Int) -> Bool {
+  match qualifier {
+    none => water == number
+    some(:less_than) => water < number
+    some(:greater_than) => water > number
+  }
+}
+
 // The sample as it's kept, or a 400 if the number is one that its sign can't take.
 pub fn PostedCount.to_sample(
   self,
@@ -85,6 +94,52 @@ pub fn PostedCount.to_sample(
   read_at: Moment,
   instrument_limit: DetectionLimit,
 ) -> Sample {
+  claim succeeds == match @qualifier {
+    none => true
+    some(:less_than) => @floor == @ceiling
+      and DetectionLimit.of(@floor.units / 10) is some(whole)
+      and whole * 10 == @floor.units
+    some(:greater_than) => @floor.units >= instrument_limit * 10
+  }
+
+  claim if succeeds {
+    result.qualifier == @qualifier and match @qualifier {
+      none => result == Sample {
+        taken_at,
+        read_at,
+        count: @round(instrument_limit),
+        detection_limit: instrument_limit,
+      }
+      some(:less_than) => result.count == @floor
+        and treated_as(result) * 2 == @floor.units
+        and result.is_below_detection()
+      some(:greater_than) => result.count == @floor
+        and treated_as(result) == @floor.units
+        and not result.is_below_detection()
+    }
+  }
+
+  // Whatever the water truly had, it's never called clean if that's over the limit, or high if it
+  // isn't. And rounding never hides that a "greater than" is over the limit.
+  claim every limit: Limit {
+    every divisor: Int {
+      every number: Int {
+        every water: Int {
+          if succeeds
+              and limit.units >= instrument_limit * 10
+              and @could_be(number, divisor)
+              and is_true_of(@qualifier, number, water) {
+            level = limit.units * divisor
+            (water <= level or not is_surely_within(result, limit))
+              and (water > level or not is_surely_over(result, limit))
+              and (@qualifier != :greater_than
+                or is_surely_over(result, limit) == (number >= level))
+          }
+        }
+      }
+    }
+  }
+
   rounded_down = Sample {
     taken_at,
     read_at,

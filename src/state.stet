@@ -174,14 +174,16 @@ pub spec fn State.has_had_advisory(self, beach_id: Str, beach: Beach) -> Bool {
   }
 }
 
+spec fn State.is_resample(self, key: SampleKey, beach_id: Str, beach: Beach) -> Bool {
+  key.0 == beach_id
+    and key.1 > beach.water.resample_after
+    and @samples.row(key) is some(sample)
+    and not never_counts(sample, beach.standard)
+    and is_surely_within(sample, beach.standard.single_sample_limit)
+}
+
 pub spec fn State.has_resample(self, beach_id: Str, beach: Beach) -> Bool {
-  any key: SampleKey {
-    key.0 == beach_id
-      and key.1 > beach.water.resample_after
-      and @samples.row(key) is some(sample)
-      and not never_counts(sample, beach.standard)
-      and is_surely_within(sample, beach.standard.single_sample_limit)
-  }
+  any key: SampleKey { @is_resample(key, beach_id, beach) }
 }
 
 // Whether the beach has had an advisory, and has no sample left that could have lifted it.
@@ -191,6 +193,10 @@ pub fn State.lacks_resample(self, beach_id: Str, beach: Beach) -> Bool {
   resample_after = beach.water.resample_after
   proof keys_go_by_time(beach_id, resample_after)
   for row in @samples.all().under(beach_id).after((beach_id, resample_after)) {
+    invariant every key: SampleKey {
+      if @is_resample(key, beach_id, beach) { _rest.rows_left().has(key) }
+    }
+
     sample = row.value()
     is_clean = sample.verdict(beach.standard.single_sample_limit) is :clean
     if is_clean and sample.is_trusted(beach.standard) { return false }
