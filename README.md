@@ -25,7 +25,26 @@ It listens on `HOST` and `PORT` (127.0.0.1 and 8080), and keeps its data in the 
 
 When someone leaves, an admin should remove their account and replace the instrument keys that they made, since those keep working and they have seen them. Add a new instrument for each, put its key in the sonde or sampler, and revoke the old one. Nothing lists who made a key, so if in doubt, replace it. An admin's own account can't be removed.
 
-Data from a build that kept one sample for each instrument and time is upgraded at the first start. That build can't open it afterward, so take a backup first. Data from before voiding opens with nothing void, but once a sample is voided, earlier builds can't open it.
+Data from a build that kept one sample for each instrument and time is upgraded at the first start. That build can't open it afterward, so take a backup first. Data from before voiding opens with nothing void, but once a sample is voided, earlier builds can't open it. Data from before `<` and `>` opens with every sample a plain count, but once a result with a sign is saved, earlier builds can't open it.
+
+## A lab's "<" and ">" results
+
+Post them as they're written, in quotes. Spaces may follow the sign.
+
+    curl $api/samples --oauth2-bearer $key --json "{\"count\": \"<10\", \"taken_at\": \"$now\", \"read_at\": \"$now\"}"
+    curl $api/samples --oauth2-bearer $key --json "{\"count\": \">2419.6\", \"taken_at\": \"$now\", \"read_at\": \"$now\"}"
+
+| | `"<N"` | `">N"` |
+|-|-|-|
+| N has to be | A whole number from 1 to 10,000,000. It's that sample's detection limit | From the instrument's detection limit to 10,000,000. It's kept rounded down to a tenth |
+| In a mean, it's | Half of N | N |
+| It's over the single-sample limit | Never | If N is at or over that limit |
+| It can be a clean resample | If N is at or under that limit | Never |
+| `is_below_detection` is | true | false |
+
+Any other form gets 400. Wherever a sample is shown, `count` is N as it's kept, and `qualifier` is `"<"`, `">"`, or null for a plain count. `"<10"`, 10 and 0 are three different counts.
+
+With a limit of 104, `">80"` and `"<200"` could be on either side of it. Such a result is in the mean, but it doesn't lift an advisory, and raises one only through the mean. Ask the lab for another dilution, and put the beach under advisory yourself if you need to.
 
 ## When a sample can't be trusted
 
@@ -47,7 +66,7 @@ Then have the lab post the right count, or the same count with the right `read_a
 
 `from` goes by when each sample says that it was taken, and whoever has the key can backdate one. So read the beach's list for any that are dated earlier. For a sonde that was fouled and has been cleaned, add `until`, and keep its key.
 
-Look at the beach afterward. It goes under advisory if the mean of what's left is over its limit, or if its last advisory was lifted and no valid sample from after `resample_after` is left. The cause is then `resample_voided`. Either way, it takes a new clean sample to lift it.
+Look at the beach afterward. It goes under advisory if the mean of what's left is over its limit, or if its last advisory was lifted and no valid, clean sample from after `resample_after` is left. The cause is then `resample_voided`. Either way, it takes a new clean sample to lift it.
 
 Other writes wait while a span is voided, which takes under a second for each year of a busy sonde's samples, and about 60 MB. If there isn't that much memory, the reply is 507 and nothing is voided.
 
@@ -60,7 +79,7 @@ Other writes wait while a span is voided, which takes under a second for each ye
 | | `GET /events` | A server-sent event, `changed`, whenever a beach changes |
 | | `GET /healthz` | Says whether the server is up |
 | | `POST /login` | Takes `name` and `password`, and returns a bearer `token` |
-| An instrument | `POST /samples` | Takes `count`, `taken_at` and `read_at`. The reply has its `id` and `is_void`, and `is_valid` is false if it was held too long |
+| An instrument | `POST /samples` | Takes `count`, `taken_at` and `read_at`. The reply has its `id`, `qualifier` and `is_void`, and `is_valid` is false if it was held too long |
 | Staff | `POST /beaches` | Takes `id`, `name` and an optional `standard`, with `single_sample_limit` (104), `mean_limit` (35) and `holding_minutes` (480) |
 | | `DELETE /beaches/:id` | Removes an open beach that has never had an instrument |
 | | `PUT /beaches/:id/decision` | Takes a `status` of `open`, `advisory` or `closed`, and an optional public `note` |
@@ -73,7 +92,7 @@ Other writes wait while a span is voided, which takes under a second for each ye
 | | `PUT /password`, `POST /logout` | The first takes `password` and `new_password`, and returns a new `token` |
 | An admin | `POST /staff`, `GET /staff`, `DELETE /staff/:id` | Adds an account by `name` and `password`, lists them, or removes one that isn't an admin's |
 
-Counts are per 100 mL, and times are RFC 3339. A count is kept rounded up to a tenth, or rounded down if it's below its instrument's detection limit. Replies, means and the test for a repeat all use it as it's kept. A beach's limits have one decimal place at most.
+Counts are per 100 mL, and times are RFC 3339. A plain count is kept rounded up to a tenth, or rounded down if it's below its instrument's detection limit. Replies, means and the test for a repeat all use it as it's kept. A beach's limits have one decimal place at most.
 
 An instrument is told:
 
@@ -87,27 +106,28 @@ An instrument is told:
 
 ## What's proved
 
-Here a valid sample is one that was read in time, and isn't void.
+Here a valid sample is one that was read in time, and isn't void. A result with a sign is over the single-sample limit, or clean, as the table above says. A plain count is clean if it isn't over that limit. Two counts are the same only if their signs are.
 
 Of the calculations, for any samples:
-- Given the tenths on either side of a count, rounding never moves it across its detection limit, or across a single-sample limit that's no lower than that. Finding those tenths from the request is only tested, and so is refusing an instrument whose detection limit is over its beach's limit.
+- Given the tenths on either side of a count, rounding never moves a plain one across its detection limit, or across a single-sample limit that's no lower than that. Finding those tenths from the request is only tested, and so is refusing an instrument whose detection limit is over its beach's limit.
+- Given those tenths and its sign, a result is refused just when its N doesn't fit that sign, and otherwise keeps its sign and is in a mean as the table says. For such a limit, no result is taken as clean if the water could have been over it, or as over it if the water could have been within it. Rounding never hides that a `">N"` is over it. Reading the sign from the request is only tested.
 - A sample that was held too long, or is void, is left out of the mean. The arrival of one that was held too long changes nothing about the beach.
 - The mean is the true geometric mean of the last thirty days, rounded up to a tenth, with a count below the detection limit treated as half that limit. It lies between the smallest and the largest of those counts. There's no mean just when the window has no valid sample.
-- After a valid sample, an advisory stands just when that sample is over its limit, or the mean is over its own, or one stood before and this sample isn't a resample. A resample has to be in the window, and taken after the sample that raised the advisory and every other valid one that was over the limit. If the mean raised it, that's after every sample in that mean.
+- After a valid sample, an advisory stands just when that sample is over its limit, or the mean is over its own, or one stood before and this sample isn't a resample. A resample has to be clean, in the window, and taken after the sample that raised the advisory and every other valid one that was over the limit. If the mean raised it, that's after every sample in that mean.
 - As the window moves, a high mean raises an advisory, and nothing lifts one.
 - With no new sample, a window stays right until its oldest sample is thirty days old, and it's due to move within a millisecond of then.
 - No quota leaves a beach open after a new, valid sample that's over the limit. Whether or not it's saved, a resample then has to be taken after it. That the route hands each new sample to this calculation is only tested.
 - A sample that isn't saved has no other effect on its beach's mean or advisory, and none unless it's valid and over the limit.
 - A span finds just its instrument's samples that were taken in it and aren't void yet, and a voiding marks just the samples that it's given. That each route passes on what was asked for is only tested.
-- A voiding leaves a decision of staff, and a standing advisory with its cause, date and `resample_after`, as they were. If no advisory stands and the window is up to date, it raises one just when the mean is now over its limit, or the beach has had an advisory and has no valid sample left from after `resample_after`.
+- A voiding leaves a decision of staff, and a standing advisory with its cause, date and `resample_after`, as they were. If no advisory stands and the window is up to date, it raises one just when the mean is now over its limit, or the beach has had an advisory and has no valid, clean sample left from after `resample_after`.
 - A beach's status is closed just when staff closed it, and open just when neither they nor the samples say otherwise.
 
 Of every route and job (src/rules.stet), and checked again at each save:
-- A saved sample is never removed, and changes only by being voided, which is final. The record of that is saved in the same change, with its time, and never changes. That it has the caller's name and reason is only tested.
-- A sample is saved under the time that it was taken, at its instrument's beach, and with that instrument's detection limit.
+- A saved sample is never removed, and changes only by being voided, which is final. So it keeps its sign. The record of a voiding is saved in the same change, with its time, and never changes. That it has the caller's name and reason is only tested.
+- A sample is saved under the time that it was taken, at its instrument's beach, and with that instrument's detection limit, or with N for `"<N"`. A `">N"` is never below that limit.
 - Saving a sample that was held too long leaves its beach as it was.
 - Saving a valid sample that's over the limit, or a mean that's over its own, leaves the beach under advisory.
-- That advisory is lifted only by saving a new, valid sample from the same beach that's within the single-sample limit, and only if the mean is then within its own. The sample has to be taken after the beach's `resample_after`, which never goes back, and is no earlier than any valid high sample that's saved. So voiding never lifts one.
+- That advisory is lifted only by saving a new, valid sample from the same beach that's clean, and only if the mean is then within its limit. The sample has to be taken after the beach's `resample_after`, which never goes back, and is no earlier than any valid high sample that's saved. So voiding never lifts one.
 - A decision of staff is only replaced by another, and never in a change that saves or voids a sample at that beach or moves its window. Only an open beach is removed.
 - A sample is saved only if it's within its instrument's quota of days and of samples a day, or is a high one that raises an advisory.
 - A beach's name and limits never change, and one that has had an instrument is never removed.
@@ -115,7 +135,7 @@ Of every route and job (src/rules.stet), and checked again at each save:
 
 Of every route and job, but not fully checked at a save:
 - No two saved samples have the same instrument, time taken and count, unless they differ in `read_at` and at least one is void.
-- A beach that has had an advisory is only out of it while it has a valid sample that was taken after its `resample_after`.
+- A beach that has had an advisory is only out of it while it has a valid, clean sample that was taken after its `resample_after`.
 - Apart from a decision of staff, an advisory is raised only by a valid sample that's over the limit, by a voiding that leaves no resample, or by a mean that was truly over its own at the advisory's date. A resample then has to be taken after every sample in that mean.
 - Whenever a beach gets a valid sample or has one voided, or its window or advisory changes, its saved mean is the true one of all the valid samples that it has from the last thirty days. None is missed, counted twice or taken from another beach. If that mean is over the limit, the beach is under advisory.
 
