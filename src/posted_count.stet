@@ -103,6 +103,10 @@ pub fn PostedCount.to_sample(
   }
 
   claim if succeeds {
+    result.taken_at == taken_at and result.read_at == read_at and not result.is_void()
+  }
+
+  claim if succeeds {
     result.qualifier == @qualifier and match @qualifier {
       none => result == Sample {
         taken_at,
