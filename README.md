@@ -106,40 +106,40 @@ An instrument is told:
 
 ## What's proved
 
-Here a valid sample is one that was read in time, and isn't void. A result with a sign is over the single-sample limit, or clean, as the table above says. A plain count is clean if it isn't over that limit. Two counts are the same only if their signs are.
+Here a *valid* sample was read in time, and isn't void. A *high* one is over the single-sample limit, and a *clean* one is within it. A result with a sign may be neither, as the table above says, so nothing here keeps a beach from being open after a `">80"`.
 
-Of the calculations, for any samples:
-- Given the tenths on either side of a count, rounding never moves a plain one across its detection limit, or across a single-sample limit that's no lower than that. Finding those tenths from the request is only tested, and so is refusing an instrument whose detection limit is over its beach's limit.
-- Given those tenths and its sign, a result is refused just when its N doesn't fit that sign, and otherwise keeps its sign and is in a mean as the table says. For such a limit, no result is taken as clean if the water could have been over it, or as over it if the water could have been within it. Rounding never hides that a `">N"` is over it. Reading the sign from the request is only tested.
-- A sample that was held too long, or is void, is left out of the mean. The arrival of one that was held too long changes nothing about the beach.
-- The mean is the true geometric mean of the last thirty days, rounded up to a tenth, with a count below the detection limit treated as half that limit. It lies between the smallest and the largest of those counts. There's no mean just when the window has no valid sample.
-- After a valid sample, an advisory stands just when that sample is over its limit, or the mean is over its own, or one stood before and this sample isn't a resample. A resample has to be clean, in the window, and taken after the sample that raised the advisory and every other valid one that was over the limit. If the mean raised it, that's after every sample in that mean.
-- As the window moves, a high mean raises an advisory, and nothing lifts one.
-- With no new sample, a window stays right until its oldest sample is thirty days old, and it's due to move within a millisecond of then.
-- No quota leaves a beach open after a new, valid sample that's over the limit. Whether or not it's saved, a resample then has to be taken after it. That the route hands each new sample to this calculation is only tested.
-- A sample that isn't saved has no other effect on its beach's mean or advisory, and none unless it's valid and over the limit.
-- A span finds just its instrument's samples that were taken in it and aren't void yet, and a voiding marks just the samples that it's given. That each route passes on what was asked for is only tested.
-- A voiding leaves a decision of staff, and a standing advisory with its cause, date and `resample_after`, as they were. If no advisory stands and the window is up to date, it raises one just when the mean is now over its limit, or the beach has had an advisory and has no valid, clean sample left from after `resample_after`.
-- A beach's status is closed just when staff closed it, and open just when neither they nor the samples say otherwise.
+The proofs cover the calculations, and what's saved. It's only tested that a request is read correctly, accepted and handed to the right calculation, that the job which moves the 30-day window runs, and that replies and the page show what's saved. So a high count that's refused as malformed, or that a full store has no reserve left for, isn't covered. The proofs also trust the store's library, and the server's clock.
+
+Of the calculations:
+- Rounding never moves a plain count across the detection limit or the single-sample limit, and never hides that a `">N"` is high. No result is called clean if the water could have been over the limit, or high if it could have been within it. This needs a detection limit that isn't over the beach's limit, and refusing any other instrument is only tested.
+- A result with a sign is refused just when its N doesn't fit that sign. Otherwise it keeps its sign, and is in a mean as the table says.
+- The mean is the true geometric mean of the valid samples from the last thirty days, rounded up to a tenth. A count below the detection limit is treated as half that limit. The mean lies between the smallest and the largest count as they're treated, and there's none just when there's no such sample.
+- A valid sample raises an advisory just when it's high, or leaves the mean over its limit.
+- It lifts one just when it's clean, is from the last thirty days, was taken after the beach's `resample_after`, and leaves the mean within its limit.
+- `resample_after` moves up to the time that each valid high count was taken. When the mean raises an advisory, it moves up to the newest sample in that mean.
+- A mean stays right until a sample arrives or is voided, or its oldest turns thirty days old. The window is due to move within a millisecond of then. A move raises an advisory if the mean is over its limit, and never lifts one.
+- No quota leaves a beach open after a new, valid high count. Even if it isn't saved, a resample has to be taken after it. Apart from that, a sample that isn't saved changes no mean or advisory.
+- A voiding marks just the samples that it's given. For a span, those are just its instrument's samples that were taken in it and aren't void yet.
+- A voiding leaves a decision of staff as it was, and also a standing advisory, with its cause, date and `resample_after`. Otherwise, if the window is up to date, it raises one in just two cases: the mean is now over its limit, or the beach has had an advisory and has no valid, clean sample left from after `resample_after`.
+- A beach is closed just when staff closed it, and open just when neither they nor the samples say otherwise.
 
 Of every route and job (src/rules.stet), and checked again at each save:
-- A saved sample is never removed, and changes only by being voided, which is final. So it keeps its sign. The record of a voiding is saved in the same change, with its time, and never changes. That it has the caller's name and reason is only tested.
+- A saved sample is never removed, and changes only by being voided, which is final. So it keeps its sign. The record of a voiding is saved with it, has the right time, and never changes.
 - A sample is saved under the time that it was taken, at its instrument's beach, and with that instrument's detection limit, or with N for `"<N"`. A `">N"` is never below that limit.
 - Saving a sample that was held too long leaves its beach as it was.
-- Saving a valid sample that's over the limit, or a mean that's over its own, leaves the beach under advisory.
-- That advisory is lifted only by saving a new, valid sample from the same beach that's clean, and only if the mean is then within its limit. The sample has to be taken after the beach's `resample_after`, which never goes back, and is no earlier than any valid high sample that's saved. So voiding never lifts one.
-- A decision of staff is only replaced by another, and never in a change that saves or voids a sample at that beach or moves its window. Only an open beach is removed.
-- A sample is saved only if it's within its instrument's quota of days and of samples a day, or is a high one that raises an advisory.
-- A beach's name and limits never change, and one that has had an instrument is never removed.
+- Saving a valid high count, or a mean that's over its limit, leaves the beach under advisory.
+- Only a new, valid, clean sample from that beach lifts the advisory, so voiding never does. It has to be taken after `resample_after`, and leave the mean within its limit.
+- `resample_after` never goes back, and is never earlier than a valid high count that's saved.
+- A decision of staff stands until another replaces it. Saving a sample, voiding one or moving the window never changes it.
+- A sample is saved only if it's within its instrument's quotas, or is a high one that raises an advisory.
+- A beach's name and limits never change. It's removed only if it's open and has never had an instrument.
 - An instrument changes only by being revoked, and that's final.
 
-Of every route and job, but not fully checked at a save:
-- No two saved samples have the same instrument, time taken and count, unless they differ in `read_at` and at least one is void.
-- A beach that has had an advisory is only out of it while it has a valid, clean sample that was taken after its `resample_after`.
-- Apart from a decision of staff, an advisory is raised only by a valid sample that's over the limit, by a voiding that leaves no resample, or by a mean that was truly over its own at the advisory's date. A resample then has to be taken after every sample in that mean.
-- Whenever a beach gets a valid sample or has one voided, or its window or advisory changes, its saved mean is the true one of all the valid samples that it has from the last thirty days. None is missed, counted twice or taken from another beach. If that mean is over the limit, the beach is under advisory.
-
-The proofs trust the store's library, and the server's clock. The last four are for data that this program wrote, starting from an empty store. They take a beach to have had an advisory if its `resample_after` is later than the start of 1970, or it ever saved a high count that was read in time. That this covers every advisory is only tested. They stop at what's saved, so they don't say that a request is accepted, that the job runs, or what a reply shows.
+Of every route and job, but not fully checked at a save. These are proved for a store that this build started from empty, and not for data from an earlier build:
+- No bottle counts twice. If two saved samples have the same instrument, time taken, count and sign, they differ in `read_at`, and at least one is void.
+- A beach is out of advisory again only while it has a valid, clean sample from after `resample_after`. The proof tells that a beach has had an advisory from its `resample_after` and its high counts, and it's only tested that this misses none.
+- Apart from a decision of staff, only three things raise an advisory: a valid high count, a voiding that leaves no resample, and a mean that was truly over its limit at the advisory's date. For the last, a resample has to be taken after every sample in that mean.
+- Whenever a beach gets a valid sample or has one voided, or its window or advisory changes, its saved mean takes in all of its valid samples from the last thirty days. None is missed, counted twice or taken from another beach. If that mean is over its limit, the beach is under advisory.
 
 ## What's checked as it runs
 
@@ -151,7 +151,7 @@ A revoked instrument never saves a sample. The key's library refuses it first, w
 - That the job moves each window when it's due, and after a restart.
 - That a mean which went over its limit while the server was down, or the job was late, is found. That search uses floats, and passes over a mean that was over by less than a millionth.
 - Who may call each route, that only staff see who voided a sample and why, and the other quotas.
-- That a sample keeps its id, that bad reasons and spans are refused, and that a call voids all of its samples or none, through crashes and disk faults. test/void_backlog.stet voids 26,700 in one call. Longer spans were only tried by hand, up to 525,600.
+- That a sample keeps its id, that a voiding's record has the caller's name and reason, that bad reasons and spans are refused, and that a call voids all of its samples or none, through crashes and disk faults. test/void_backlog.stet voids 26,700 in one call. Longer spans were only tried by hand, up to 525,600.
 - That one key can't flood the memory with old or repeated samples, and that a full server still raises advisories, moves `resample_after` and voids a few samples. `slow/run.sh` checks the second, and the gate doesn't run it.
 - That a revoked key gets 401 and the others work, after a crash or a disk fault too, and when a sample is already on its way.
 - That keys and passwords aren't saved or logged, and that outsiders can't tell when a key is made.
