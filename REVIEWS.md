@@ -38,3 +38,62 @@ limit of 10, and starts with a count of 10 on each of nine recent days, unless i
    At an empty beach, one `"<100"` gave a mean of 50. And an instrument whose detection limit is 100
    is accepted, though its zeros are 50 in the mean, so alone it can never lift the advisory that they raise.
    Should a detection limit of over twice the long-term limit be refused?
+
+## 2027-01-07, a second review, of commit e4c2c69
+
+**Two bugs were found.** Each leaves a beach open on a full server, when it should be under advisory. Both
+were seen on the built server, with the default limits and a detection limit of 10. Each sample is read when
+it's taken.
+
+### Bugs
+
+1. **On a full disk, a mean that goes over its limit as a sample ages raises no advisory.**
+   - *Input.* At a new beach, post a 10 that turns 720 hours old in 30 seconds, and a 100 taken now. It's
+     open, with a mean of 31.7 from 2. Fill the disk, and post clean samples at another beach until one gets
+     507. Then wait for the 10 to leave the window. (The disk was filled by a tracer, which gave ENOSPC for
+     any write that took the data folder past a set size. Space that the server freed could be used again.)
+   - *Right answer.* An advisory whose cause is `geometric_mean`, and a mean of 100.0 from 1, as the same
+     samples give when the disk has room. That's SPEC.md's rule, and NOTES.md's rules 1 and 5. README.md
+     says that "a full server still raises advisories". The reserve wasn't used up: a 900 at a third beach
+     got 201 afterward.
+   - *What it did.* Three minutes later, the JSON and the page still said "Open", with a mean of 31.7 from 2,
+     and no warning. They said the same 70 seconds after a restart. A beach whose only sample had left the
+     window kept its mean too. `/healthz` said `ok`, and only the log showed trouble. The advisory came
+     once there was room again.
+2. **When memory is full, a high count at a beach with many recent samples gets 507, and the beach stays open.**
+   - *Input.* Start on empty data with `STET_MEMORY=64M`. One sonde posts a 10 for every five minutes of 29
+     days, ending six hours ago, which is 8,352 samples. Other beaches post samples from 30 to 88 days ago
+     until one gets 507, which took about 610,000. Post the last of those one at a time. The sonde then posts
+     5,000, taken an hour ago.
+   - *Right answer.* 201, and an advisory whose cause is `single_sample`. NOTES.md says that a full server
+     takes a valid high count for as long as its reserve lasts, and the reserve had lasted: the next request,
+     a 5,000 at a beach with no samples, got 201 and raised an advisory.
+   - *What it did.* It gave 507 `memory`, and the beach stayed open. So did a retry 20 seconds later, and ten
+     posts of `">2419.6"` over the next 30. Voiding a single sample at that beach got 507 as well. At `128M`,
+     beaches with two and four such sondes stayed open, and a beach with one got its advisory. Larger
+     memory limits weren't filled.
+
+### What else was tried
+
+This review looked where the first didn't, and these were right:
+- On a full disk: high counts among clean ones from ten callers at once, a repeat, logging in, a decision,
+  revoking and voiding, with two kills. No accepted sample was missing from the beach that filled it, and
+  samples were taken again once there was room.
+- With memory full: logging in and a kill at `128M`, and a decision and revoking at `64M`.
+- Unknown, misspelled, repeated and null fields, other content types, a byte order mark, odd limits, odd
+  characters in names, 137 accounts, and idempotency keys on staff's routes.
+- Paging through 500 bottles that share three times, by 1, 7 and 500, and while more arrived.
+- A window of 57,620 samples, with counts of 5 to 10 million, where a post took about 40 ms.
+- The page's script, through test/public_page.sh. It still hasn't been run in a browser.
+
+### For the owner to decide
+
+5. **A full memory can take down the public's page, or keep staff out.** At `128M`, with about 980 beaches, 900
+   of which had a note of 500 characters, `GET /` got 503 on all three tries, though `GET /beaches` worked.
+   At `64M`, logging in got 503, so only someone who already had a session could close a beach. The log
+   warns of that under 112 MB. Should README.md give a least size for memory?
+6. **A server clock that was wrong for a while leaves a wrong mean behind.** README.md says that the clock is
+   trusted. A beach had samples from 25, 24 and 3 days ago, and the clock ran ten days fast for a minute.
+   Once it was put right, the mean had 1 sample of the 3, after a restart too. Another beach kept an advisory
+   dated five days ahead, for a mean that it never had, until its next clean sample. Should the means be
+   worked out again when the clock goes back?
