@@ -383,7 +383,7 @@ test "a high count past the quota changes nothing if its key was revoked" {
   })
 }
 
-// A scene's disk has no reserve, so slow/full_memory.stet tries the high counts that get through.
+// This fault leaves the store no reserve, so not even a high count gets through.
 test "an instrument is told to try again if the disk can't take anything" {
   count: Count = each(10, 5_000)
   with_cove((_, sonde) => {

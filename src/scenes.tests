@@ -1,6 +1,6 @@
 // Steps for the tests that run the whole server on a simulated network, disk and clock.
 import json
-import server/scenarios { Reply, TestClient, anonymous, as_user, checkpoint }
+import server/scenarios { Reply, TestClient, anonymous, as_user, checkpoint, main_host }
 import ./main
 import ./standard { Count }
 
@@ -103,3 +103,6 @@ pub fn void_span(
   if until is some(end) { body = body.put("until", end) }
   staff.post("/instruments/{instrument_id}/void", body.finish())
 }
+
+// Unlike `set_disk_fault(:full)`, this lets the store use the space that it has in reserve.
+pub fn fill_disk() { main_host().edit_disk(disk => disk.free_bytes = 0) }

@@ -1,0 +1,38 @@
+// What a server still does once its disk is full.
+import json
+import server/scenarios { anonymous, becomes_true, kill, start, wait }
+import ./scenes { add_beach, add_sonde, fill_disk, mean_at, now, published, with_cove }
+
+with scenarios
+
+test "on a full disk, a mean that rises as samples age raises an advisory" {
+  with_cove((staff, sonde) => {
+    for beach in ["dunes", "lake"] { add_beach(staff, beach) }
+    (dunes, lake) = (add_sonde(staff, "dunes"), add_sonde(staff, "lake"))
+    rises_at = now() + 2m
+    for leaves_at in [rises_at - 1m, rises_at] { _ = sonde.post(10, leaves_at - 720h, held: 0s) }
+    _ = sonde.post(100, now(), held: 0s)
+    expect published("cove", "status") == `"open"` and mean_at("cove") == "21.6 from 3"
+
+    fill_disk()
+    expect dunes.post(10, now(), held: 0s).status() == 507
+    wait(rises_at - 1s - now())
+    expect published("cove", "status") == `"open"`
+
+    expect becomes_true(90s, () => published("cove", "status") == `"advisory"`)
+    for restarts in [false, true] {
+      if restarts {
+        kill()
+        start([])
+      }
+
+      expect published("cove", "advisory.cause") == `"geometric_mean"`
+      expect published("cove", "advisory.raised_at") == json.encode(rises_at)
+      expect mean_at("cove") == "100.0 from 1"
+      page = anonymous().get("/")
+      expect page.contains("The 30-day mean was over") and page.contains("mean: 100.0")
+    }
+
+    expect lake.post(900, now(), held: 0s).status() == 201
+  })
+}
