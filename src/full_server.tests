@@ -1,7 +1,7 @@
 // What a server still does once its disk is full.
 import json
 import server/scenarios { anonymous, becomes_true, kill, start, wait }
-import ./scenes { add_beach, add_sonde, fill_disk, mean_at, now, published, with_cove }
+import ./scenes { add_beach, add_sonde, fill_disk, free_disk, mean_at, now, published, with_cove }
 
 with scenarios
 
@@ -34,5 +34,38 @@ test "on a full disk, a mean that rises as samples age raises an advisory" {
     }
 
     expect lake.post(900, now(), held: 0s).status() == 201
+  })
+}
+
+test "means that raise no advisory neither use a full disk's reserve, nor hold up one that does" {
+  set_time_limit(120s)
+  with_cove((staff, sonde) => {
+    rises_at = now() + 10m
+    for leaves_at in [rises_at - 4m, rises_at] { _ = sonde.post(10, leaves_at - 720h, held: 0s) }
+    _ = sonde.post(100, now(), held: 0s)
+
+    // Half of these windows are due before the cove's, and half just as its mean rises.
+    others = List.filled_by(200, i => "bay-{i}")
+    for i, beach in others {
+      add_beach(staff, beach)
+      _ = add_sonde(staff, beach).post(10, rises_at - 720h - 5m * (i % 2), held: 0s)
+    }
+
+    // The store gives up its journal's spare room after the first refusal, so that's filled too.
+    fill_disk()
+    var taken_at = now() - 10h
+    for _ in 0..3 {
+      while sonde.post(10, taken_at, held: 9h).status() == 201 { taken_at -= 5m }
+      wait(1m)
+    }
+
+    wait(rises_at - now())
+    expect becomes_true(90s, () => published("cove", "status") == `"advisory"`)
+    wait(90s)
+    expect others.count(it => mean_at(it) == "10.0 from 1") == others.size
+
+    free_disk()
+    wait(90s)
+    expect others.all(it => mean_at(it) == "null from 0")
   })
 }

@@ -3,7 +3,7 @@
 import json
 import time
 import server/scenarios { anonymous, move_clock, power_loss, start, wait }
-import ./scenes { add_sonde, log_in, now, void, void_span, with_cove }
+import ./scenes { add_sonde, fill_disk, free_disk, log_in, now, void, void_span, with_cove }
 import ./standard { Tenths }
 import ./status { Status }
 
@@ -37,6 +37,7 @@ type Model {
   resample_after: Int = -9_999,
   has_been_lifted: Bool = false,
   decided: Status = :open,
+  is_full: Bool = false,
 }
 
 fn Model.readings(self) -> List<Reading> {
@@ -128,6 +129,9 @@ fn Model.expect_published(self, start_time: Moment) {
       == json.encode(start_time + 1h * @resample_after)
   }
 
+  // A full server's mean may be out of date, but its advisory never is.
+  if @is_full { return }
+
   expect beach.int_at("samples_in_mean") == @recent().size
 
   newest = @recent().map(it => start_time + 1h * it.hour).max()
@@ -179,6 +183,8 @@ type Action =
   | pass(Age)
   | pass_unnoticed(Age)  // The next action comes before the job has run.
   | crash
+  | fill_disk
+  | free_disk
 
 type Actions = List<Action> where it.size <= 14
 
@@ -229,6 +235,18 @@ test "it also agrees when only an old count holds the mean down" (
     :post(:sonde, level, :fresh),
     if is_noticed { :pass(gap) } else { :pass_unnoticed(gap) },
     :post(:sonde, next.0, next.1),
+  ])
+}
+
+test "it also agrees on a full disk, whatever raises the advisory" (next: Action) {
+  set_time_limit(120s)
+  compare_with_model([
+    :post(:sonde, :high, :expired),
+    :post(:sonde, :undetected, :older),
+    :post(:sonde, each(:over_low, :under_high), :late),
+    :fill_disk,
+    each(:pass(:old), :post(:sampler, :high, :fresh), :void(1), :void_span(:sonde, :older, none)),
+    next,
   ])
 }
 
@@ -287,6 +305,9 @@ test "it also agrees on which results can lift an advisory, or stand in for a vo
   ])
 }
 
+// By then, the job has tried again at any window that it had no room to move.
+const retry_time = 90s
+
 fn compare_with_model(actions: [Action]) {
   with_cove((admin, next_door) => {
     standard = `{"single_sample_limit":150,"mean_limit":40,"holding_minutes":240}`
@@ -325,7 +346,9 @@ fn compare_with_model(actions: [Action]) {
             expect reply.status() == 409
           } else if is_past_quota and not is_high {
             expect reply.status() == 409
-          } else if is_past_quota and has_published_advisory {
+          } else if model.is_full and not is_high {
+            expect reply.status() == 507
+          } else if (is_past_quota or model.is_full) and has_published_advisory {
             expect reply.status() == 202
             model.warn(hour)
           } else {
@@ -358,7 +381,7 @@ fn compare_with_model(actions: [Action]) {
             expect reply.int_at("voided") == voided
           }
         }
-        :use_quota(_, :too_old) => {}
+        :use_quota(_, age) if age is :too_old or model.is_full => {}
         :use_quota(source, age) => {
           hour = model.hour - age.hours
           taken_at = start_time + 1h * hour
@@ -371,7 +394,10 @@ fn compare_with_model(actions: [Action]) {
             model.take_in(Saved { id: reply.text_at("id"), bottle })
           }
         }
-        :post_next_door => expect next_door.post(9_000, now() - 2h).status() is 200 | 201
+        :post_next_door => {
+          status = next_door.post(9_000, now() - 2h).status()
+          expect status is 200 | 201 or (model.is_full and status == 202)
+        }
         :decide(status) => {
           _ = log_in("admin").put("/beaches/lake/decision", "\{\"status\":\"{status.name}\"}")
           model.decided = status
@@ -382,12 +408,24 @@ fn compare_with_model(actions: [Action]) {
           if action is :pass_unnoticed(_) { continue }
         }
         :crash => {
+          // A power cut frees what wasn't synced, so a full disk doesn't stay full.
           power_loss()
+          free_disk()
+          model.is_full = false
           start([])
+        }
+        :fill_disk => {
+          fill_disk()
+          model.is_full = true
+        }
+        :free_disk => if model.is_full {
+          free_disk()
+          model.is_full = false
+          wait(retry_time)
         }
       }
 
-      wait(3s)
+      wait(if model.is_full { retry_time } else { 3s })
       model.expect_published(start_time)
       has_published_advisory = model.cause != ""
     }

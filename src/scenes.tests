@@ -106,3 +106,5 @@ pub fn void_span(
 
 // Unlike `set_disk_fault(:full)`, this lets the store use the space that it has in reserve.
 pub fn fill_disk() { main_host().edit_disk(disk => disk.free_bytes = 0) }
+
+pub fn free_disk() { main_host().edit_disk(disk => disk.free_bytes = 1 << 30) }
