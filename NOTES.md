@@ -6,6 +6,9 @@
   they're *inconclusive*: they don't show that the limit was exceeded, so they raise no advisory except
   through the mean, and they don't show clean water, so they lift none. So a `">80"` can leave an open
   beach open, though there was too much to count.
+- Should a full server save a sample that isn't high, but would take the mean over its limit? A "rising
+  mean" in rule 20 is read as one that rises as saved samples age or are voided. So a 100 at an empty
+  beach gets 507 there, and raises its advisory only if it's sent again once there's room.
 
 ## What must always hold
 1. A beach is under advisory once a valid sample exceeds the single-sample limit, or the geometric mean
@@ -35,6 +38,7 @@
 17. A result keeps its sign for good.
 18. A plain count means just what it did before there were signs.
 19. A result that could be over the single-sample limit is never a clean resample.
+20. While its reserve lasts, a full server raises the advisory for a high count or a rising mean.
 
 ## Other rules
 - Only staff close a beach. Samples only raise and lift advisories, and the public sees the stricter of
@@ -93,4 +97,5 @@
 - Samples are kept for good, in memory as well as on disk. Once either is full they get 507, apart from
   a valid high count, which is treated as one past a quota for as long as the store's reserve lasts.
   It may use a full disk's reserve, even if it only moves `resample_after`. Voiding may use the reserve
-  too, and gets 507 if it needs more than is left.
+  too, and gets 507 if it needs more than is left. So may moving a window, but only if that raises an
+  advisory.

@@ -27,6 +27,12 @@ When someone leaves, an admin should remove their account and replace the instru
 
 Data from a build that kept one sample for each instrument and time is upgraded at the first start. That build can't open it afterward, so take a backup first. Data from before voiding opens with nothing void, but once a sample is voided, earlier builds can't open it. Data from before `<` and `>` opens with every sample a plain count, but once a result with a sign is saved, earlier builds can't open it.
 
+## When the server is full
+
+Once its disk is full, or three quarters of its memory, ordinary samples get 507. For as long as the store's reserve lasts, a high count still raises an advisory, and so does a mean that goes over its limit as samples age. That one may be a minute or so late, and is dated when the mean went over.
+
+**Other means can go stale.** The reserve isn't spent on moving a window that raises no advisory. So a beach's mean, its number of samples and its last sampling time may still include samples that are over thirty days old, and the page doesn't say so. They catch up within about a minute of there being room.
+
 ## A lab's "<" and ">" results
 
 Post them as they're written, in quotes. Spaces may follow the sign.

@@ -28,12 +28,15 @@ pub fn add_routes(edit router: http.Router<Text>) {
   })
 }
 
-// Keeps a beach's mean up to date while no samples arrive.
+// Keeps a beach's mean up to date while no samples arrive. Windows move all day, so only a move
+// that raises an advisory may use a full store's reserve. The job tries any other again.
 fn move_window(edit state: State, edit tx: Tx, id: Str) {
   var beach = state.beaches.get(id) else panic("a row that's due is there")
+  had_advisory = beach.water.advisory is not none
   catch_up(edit beach, state, id, tx.now)
   beach.water.age(state.recent_samples(id, tx.now), beach.standard, tx.now)
   state.beaches.put(id, beach)
+  if beach.water.advisory is not none and not had_advisory { tx.allow_when_full() }
 }
 
 // Raises the advisory that would stand if the window had moved each time that a sample left it. The
