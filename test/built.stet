@@ -53,8 +53,12 @@ pub fn log_in() -> web.Client {
 // Adds a beach that has one sonde, and returns a client that has its key.
 pub fn add_beach(staff: web.Client, id: Str) -> web.Client {
   _ = staff.post("/beaches", :json(json.encode(NewBeach { id, name: id })))
+  add_sonde(staff, id)
+}
+
+pub fn add_sonde(staff: web.Client, beach: Str) -> web.Client {
   sonde = json.encode(NewInstrument { name: "Pier sonde", detection_limit: 10 })
-  bearer(staff.post_json<Instrument>("/beaches/{id}/instruments", sonde).key)
+  bearer(staff.post_json<Instrument>("/beaches/{beach}/instruments", sonde).key)
 }
 
 // Returns the reply's status.
