@@ -6,6 +6,7 @@ import server/scenarios {
 }
 import ./scenes { Sonde, add_beach, add_sonde, mean_at, now, published, with_cove }
 import ./standard { Count, Tenths }
+import ./state { Load, busiest_window, change_within, open_busiest_beach }
 
 with scenarios
 
@@ -631,4 +632,27 @@ test "past the quota, only a result that's known to be over the limit gets throu
       expect published("cove", "advisory.resample_after") == json.encode(yesterday_at(hour))
     }
   })
+}
+
+test "the busiest beach takes a high count, or has its window moved, in little memory" {
+  set_time_limit(120s)
+  load = each(Load.all)
+  with saved_state.Store = open_busiest_beach(load.count) {
+    if each(false, true) {
+      expect busiest_window
+        == change_within(load.memory, (state, tx) => move_window(edit state, edit tx, "cove"))
+    } else {
+      expect busiest_window + 1 == change_within(load.memory, (state, tx) => {
+        high = Sample {
+          taken_at: tx.now,
+          read_at: tx.now,
+          count: 10_000_000,
+          qualifier: :greater_than,
+          detection_limit: 10,
+        }
+
+        _ = take_in(edit state, edit tx, ("cove", tx.now, "0", 0), high, is_full: true)
+      })
+    }
+  }
 }

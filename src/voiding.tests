@@ -1,5 +1,6 @@
 import json
 import tasks
+import server/members
 import server/scenarios {
   TestClient, anonymous, becomes_true, day, move_clock, power_loss, start, stored_rows, wait,
 }
@@ -8,6 +9,7 @@ import ./scenes {
   with_cove,
 }
 import ./standard { Count }
+import ./state { Load, busiest_window, change_within, open_busiest_beach }
 
 with scenarios
 
@@ -442,4 +444,17 @@ test "a result that could be over the limit neither reopens a beach nor keeps it
     _ = void(staff, resample)
     expect published("cove", "advisory.cause") == `"resample_voided"`
   })
+}
+
+test "a sample at the busiest beach is voided in little memory" {
+  set_time_limit(120s)
+  load = each(Load.all)
+  with saved_state.Store = open_busiest_beach(load.count) {
+    expect busiest_window - 1 == change_within(load.memory, (state, tx) => {
+      ann = members.add_account(edit tx, "ann", members.no_password(), database)
+      saved_state.act_as(edit tx, ann.id)
+      keys = find_unvoided(state, "cove", "0", tx.now - 2m, none)
+      void_samples(edit state, edit tx, "cove", keys, "Fouled")
+    })
+  }
 }
