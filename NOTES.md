@@ -38,7 +38,8 @@
 17. A result keeps its sign for good.
 18. A plain count means just what it did before there were signs.
 19. A result that could be over the single-sample limit is never a clean resample.
-20. While its reserve lasts, a full server raises the advisory for a high count or a rising mean.
+20. While its reserve lasts, a full server raises the advisory for a high count or a rising mean,
+    however busy the beach is. README.md gives the least memory that this takes.
 
 ## Other rules
 - Only staff close a beach. Samples only raise and lift advisories, and the public sees the stricter of

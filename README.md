@@ -31,6 +31,16 @@ Data from a build that kept one sample for each instrument and time is upgraded 
 
 Once its disk is full, or three quarters of its memory, ordinary samples get 507. For as long as the store's reserve lasts, a high count still raises an advisory, and so does a mean that goes over its limit as samples age. That one may be a minute or so late, and is dated when the mean went over.
 
+**Give it at least 512M of memory,** by `STET_MEMORY=512M` or its container's limit. A full server leaves a request about a hundredth of its memory, and an exact mean needs more as its samples and their counts grow. With too little, a high count or a voiding at a busy beach gets 507, and a rising mean there raises nothing.
+
+| The busiest beach's last 30 days | Least memory |
+|-|-|
+| All that the quotas allow, which is 96,000 samples from ten instruments, with any counts | 512M |
+| The same, with a mean of up to 104 | 128M |
+| One five-minute sonde, with such a mean | 64M, though staff can't log in once that's full |
+
+A revoked instrument's samples still count, and its replacement has quotas of its own. If that takes a beach past 96,000, add memory in proportion.
+
 **Other means can go stale.** The reserve isn't spent on moving a window that raises no advisory. So a beach's mean, its number of samples and its last sampling time may still include samples that are over thirty days old, and the page doesn't say so. They catch up within about a minute of there being room.
 
 ## A lab's "<" and ">" results

@@ -1,9 +1,6 @@
 // When an advisory is raised and lifted.
 import ./standard { Standard }
-import ./window {
-  Sample, Window, has_mean_over, in_window, is_in_window, is_surely_over, is_surely_within,
-  is_window_of, never_counts, window_at,
-}
+import ./window { Sample, Window, is_in_window, is_surely_over, is_surely_within, never_counts }
 
 pub type Cause = single_sample | geometric_mean | resample_voided
 pub data Advisory { cause: Cause, raised_at: Moment }
@@ -16,8 +13,8 @@ pub data Water {
   window: Window? = none,
 }
 
-pub spec fn is_mean_high(samples: [Sample], standard: Standard, now: Moment) -> Bool {
-  has_mean_over(in_window(samples, standard, now), standard.mean_limit.units)
+spec fn is_over_limit(window: Window?, standard: Standard) -> Bool {
+  window is some(it) and it.mean > standard.mean_limit
 }
 
 // Whether the sample is a high one at a beach that has no advisory yet. These can't come in a
@@ -26,8 +23,8 @@ pub fn Water.is_first_warning(self, sample: Sample, standard: Standard) -> Bool 
   @advisory is none and sample.is_high(standard)
 }
 
-// Takes in a sample that has just arrived. `samples` has the beach's recent ones, including it.
-pub fn Water.record(edit self, sample: Sample, samples: [Sample], standard: Standard, now: Moment) {
+// Takes in a sample that has just arrived. `window` is the beach's as of `now`, with that sample.
+pub fn Water.record(edit self, sample: Sample, window: Window?, standard: Standard, now: Moment) {
   spec is_trusted = not never_counts(sample, standard)
   spec is_high = is_surely_over(sample, standard.single_sample_limit)
   spec was_under_advisory = (old @advisory) is not none
@@ -36,13 +33,11 @@ pub fn Water.record(edit self, sample: Sample, samples: [Sample], standard: Stan
     and sample.taken_at > (old @resample_after)
 
   claim if not is_trusted { self == old self }
-  claim if is_trusted { is_window_of(@window, in_window(samples, standard, now)) }
+  claim if is_trusted { @window == window }
 
   claim if is_trusted {
     (@advisory is not none)
-      == (is_high
-        or is_mean_high(samples, standard, now)
-        or (was_under_advisory and not is_resample))
+      == (is_high or is_over_limit(window, standard) or (was_under_advisory and not is_resample))
   }
 
   // With the claim above, these keep an earlier sample from ever undoing this one.
@@ -54,9 +49,7 @@ pub fn Water.record(edit self, sample: Sample, samples: [Sample], standard: Stan
 
   // The sample that tips the mean may have arrived late, and so not be the newest in it.
   claim if not was_under_advisory and @advisory is not none and not is_high {
-    every other in samples {
-      if is_in_window(other, standard, now) { @resample_after >= other.taken_at }
-    }
+    window is some(it) and @resample_after >= it.newest
   }
 
   // An advisory that's new says why and when, and one that stands is left as it is.
@@ -68,17 +61,17 @@ pub fn Water.record(edit self, sample: Sample, samples: [Sample], standard: Stan
   // No beach is kept waiting for a time that no valid sample has.
   claim @resample_after == old @resample_after
     or @resample_after == sample.taken_at
-    or samples.any(it => is_in_window(it, standard, now) and it.taken_at == @resample_after)
+    or window?.newest == @resample_after
 
   if not sample.is_trusted(standard) { return }
 
-  @window = window_at(samples, standard, now)
+  @window = window
   verdict = sample.verdict(standard.single_sample_limit)
   if verdict is :high {
     @raise(:single_sample, sample.taken_at, now)
-  } else if high_window(@window, standard) is some(window) {
+  } else if high_window(window, standard) is some(high) {
     if @advisory is none {
-      @raise(:geometric_mean, max(window.newest, sample.taken_at), now)
+      @raise(:geometric_mean, max(high.newest, sample.taken_at), now)
     }
   } else if verdict is :clean
       and sample.counts_at(standard, now)
@@ -87,15 +80,12 @@ pub fn Water.record(edit self, sample: Sample, samples: [Sample], standard: Stan
   }
 }
 
-// Moves the window up to `now`. The mean can rise as low counts leave it.
-pub fn Water.age(edit self, samples: [Sample], standard: Standard, now: Moment) {
-  claim is_window_of(@window, in_window(samples, standard, now))
-  claim (@advisory is not none)
-    == (old @advisory is not none or is_mean_high(samples, standard, now))
+// Takes in the beach's window as of `now`. The mean can rise as low counts leave it.
+pub fn Water.age(edit self, window: Window?, standard: Standard, now: Moment) {
+  claim @window == window
+  claim (@advisory is not none) == (old @advisory is not none or is_over_limit(window, standard))
   claim if old @advisory is none and @advisory is not none {
-    every sample in samples {
-      if is_in_window(sample, standard, now) { @resample_after >= sample.taken_at }
-    }
+    window is some(it) and @resample_after >= it.newest
   }
 
   claim if @advisory is some(advisory) {
@@ -104,12 +94,11 @@ pub fn Water.age(edit self, samples: [Sample], standard: Standard, now: Moment) 
 
   claim @resample_after >= old @resample_after
   claim if (old @advisory is none) == (@advisory is none) { @resample_after == old @resample_after }
-  claim @resample_after == old @resample_after
-    or samples.any(it => is_in_window(it, standard, now) and it.taken_at == @resample_after)
+  claim @resample_after == old @resample_after or window?.newest == @resample_after
 
-  @window = window_at(samples, standard, now)
-  if @advisory is none and high_window(@window, standard) is some(window) {
-    @raise(:geometric_mean, window.newest, now)
+  @window = window
+  if @advisory is none and high_window(window, standard) is some(high) {
+    @raise(:geometric_mean, high.newest, now)
   }
 }
 

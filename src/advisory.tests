@@ -1,5 +1,5 @@
 import ./standard { Count }
-import ./window { DetectionLimit, Qualifier }
+import ./window { DetectionLimit, Qualifier, window_at }
 
 const start = Moment.from_seconds(1_800_000_000)
 
@@ -22,13 +22,13 @@ fn Shore.post_signed(edit self, qualifier: Qualifier, count: Count, taken: Int) 
 fn Shore.take_in(edit self, sample: Sample) -> Cause? {
   @now = max(@now, sample.read_at)
   @samples.push(sample)
-  @water.record(sample, @samples, Standard {}, @now)
+  @water.record(sample, window_at(@samples, Standard {}, @now), Standard {}, @now)
   @water.advisory?.cause
 }
 
 fn Shore.wait_until(edit self, hour: Int) -> Cause? {
   @now = start + 1h * hour
-  @water.age(@samples, Standard {}, @now)
+  @water.age(window_at(@samples, Standard {}, @now), Standard {}, @now)
   @water.advisory?.cause
 }
 
@@ -126,7 +126,7 @@ test "a void sample neither raises nor lifts an advisory" {
   was = shore.water
   taken_at = start + 2h
   sample = Sample { taken_at, read_at: taken_at, count, detection_limit: 10, voiding: 0 }
-  shore.water.record(sample, shore.samples + [sample], Standard {}, taken_at)
+  _ = shore.take_in(sample)
   expect shore.water == was
 }
 

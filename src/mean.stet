@@ -5,7 +5,10 @@ import big { Nat, power }
 // The largest count, in tenths.
 pub type Factor = Int where 1 <= it <= 100_000_000
 
-pub spec fn product(factors: [Factor]) -> Int {
+// Some factors, multiplied together.
+type Word = Int where it >= 1
+
+pub spec fn product(factors: [Word]) -> Int {
   claim result >= 1
 
   last = factors.last() else return 1
@@ -17,37 +20,61 @@ pub spec fn mean_exceeds(factors: [Factor], level: Int) -> Bool {
   product(factors) > power(level, factors.size)
 }
 
-// Returns the mean rounded up, so it exceeds a whole number just when the true mean does.
-pub fn geometric_mean(factors: [Factor]) -> Factor? {
-  claim (result is none) == factors.is_empty()
-  claim if result is some(mean) {
-    every level: Size { (mean > level) == mean_exceeds(factors, level) }
-  }
+// A mean's factors, in at most four bytes each, since a full server leaves a request little memory.
+// They're multiplied into `last_word` until the next won't fit.
+pub type Factors {
+  pub readonly all: ProofOnly<List<Factor>> = proof_only([]),
+  pub readonly size: Size = 0,
+  words: List<Word> = [],
+  last_word: Word = 1,
+}
+  claim @size == @all.size and product(@words) * @last_word == product(@all)
 
-  claim if result is some(mean) {
-    factors.any(it => it <= mean) and factors.any(it => it >= mean)
-  }
+pub fn Factors.new() -> Factors { Factors {} }
 
-  if factors.is_empty() { return none }
+pub fn Factors.add(edit self, factor: Factor) {
+  claim @all == old @all + [factor]
 
-  total = multiply(factors)
-  var mean = estimate(factors)
-  if exceeds_power(total, mean, factors.size) {
-    mean += 1
-    while exceeds_power(total, mean, factors.size) { mean += 1 }
+  if @last_word.checked_mul(factor) is some(word) {
+    @last_word = word
   } else {
-    while not exceeds_power(total, mean - 1, factors.size) { mean -= 1 }
+    @words.push(@last_word)
+    @last_word = factor
   }
 
-  proof mean_decides_every_level(factors, mean)
-  proof mean_is_between(factors, mean)
+  @size += 1
+  @all = proof_only(@all + [factor])
+}
+
+// Returns the mean rounded up, so it exceeds a whole number just when the true mean does.
+pub fn Factors.geometric_mean(self) -> Factor? {
+  claim (result is none) == @all.is_empty()
+  claim if result is some(mean) {
+    every level: Size { (mean > level) == mean_exceeds(@all, level) }
+  }
+
+  claim if result is some(mean) { @all.any(it => it <= mean) and @all.any(it => it >= mean) }
+
+  if @size == 0 { return none }
+
+  total = multiply(@words).mul(Nat.from_u64(u64(@last_word)))
+  var mean = @estimate()
+  if exceeds_power(total, mean, @size) {
+    mean += 1
+    while exceeds_power(total, mean, @size) { mean += 1 }
+  } else {
+    while not exceeds_power(total, mean - 1, @size) { mean -= 1 }
+  }
+
+  proof mean_decides_every_level(@all, mean)
+  proof mean_is_between(@all, mean)
   mean
 }
 
-fn estimate(factors: [Factor]) -> Int {
+fn Factors.estimate(self) -> Int {
   claim result >= 1
 
-  logarithm = factors.sum(factor => F64(factor).ln()) / F64(factors.size)
+  logarithm = (@words.sum(word => F64(word).ln()) + F64(@last_word).ln()) / F64(@size)
   logarithm.exp().ceil().to_int(1, 100_000_001) else panic("a mean is close to its factors' range")
 }
 
@@ -60,7 +87,7 @@ fn exceeds_power(total: Nat, base: Int, exponent: Size) -> Bool {
 
 // Multiplies by halves, since taking one factor at a time would be quadratic.
 // allow(deep-input): each call halves the list.
-fn multiply(factors: [Factor]) -> Nat {
+fn multiply(factors: [Word]) -> Nat {
   claim terminates
   claim result.value() == product(factors)
 
@@ -98,7 +125,7 @@ proof fn mean_is_between(factors: [Factor], mean: Int) {
   if factors.all(it => it < mean) { product_is_between(factors, 1, mean - 1) }
 }
 
-proof fn product_splits(factors: [Factor], at: Int) {
+proof fn product_splits(factors: [Word], at: Int) {
   require 0 <= at <= factors.size
   claim product(factors) == product(factors[..at]) * product(factors[at..])
 

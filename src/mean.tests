@@ -1,3 +1,9 @@
+fn geometric_mean(all: [Factor]) -> Factor? {
+  var factors = Factors()
+  for factor in all { factors.add(factor) }
+  factors.geometric_mean()
+}
+
 expect geometric_mean([]) is none
 expect geometric_mean([1]) == 1
 expect geometric_mean([100, 1_000, 10_000]) == 1_000

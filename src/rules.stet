@@ -1,9 +1,9 @@
 // The rules that every change to the stored data has to pass. `State.rules` lists them.
 import time
-import ./advisory { is_mean_high }
 import ./quota { max_age, max_clock_skew, max_per_instrument_day }
+import ./standard { Standard }
 import ./state { Beach, Instrument, SampleKey, State }
-import ./window { Sample, in_window, is_window_of, was_held_too_long }
+import ./window { Sample, has_mean_over, in_window, is_window_of, was_held_too_long }
 
 // So voiding one is final.
 pub fn keeps_samples(before: State, after: State) -> Bool {
@@ -188,6 +188,10 @@ pub spec fn only_high_means_are_blamed(before: State, after: State, now: Moment)
           or waits_on_high_mean(beach, after.samples_at(id), advisory.raised_at))
     }
   }
+}
+
+spec fn is_mean_high(samples: [Sample], standard: Standard, now: Moment) -> Bool {
+  has_mean_over(in_window(samples, standard, now), standard.mean_limit.units)
 }
 
 spec fn waits_on_high_mean(beach: Beach, samples: [Sample], at: Moment) -> Bool {

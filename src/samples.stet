@@ -34,7 +34,7 @@ fn move_window(edit state: State, edit tx: Tx, id: Str) {
   var beach = state.beaches.get(id) else panic("a row that's due is there")
   had_advisory = beach.water.advisory is not none
   catch_up(edit beach, state, id, tx.now)
-  beach.water.age(state.recent_samples(id, tx.now), beach.standard, tx.now)
+  beach.water.age(state.window_at(id, beach.standard, tx.now), beach.standard, tx.now)
   state.beaches.put(id, beach)
   if beach.water.advisory is not none and not had_advisory { tx.allow_when_full() }
 }
@@ -43,7 +43,7 @@ fn move_window(edit state: State, edit tx: Tx, id: Str) {
 // job can be late, as after a restart, and by now the mean may have fallen again.
 pub fn catch_up(edit beach: Beach, state: State, id: Str, now: Moment) {
   if beach.water.advisory is none and state.missed_rise(id, beach, now) is some(rose_at) {
-    beach.water.age(state.recent_samples(id, rose_at), beach.standard, rose_at)
+    beach.water.age(state.window_at(id, beach.standard, rose_at), beach.standard, rose_at)
   }
 }
 
@@ -224,10 +224,15 @@ fn take_in(
     return refusal
   }
 
-  if sample.is_valid(beach.standard) { catch_up(edit beach, state, beach_id, tx.now) }
+  if not sample.is_valid(beach.standard) {
+    state.samples.insert(key, sample)
+    return none
+  }
 
+  catch_up(edit beach, state, beach_id, tx.now)
   state.samples.insert(key, sample)
-  beach.water.record(sample, state.recent_samples(beach_id, tx.now), beach.standard, tx.now)
+  window = state.window_at(beach_id, beach.standard, tx.now)
+  beach.water.record(sample, window, beach.standard, tx.now)
   state.beaches.put(beach_id, beach)
   none
 }

@@ -3,7 +3,6 @@ import system
 import tasks
 import server/rules as callers
 import ./standard { Count }
-import ./window { Window }
 
 // Ten instruments can have 96,000 samples in a window, since it touches 32 days. Eleven that post
 // at even steps have a few more.

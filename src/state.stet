@@ -9,8 +9,8 @@ import ./rules
 import ./standard { Standard }
 import ./status { Decision, Status, status_of }
 import ./window {
-  DetectionLimit, Sample, first_rise, in_window, is_surely_over, is_surely_within, never_counts,
-  was_held_too_long, window_length,
+  DetectionLimit, RiseSearch, Sample, Tally, Window, in_window, is_surely_over, is_surely_within,
+  is_window_of, never_counts, was_held_too_long, window_length,
 }
 
 // Staff choose a beach's id, and it appears in paths.
@@ -140,18 +140,17 @@ pub fn State.find_bottle(self, sampling: Sampling, posted: Sample) -> (SampleKey
     else rows.first_where(it => it.1.has_same_result(posted) and not it.1.is_void())
 }
 
-// The beach's samples from the last thirty days, whether or not they're valid.
-pub fn State.recent_samples(self, beach_id: Str, now: Moment) -> List<Sample> {
-  // It misses none that counts, and has none twice or from another beach.
+// What the beach's last thirty days come to. No walk over a beach's samples may gather them in a
+// list, since a full server has no memory for that.
+pub fn State.window_at(self, beach_id: Str, standard: Standard, now: Moment) -> Window? {
+  // It misses no sample that counts, and has none twice or from another beach.
   claim if @has_samples_by_time() {
-    every standard: Standard {
-      in_window(result, standard, now) == in_window(@samples_at(beach_id), standard, now)
-    }
+    is_window_of(result, in_window(@samples_at(beach_id), standard, now))
   }
 
   proof older_rows_never_count(@samples.entries(), beach_id, now)
 
-  @samples_since(beach_id, now - window_length)
+  @tally(beach_id, standard, now).window()
 }
 
 // The first time since the beach's window was saved that its mean seems to have gone over the
@@ -160,7 +159,14 @@ pub fn State.missed_rise(self, beach_id: Str, beach: Beach, now: Moment) -> Mome
   claim if result is some(rose_at) { rose_at <= now and beach.is_window_due(now) }
 
   if not beach.is_window_due(now) { return none }
-  first_rise(@samples_since(beach_id, (try beach.water.window).oldest), beach.standard, now)
+
+  oldest = (try beach.water.window).oldest
+  var search = RiseSearch()
+  for row in @samples.all().under(beach_id).from((beach_id, oldest)).reversed() {
+    search.add(row.value(), beach.standard)
+  }
+
+  search.first_rise(until: now)
 }
 
 // Nothing else records it. Each advisory moves `resample_after` past the epoch, unless it's for a
@@ -203,18 +209,20 @@ pub fn State.lacks_resample(self, beach_id: Str, beach: Beach) -> Bool {
   }
 
   resample_after > Moment.epoch()
-    or @samples.all().under(beach_id).values().any(it => it.is_high(beach.standard))
+    or @samples.all().under(beach_id).any(row => row.value().is_high(beach.standard))
 }
 
-// A proof can't follow the order of `values()` over a range, and `to_list()` would copy each key.
-fn State.samples_since(self, beach_id: Str, since: Moment) -> List<Sample> {
-  claim result == rows_since(@samples.entries(), beach_id, since).map(it => it.1)
+fn State.tally(self, beach_id: Str, standard: Standard, now: Moment) -> Tally {
+  spec recent = rows_since(@samples.entries(), beach_id, now - window_length)
+  claim result.counted == in_window(recent.map(it => it.1), standard, now)
 
+  since = now - window_length
   proof keys_go_by_time(beach_id, since)
-  var found = List<Sample>()
+  var tally = Tally()
   spec var rows: [SampleRow] = []
   for row in @samples.all().under(beach_id).from((beach_id, since)) {
-    invariant found == rows.map(it => it.1), rows.strictly_sorted((a, b) => a.0 < b.0)
+    invariant tally.counted == in_window(rows.map(it => it.1), standard, now)
+    invariant rows.strictly_sorted((a, b) => a.0 < b.0)
     invariant every (key, sample) in rows {
       key.0 == beach_id and key.1 >= since and @samples.row(key) == sample
     }
@@ -231,12 +239,13 @@ fn State.samples_since(self, beach_id: Str, since: Moment) -> List<Sample> {
       }
     }
 
-    found.push(row.value())
-    spec rows = rows + [(row.key(), row.value())]
+    found = row.value()
+    if found.counts_at(standard, now) { tally.add(found) }
+    spec rows = rows + [(row.key(), found)]
   }
 
   proof are_rows_since(rows, self, beach_id, since)
-  found
+  tally
 }
 
 pub State is saved_state.Stored {

@@ -140,7 +140,7 @@ fn void_samples(edit state: State, edit tx: Tx, beach_id: Str, keys: [SampleKey]
     _ = state.samples.update(key, sample => sample.voiding = number)
   }
 
-  beach.water.age(state.recent_samples(beach_id, tx.now), beach.standard, tx.now)
+  beach.water.age(state.window_at(beach_id, beach.standard, tx.now), beach.standard, tx.now)
   if beach.water.advisory is none and state.lacks_resample(beach_id, beach) {
     beach.water.advisory = Advisory { cause: :resample_voided, raised_at: tx.now }
   }

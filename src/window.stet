@@ -1,6 +1,6 @@
 // Samples, which of them count, and what the last thirty days of them come to.
 import json { Json }
-import ./mean { Factor, geometric_mean, mean_exceeds }
+import ./mean { Factor, Factors, mean_exceeds }
 import ./standard { Count, Limit, Standard, Tenths }
 
 pub const window_length = 720h
@@ -75,15 +75,19 @@ pub spec fn has_mean_over(counted: [Sample], level: Int) -> Bool {
   counted.size > 0 and mean_exceeds(counted.map(it => treated_as(it)), level)
 }
 
+spec fn spans(counted: [Sample], oldest: Moment, newest: Moment) -> Bool {
+  counted.all(it => oldest <= it.taken_at <= newest)
+    and counted.any(it => it.taken_at == oldest)
+    and counted.any(it => it.taken_at == newest)
+}
+
 // Whether `found` has a mean just when some sample counts, and that mean is the true one rounded
 // up, and lies between the smallest and the largest count.
 pub spec fn is_window_of(found: Window?, counted: [Sample]) -> Bool {
   window = found else return counted.size == 0
   mean = window.mean.units
   window.size == counted.size
-    and counted.all(it => window.oldest <= it.taken_at <= window.newest)
-    and counted.any(it => it.taken_at == window.oldest)
-    and counted.any(it => it.taken_at == window.newest)
+    and spans(counted, window.oldest, window.newest)
     and counted.any(it => treated_as(it) <= mean)
     and counted.any(it => treated_as(it) >= mean)
     and every level: Size { (mean > level) == has_mean_over(counted, level) }
@@ -161,44 +165,62 @@ fn Sample.factor(self) -> Factor {
   if @is_below_detection() { @detection_limit * 5 } else { @count.units }
 }
 
-// The samples may be in any order, and may include those that don't count.
-pub fn window_at(samples: [Sample], standard: Standard, now: Moment) -> Window? {
-  claim is_window_of(result, in_window(samples, standard, now))
-
-  counted = samples.filter(it => it.counts_at(standard, now))
-  mean = try geometric_mean(counted.map(it => it.factor()))
-  times = counted.map(it => it.taken_at)
-  Window {
-    size: counted.size,
-    mean: Tenths.units(mean),
-    oldest: try times.min(),
-    newest: try times.max(),
+// Works out a window from the samples that count, in any order, without keeping them.
+pub type Tally {
+  pub readonly counted: ProofOnly<List<Sample>> = proof_only([]),
+  factors: Factors = Factors(),
+  times: (Moment, Moment)? = none,  // of the oldest and the newest
+}
+  claim @factors.all == @counted.map(it => treated_as(it))
+  claim match @times {
+    none => @counted.is_empty()
+    some((oldest, newest)) => spans(@counted, oldest, newest)
   }
+
+pub fn Tally.new() -> Tally { Tally {} }
+
+pub fn Tally.add(edit self, sample: Sample) {
+  claim @counted == old @counted + [sample]
+
+  (oldest, newest) = @times else (sample.taken_at, sample.taken_at)
+  @times = (min(oldest, sample.taken_at), max(newest, sample.taken_at))
+  @factors.add(sample.factor())
+  @counted = proof_only(@counted + [sample])
 }
 
-// The first time, up to `now`, that a sample left the window and the mean of the rest was over the
-// limit. The samples have to be oldest first. An exact mean for each time would be quadratic, so
-// this uses floats, and passes over a mean that's within a millionth of the limit.
-pub fn first_rise(samples: [Sample], standard: Standard, now: Moment) -> Moment? {
-  claim if result is some(rose_at) { rose_at <= now }
+pub fn Tally.window(self) -> Window? {
+  claim is_window_of(result, @counted)
 
-  limit = F64(standard.mean_limit.units).ln()
-  var rose_at: Moment? = none, next_taken_at: Moment? = none
+  (oldest, newest) = try @times
+  Window { size: @factors.size, mean: Tenths.units(try @factors.geometric_mean()), oldest, newest }
+}
 
-  // How far the samples after this one are over the limit, as a sum of logarithms.
-  var excess = 0.0
-  for sample in reverse samples {
-    if not sample.is_trusted(standard) { continue }
+// Finds the first time that a sample leaves the window and the mean of the rest is over the limit.
+// An exact mean for each time would be quadratic, so this uses floats, and passes over a mean
+// that's within a millionth of the limit.
+pub type RiseSearch {
+  rises_at: Moment? = none,
+  next_taken_at: Moment? = none,
+  excess: F64 = 0.0,  // how far the samples so far are over the limit, as a sum of logarithms
+}
 
-    // Samples that were taken together leave together.
-    leaves_at = sample.taken_at + window_length
-    if leaves_at <= now and next_taken_at != sample.taken_at and excess > 0.000_001 {
-      rose_at = leaves_at
-    }
+pub fn RiseSearch.new() -> RiseSearch { RiseSearch {} }
 
-    excess += F64(sample.factor()).ln() - limit
-    next_taken_at = sample.taken_at
+// The samples have to come newest first.
+pub fn RiseSearch.add(edit self, sample: Sample, standard: Standard) {
+  if not sample.is_trusted(standard) { return }
+
+  // Samples that were taken together leave together.
+  if @next_taken_at != sample.taken_at and @excess > 0.000_001 {
+    @rises_at = sample.taken_at + window_length
   }
 
-  rose_at
+  @excess += F64(sample.factor()).ln() - F64(standard.mean_limit.units).ln()
+  @next_taken_at = sample.taken_at
+}
+
+pub fn RiseSearch.first_rise(self, until: Moment) -> Moment? {
+  claim if result is some(rose_at) { rose_at <= until }
+
+  if (try @rises_at) <= until { @rises_at } else { none }
 }

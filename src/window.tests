@@ -58,6 +58,13 @@ test "less than N is half of N in a mean, and greater than N is N" {
   expect mean_of([less_than(20), greater_than(1_000)]) == 100
 }
 
+// The first rise up to `until`, of samples that are oldest first.
+fn first_rise(samples: [Sample], standard: Standard, until: Moment) -> Moment? {
+  var search = RiseSearch()
+  for it in reverse samples { search.add(it, standard) }
+  search.first_rise(until)
+}
+
 test "the mean first rises when the count that held it down leaves" {
   samples = [sample(10, 760h), sample(10, 750h), sample(100, 740h), sample(30)]
   expect first_rise(samples, Standard {}, now) == now - 30h

@@ -22,16 +22,16 @@ fn main() {
   while sondes.size < sonde_count { sondes.push(add_sonde(staff, "cove")) }
 
   fillers = List.filled_by(100, i => add_beach(staff, "filler-{i}"))
-  last_filler = add_beach(staff, "last-filler")
+  last_fillers = List.filled_by(20, i => add_beach(staff, "last-filler-{i}"))
 
   // Logging in may take more memory than this.
   _ = exec.stop(server, :term, 10s)
   server = start(memory)
   if not sondes.all(it => fits(it, 29, Clock.now() - 6h)) { panic("the memory filled too soon") }
 
-  // Requests that ran at once took memory too, so the last sonde fills what they've left.
+  // Requests that ran at once took memory too, so the last sondes fill what they've left.
   if fillers.all(it => fits(it, 58, Clock.now() - 721h))
-      or fits(last_filler, 58, Clock.now() - 721h, max_tasks: 1) {
+      or last_fillers.all(it => fits(it, 58, Clock.now() - 721h, max_tasks: 1)) {
     panic("the memory didn't fill")
   }
 
