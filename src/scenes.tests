@@ -108,3 +108,17 @@ pub fn void_span(
 pub fn fill_disk() { main_host().edit_disk(disk => disk.free_bytes = 0) }
 
 pub fn free_disk() { main_host().edit_disk(disk => disk.free_bytes = 1 << 30) }
+
+// Like `with_cove`, but the sonde has posted a 10 for each of the last nine days. The scene is also
+// given the time that it starts.
+pub fn with_clean_cove(scene: fn(TestClient, Sonde, Moment)) {
+  with_cove((staff, sonde) => {
+    start_time = now()
+    for days in reverse 1..=9 { _ = sonde.post(10, start_time - 24h * days, held: 0s) }
+    scene(staff, sonde, start_time)
+  })
+}
+
+pub fn resample_after(beach: Str) -> Moment {
+  json.decode<Moment>(published(beach, "advisory.resample_after"))
+}
