@@ -27,6 +27,10 @@ fn Bottle.range(self) -> (F64, F64) {
   }
 }
 
+fn hours_held(is_held: Bool) -> Int {
+  if is_held { 5 } else { 4 }
+}
+
 fn Bottle.is_high(self) -> Bool { @range().0 > 150.0 }
 fn Bottle.is_clean(self) -> Bool { @range().1 <= 150.0 }
 
@@ -163,6 +167,13 @@ table Age | hours: Int {
   too_old | 2_160
 }
 
+// How far ahead an instrument's clock is.
+table Lead | hours: Int {
+  an_hour  | 1
+  a_day    | 24
+  too_far  | 25
+}
+
 table Source | detection_limit: Int {
   sonde      | 10
   sampler    | 20
@@ -174,6 +185,7 @@ type Pick = Int where 0 <= it <= 3
 type Action =
   | post(Source, Level, Age)
   | post_held(Source, Level)
+  | post_ahead(Source, Level, Lead, is_held: Bool)
   | resend(Pick, is_reread: Bool)
   | void(Pick)
   | void_span(Source, from: Age, until: Age?)
@@ -207,6 +219,13 @@ fn Model.bottle_for(self, action: Action) -> Bottle? {
       sign: level.sign,
       count: level.count,
       is_held: true,
+    }
+    :post_ahead(source, level, lead, is_held) => Bottle {
+      source,
+      hour: @hour + lead.hours - hours_held(is_held),
+      sign: level.sign,
+      count: level.count,
+      is_held,
     }
     :resend(pick, is_reread) => {
       bottle = (try @pick(pick)).bottle
@@ -266,6 +285,16 @@ test "it also agrees when an instrument has used its quota" (
   ])
 }
 
+test "it also agrees on every result from a fast clock" {
+  set_time_limit(120s)
+  compare_with_model([
+    :post(:sonde, :undetected, :older),
+    :post_ahead(:sonde, each(Level.all), each(Lead.all), is_held: each(false, true)),
+    :pass(:late),
+    :post(:sampler, :undetected, :fresh),
+  ])
+}
+
 test "it also agrees on any bottles that were taken together" (bottles: [(Source, Level); 5]) {
   set_time_limit(120s)
   earlier: List<Action> = [:post(:sonde, :undetected, :older), :post(:sonde, :high, :old)]
@@ -321,14 +350,15 @@ fn compare_with_model(actions: [Action]) {
 
     for action in actions {
       match action {
-        :post(_, _, _) | :post_held(_, _) | :resend(_, _) => {
+        :post(_, _, _) | :post_held(_, _) | :post_ahead(_, _, _, _) | :resend(_, _) => {
           bottle = model.bottle_for(action) else continue
           Bottle { source, hour, sign, count, is_held } = bottle
           taken_at = start_time + 1h * hour
           day = (Int(source), time.date(taken_at))
           is_high = bottle.is_high() and not is_held
           is_past_quota = (used.get(day) else 0) >= 300 or model.hour - hour >= 90 * 24
-          held = if is_held { 5h } else { 4h }
+          held = 1h * hours_held(is_held)
+          hours_ahead = hour + hours_held(is_held) - model.hour
           sonde = sondes[Int(source)]
           reply = match sign {
             :plain => sonde.post(Tenths.units(count * 10), taken_at, held)
@@ -338,6 +368,8 @@ fn compare_with_model(actions: [Action]) {
 
           reread = Bottle { ..bottle, is_held: not is_held }
           if sign is :greater and count < source.detection_limit {
+            expect reply.status() == 400
+          } else if hours_ahead > (if is_high { 24 } else { 0 }) {
             expect reply.status() == 400
           } else if model.saved.first_where(it => it.bottle == bottle) is some(saved) {
             expect reply.status() == 200 and reply.text_at("id") == saved.id
