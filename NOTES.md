@@ -87,8 +87,9 @@
   The sign is part of the count. The same count is the same bottle, and gets 200, or 409 `sample_differs`
   if its `read_at` differs. But a new `read_at` makes a new sample if every saved one with that count is
   void. An `idempotency-key` header on a sample is ignored.
-- A sample gets 400 if it was read before it was taken, or over five minutes in the future. Otherwise
-  instruments' clocks are trusted.
+- A sample gets 400 if it was read before it was taken, or over five minutes in the future. For a valid
+  high count that's 24 hours. It's in the mean at once, and can put a beach's "last sampled" time in the
+  future. Otherwise instruments' clocks are trusted.
 - The quotas are 1,000 beaches, 10 working instruments at a beach, and 300 samples from an instrument
   for each UTC day, going back 90 days. Past one, the reply is 409. But a valid count over the
   single-sample limit is saved past them if the samples have no advisory standing at its beach. If they

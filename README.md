@@ -43,6 +43,10 @@ A revoked instrument's samples still count, and its replacement has quotas of it
 
 **Other means can go stale.** The reserve isn't spent on moving a window that raises no advisory. So a beach's mean, its number of samples and its last sampling time may still include samples that are over thirty days old, and the page doesn't say so. They catch up within about a minute of there being room.
 
+## When an instrument's clock is wrong
+
+A sample gets 400 if its `read_at` is over five minutes ahead. But a valid high count may be up to and including 24 hours ahead. It keeps its times, so its advisory stands until a clean sample is taken after the time that it gave, even if it's voided.
+
 ## A lab's "<" and ">" results
 
 Post them as they're written, in quotes. Spaces may follow the sign.

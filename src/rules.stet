@@ -1,6 +1,6 @@
 // The rules that every change to the stored data has to pass. `State.rules` lists them.
 import time
-import ./quota { max_age, max_clock_skew, max_per_instrument_day }
+import ./quota { max_age, max_clock_skew, max_high_count_skew, max_per_instrument_day }
 import ./standard { Standard }
 import ./state { Beach, Instrument, SampleKey, State }
 import ./window { Sample, has_mean_over, in_window, is_window_of, was_held_too_long }
@@ -49,13 +49,13 @@ fn has_right_detection_limit(sample: Sample, instrument: Instrument) -> Bool {
 // that is the sample that raises an advisory.
 pub fn samples_are_within_quotas(before: State, after: State, now: Moment) -> Bool {
   all_added_samples(before, after, (key, sample) => {
+    beach = after.beaches.get(key.0) else return false
+    max_skew = if is_high(sample, beach) { max_high_count_skew } else { max_clock_skew }
     day = (key.2, time.date(sample.taken_at))
-    is_within_quota = now - max_age <= sample.taken_at <= now + max_clock_skew
+    is_within_quota = sample.taken_at >= now - max_age
       and after.samples.count_by(it => it.instrument_day, day) <= max_per_instrument_day
-    raises_advisory = before.beaches.get(key.0)?.water.advisory is none
-      and after.beaches.get(key.0) is some(beach)
-      and is_high(sample, beach)
-    is_within_quota or raises_advisory
+    raises_advisory = before.beaches.get(key.0)?.water.advisory is none and is_high(sample, beach)
+    sample.taken_at <= now + max_skew and (is_within_quota or raises_advisory)
   })
 }
 

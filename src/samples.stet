@@ -11,7 +11,7 @@ import server/saved_state { Tx }
 import server/verbs { Verbs }
 import ./advisory { Water }
 import ./posted_count { PostedCount }
-import ./quota { max_age, max_clock_skew, max_per_instrument_day }
+import ./quota { max_age, max_clock_skew, max_high_count_skew, max_per_instrument_day }
 import ./rules as state_rules
 import ./sample_id { SampleId }
 import ./standard { Count, Standard }
@@ -122,8 +122,6 @@ fn receive(
   is_full: Bool = false,
 ) -> Response {
   NewSample { taken_at, read_at, .. } = new
-  if read_at > tx.now + max_clock_skew { fail error.bad_request("read_at is in the future") }
-
   instrument_id =
     api_keys.team_of(tx.members, caller) else panic("a change checks the caller's key")
   instrument = state.instruments.get(instrument_id) else panic("each key has an instrument")
@@ -131,6 +129,8 @@ fn receive(
 
   beach = state.beaches.get(instrument.beach) else panic("each instrument has a beach")
   sample = new.count.to_sample(taken_at, read_at, instrument.detection_limit)
+  max_skew = if sample.is_high(beach.standard) { max_high_count_skew } else { max_clock_skew }
+  if read_at > tx.now + max_skew { fail error.bad_request("read_at is in the future") }
 
   // An instrument that missed a reply sends its sample again, and that mustn't count twice.
   sampling = (instrument.beach, taken_at, instrument_id)

@@ -141,7 +141,7 @@ test "a count is on the same side of every limit as it was posted, however it's 
 
 test "a high count from a clock that's five minutes fast holds its beach no longer than that" {
   with_cove((_, sonde) => {
-    expect sonde.post(105, now() + 5m + 1s, held: 0s).status() == 400
+    expect sonde.post(104, now() + 5m + 1s, held: 0s).status() == 400
     expect sonde.post(105, now() + 5m, held: 0s).status() == 201
     _ = sonde.post(0, now(), held: 0s)
     expect published("cove", "status") == `"advisory"`

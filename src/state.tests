@@ -190,6 +190,14 @@ test "a result keeps its sign for good, even as it's voided" {
   expect Change { before: copy before, after }.breaks(rules.keeps_samples)
 }
 
+// Raises an advisory at the dunes.
+fn post_high(taken_at: Moment) -> Change {
+  change(state => {
+    add_sample(edit state, "dunes", 500, taken_at)
+    set_water(edit state, "dunes", :single_sample, max(taken_at, evening))
+  })
+}
+
 fn post_many(size: Int) -> Change {
   change(state => {
     for i in 0..size { add_sample(edit state, "dunes", 5, noon + 1s * i) }
@@ -201,11 +209,9 @@ test "a sample is within its instrument's quota, or raises an advisory" {
   for good in [
     post("dunes", 5, oldest),
     post("dunes", 5, newest),
+    post_high(evening + 24h),
     post_many(300),
-    change(state => {
-      add_sample(edit state, "dunes", 500, oldest - 1us)
-      set_water(edit state, "dunes", :single_sample)
-    }),
+    post_high(oldest - 1us),
   ] {
     expect good.is_allowed()
   }
@@ -213,6 +219,7 @@ test "a sample is within its instrument's quota, or raises an advisory" {
   for bad in [
     post("dunes", 5, oldest - 1us),
     post("dunes", 5, newest + 1us),
+    post_high(evening + 24h + 1us),
     post_many(301),
     post("dunes", 500, oldest - 1us, held: 9h),
     post("cove", 500, oldest - 1us),
