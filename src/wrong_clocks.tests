@@ -1,6 +1,7 @@
 // High counts from instruments whose clocks are wrong.
+import json
 import server/scenarios
-import ./scenes { mean_at, now, published, resample_after, with_clean_cove }
+import ./scenes { add_sonde, mean_at, now, published, resample_after, with_clean_cove }
 
 with scenarios
 
@@ -40,5 +41,54 @@ test "a high count may be read 24 hours ahead, and no more" {
     taken_at = now() + 23h
     expect sonde.post_result(result, taken_at, held: 1h).status() == 201
     expect sonde.post_result(result, taken_at, held: 1h).status() == 200
+  })
+}
+
+// Where a clock starts again once it has lost power, which is 2000-01-01.
+const reset = Moment.from_seconds(946_684_800)
+
+test "a high count from a reset clock is only lifted by water from after it arrived" {
+  with_clean_cove((staff, sonde, start) => {
+    sampler = add_sonde(staff, "cove", "sampler")
+    sent_at = now()
+    expect sonde.post(5_000, reset, held: 0s).status() == 201
+    arrived_at = resample_after("cove")
+    expect sent_at <= arrived_at <= now()
+    for field in ["taken_at", "read_at"] {
+      listed = staff.get("/beaches/cove/samples").json_at("samples.9.{field}")
+      expect listed == json.encode(reset)
+    }
+
+    for taken_at in [start - 24h * 20, start - 1h] {
+      expect sampler.post(10, taken_at, held: 0s).status() == 201
+      expect published("cove", "status") == `"advisory"`
+    }
+
+    _ = sampler.post(10, arrived_at + 1s, held: 0s)
+    expect published("cove", "status") == `"open"` and mean_at("cove") == "10.0 from 12"
+
+    expect sonde.post(5_000, reset, held: 0s).status() == 200
+    expect published("cove", "status") == `"open"`
+  })
+}
+
+test "a high count from a reset clock holds an advisory, though it isn't saved" {
+  with_clean_cove((_, sonde, start) => {
+    _ = sonde.post(900, start - 9h, held: 0s)
+    sent_at = now()
+    unsaved = sonde.post(5_000, reset, held: 0s)
+    expect unsaved.status() == 202 and unsaved.text_at("not_saved") == "too_old"
+    expect sent_at <= resample_after("cove") <= now()
+
+    expect sonde.post(10, start - 8h, held: 0s).status() == 201
+    expect published("cove", "status") == `"advisory"` and mean_at("cove") == "15.1 from 11"
+  })
+}
+
+test "a high count's date is believed for 90 days" {
+  age = each(24h * 89, 24h * 90 - 1s)
+  with_clean_cove((_, sonde, start) => {
+    expect sonde.post(5_000, start - age, held: 0s).status() == 201
+    expect resample_after("cove") == start - age
   })
 }
