@@ -17,6 +17,13 @@ spec fn is_over_limit(window: Window?, standard: Standard) -> Bool {
   window is some(it) and it.mean > standard.mean_limit
 }
 
+// The latest that a high count which arrives `now` could have been taken. A date that's over 90 days
+// back may be from a clock that was reset.
+pub spec fn latest_taken(sample: Sample, now: Moment) -> Moment {
+  is_doubted = now.micros() - sample.taken_at.micros() > 90 * 24 * 3_600_000_000
+  if is_doubted { now } else { sample.taken_at }
+}
+
 // Whether the sample is a high one at a beach that has no advisory yet. These can't come in a
 // flood, since it takes a clean sample to make way for the next.
 pub fn Water.is_first_warning(self, sample: Sample, standard: Standard) -> Bool {

@@ -3,7 +3,9 @@
 import json
 import time
 import server/scenarios { anonymous, move_clock, power_loss, start, wait }
-import ./scenes { add_sonde, fill_disk, free_disk, log_in, now, void, void_span, with_cove }
+import ./scenes {
+  add_sonde, fill_disk, free_disk, log_in, now, resample_after, void, void_span, with_cove,
+}
 import ./standard { Tenths }
 import ./status { Status }
 
@@ -42,6 +44,9 @@ type Model {
   has_been_lifted: Bool = false,
   decided: Status = :open,
   is_full: Bool = false,
+
+  // For an hour in which a count from a reset clock arrived, when the last was sent and answered.
+  arrivals: Map<Int, (Moment, Moment)> = Map(),
 }
 
 fn Model.readings(self) -> List<Reading> {
@@ -81,9 +86,11 @@ fn Model.pass(edit self, hours: Int) {
   }
 }
 
+fn Model.is_too_old(self, hour: Int) -> Bool { @hour - hour >= 90 * 24 }
+
 fn Model.warn(edit self, hour: Int) {
   if @cause == "" { @cause = "single_sample" }
-  @resample_after = max(@resample_after, hour)
+  @resample_after = max(@resample_after, if @is_too_old(hour) { @hour } else { hour })
 }
 
 fn Model.take_in(edit self, sample: Saved) {
@@ -129,8 +136,9 @@ fn Model.expect_published(self, start_time: Moment) {
   expect @cause
     == if beach.json_at("advisory") == "null" { "" } else { beach.text_at("advisory.cause") }
   if @cause != "" {
-    expect beach.json_at("advisory.resample_after")
-      == json.encode(start_time + 1h * @resample_after)
+    on_the_hour = start_time + 1h * @resample_after
+    (earliest, latest) = @arrivals.get(@resample_after) else (on_the_hour, on_the_hour)
+    expect earliest <= resample_after("lake") <= latest
   }
 
   // A full server's mean may be out of date, but its advisory never is.
@@ -356,14 +364,18 @@ fn compare_with_model(actions: [Action]) {
           taken_at = start_time + 1h * hour
           day = (Int(source), time.date(taken_at))
           is_high = bottle.is_high() and not is_held
-          is_past_quota = (used.get(day) else 0) >= 300 or model.hour - hour >= 90 * 24
+          is_past_quota = (used.get(day) else 0) >= 300 or model.is_too_old(hour)
           held = 1h * hours_held(is_held)
           hours_ahead = hour + hours_held(is_held) - model.hour
-          sonde = sondes[Int(source)]
+          (sonde, sent_at) = (sondes[Int(source)], now())
           reply = match sign {
             :plain => sonde.post(Tenths.units(count * 10), taken_at, held)
             :less => sonde.post_result("<{count}", taken_at, held)
             :greater => sonde.post_result(">{count}", taken_at, held)
+          }
+
+          if is_high and model.is_too_old(hour) and reply.status() is 201 | 202 {
+            model.arrivals[model.hour] = (sent_at, now())
           }
 
           reread = Bottle { ..bottle, is_held: not is_held }

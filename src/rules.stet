@@ -105,11 +105,15 @@ pub fn held_samples_change_nothing(before: State, after: State) -> Bool {
   })
 }
 
-pub fn high_samples_leave_advisories(before: State, after: State) -> Bool {
+// One that's dated over 90 days back may have been taken at any time before it arrived.
+pub fn high_samples_leave_advisories(before: State, after: State, now: Moment) -> Bool {
   all_added_samples(before, after, (key, sample) => {
     beach = after.beaches.get(key.0) else return false
-    not is_high(sample, beach)
-      or (beach.water.advisory is not none and beach.water.resample_after >= sample.taken_at)
+    if not is_high(sample, beach) { return true }
+
+    beach.water.advisory is not none
+      and beach.water.resample_after >= sample.taken_at
+      and (beach.water.resample_after >= now or sample.taken_at >= now - max_age)
   })
 }
 

@@ -9,7 +9,7 @@ import server/jobs
 import server/rules
 import server/saved_state { Tx }
 import server/verbs { Verbs }
-import ./advisory { Water }
+import ./advisory { Water, latest_taken }
 import ./posted_count { PostedCount }
 import ./quota { max_age, max_clock_skew, max_high_count_skew, max_per_instrument_day }
 import ./rules as state_rules
@@ -174,6 +174,8 @@ fn take_in(
   sample: Sample,
   is_full: Bool,
 ) -> Refusal? {
+  spec held_until = latest_taken(sample, (old tx).now)
+
   require not sample.is_void()
 
   // Whatever limits an instrument has, none keeps a high count from warning the public, or lets an
@@ -184,7 +186,7 @@ fn take_in(
     succeeds
       and state.beaches.row(key.0) is some(beach)
       and beach.water.advisory is not none
-      and beach.water.resample_after >= sample.taken_at
+      and beach.water.resample_after >= held_until
   }
 
   // No other sample has any effect without being saved, and a high one has only that one.
@@ -197,7 +199,7 @@ fn take_in(
         and not was_held_too_long(sample, was.standard)
         and is_surely_over(sample, was.standard.single_sample_limit)
         and state.beaches.row(key.0)?.water
-          == Water { ..was.water, resample_after: max(was.water.resample_after, sample.taken_at) }
+          == Water { ..was.water, resample_after: max(was.water.resample_after, held_until) }
     }
   }
 

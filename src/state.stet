@@ -312,7 +312,7 @@ pub State is saved_state.Stored {
 
     kept_raised = tx.keeps_rule(
       "a valid sample over the limit leaves an advisory",
-      rules.high_samples_leave_advisories(before, after),
+      rules.high_samples_leave_advisories(before, after, tx.now),
     )
     proved require kept_raised
 

@@ -191,10 +191,10 @@ test "a result keeps its sign for good, even as it's voided" {
 }
 
 // Raises an advisory at the dunes.
-fn post_high(taken_at: Moment) -> Change {
+fn post_high(taken_at: Moment, resample_after: Moment = evening) -> Change {
   change(state => {
     add_sample(edit state, "dunes", 500, taken_at)
-    set_water(edit state, "dunes", :single_sample, max(taken_at, evening))
+    set_water(edit state, "dunes", :single_sample, max(taken_at, resample_after))
   })
 }
 
@@ -297,10 +297,21 @@ test "a sample that was held too long leaves its beach as it was" {
   expect post_and_set_dunes(20, none, held: 8h + 1us).breaks(rules.held_samples_change_nothing)
 }
 
+fn leaves_advisories(before: State, after: State) -> Bool {
+  rules.high_samples_leave_advisories(before, after, evening)
+}
+
+test "a high count that's dated over 90 days back needs a resample from after it arrived" {
+  oldest = evening - 24h * 90
+  expect post_high(oldest, resample_after: noon).is_allowed()
+  expect post_high(oldest - 1us, resample_after: evening).is_allowed()
+  expect post_high(oldest - 1us, resample_after: evening - 1us).breaks(leaves_advisories)
+}
+
 test "a valid sample over the limit leaves an advisory" {
   expect post("dunes", 500, noon, held: 9h).is_allowed()
-  expect post("dunes", 500, noon).breaks(rules.high_samples_leave_advisories)
-  expect post("cove", 500, noon + 1h).breaks(rules.high_samples_leave_advisories)
+  expect post("dunes", 500, noon).breaks(leaves_advisories)
+  expect post("cove", 500, noon + 1h).breaks(leaves_advisories)
 }
 
 test "a mean over the limit leaves an advisory" {
@@ -396,7 +407,7 @@ fn post_signed(beach: Str, qualifier: Qualifier, count: Count, cause: Cause?) ->
 
 test "a result with a sign raises or lifts an advisory only if it's on one side of the limit" {
   expect post_signed("dunes", :greater_than, 104, :single_sample).is_allowed()
-  expect post_signed("dunes", :greater_than, 104, none).breaks(rules.high_samples_leave_advisories)
+  expect post_signed("dunes", :greater_than, 104, none).breaks(leaves_advisories)
   expect post_signed("cove", :less_than, 104, none).is_allowed()
 
   result: (Qualifier, Count) = each((:greater_than, 103.9), (:less_than, 105))
