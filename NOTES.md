@@ -40,6 +40,9 @@
 19. A result that could be over the single-sample limit is never a clean resample.
 20. While its reserve lasts, a full server raises the advisory for a high count or a rising mean,
     however busy the beach is. README.md gives the least memory that this takes.
+21. No beach reopens on a sample taken before a valid high count, or before the arrival of one that's
+    dated over 90 days back.
+22. `resample_after` never goes back.
 
 ## Other rules
 - Only staff close a beach. Samples only raise and lift advisories, and the public sees the stricter of
@@ -95,7 +98,8 @@
   single-sample limit is saved past them if the samples have no advisory standing at its beach. If they
   have one, it isn't saved, but a resample has to be taken after it.
 - A high count that wasn't saved isn't remembered as a sample. So if it's sent again once the advisory
-  is lifted, it's saved, and raises another.
+  is lifted, it's saved, and raises another. Until then, one that's dated over 90 days back moves
+  `resample_after` each time that it's sent.
 - Samples are kept for good, in memory as well as on disk. Once either is full they get 507, apart from
   a valid high count, which is treated as one past a quota for as long as the store's reserve lasts.
   It may use a full disk's reserve, even if it only moves `resample_after`. Voiding may use the reserve

@@ -47,6 +47,8 @@ A revoked instrument's samples still count, and its replacement has quotas of it
 
 A sample gets 400 if its `read_at` is over five minutes ahead. But a valid high count may be up to and including 24 hours ahead. It keeps its times, so its advisory stands until a clean sample is taken after the time that it gave, even if it's voided.
 
+A new, valid high count that says it was taken over 90 days ago may be from a clock that was reset. It keeps its times too, but `resample_after` moves up to when it arrived, whether it gets 201 or 202. A repeat that gets 200 changes nothing. A clock that's slow by 90 days or less is believed.
+
 ## A lab's "<" and ">" results
 
 Post them as they're written, in quotes. Spaces may follow the sign.

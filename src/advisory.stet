@@ -1,4 +1,5 @@
 // When an advisory is raised and lifted.
+import ./quota { max_age }
 import ./standard { Standard }
 import ./window { Sample, Window, is_in_window, is_surely_over, is_surely_within, never_counts }
 
@@ -17,8 +18,8 @@ spec fn is_over_limit(window: Window?, standard: Standard) -> Bool {
   window is some(it) and it.mean > standard.mean_limit
 }
 
-// The latest that a high count which arrives `now` could have been taken. A date that's over 90 days
-// back may be from a clock that was reset.
+// The latest that a high count which arrives `now` could have been taken. A date that's over 90
+// days back may be from a clock that was reset.
 pub spec fn latest_taken(sample: Sample, now: Moment) -> Moment {
   is_doubted = now.micros() - sample.taken_at.micros() > 90 * 24 * 3_600_000_000
   if is_doubted { now } else { sample.taken_at }
@@ -48,7 +49,11 @@ pub fn Water.record(edit self, sample: Sample, window: Window?, standard: Standa
   }
 
   // With the claim above, these keep an earlier sample from ever undoing this one.
-  claim if is_trusted and (is_high or (not was_under_advisory and @advisory is not none)) {
+  claim if is_trusted and is_high {
+    @resample_after == max(old @resample_after, latest_taken(sample, now))
+  }
+
+  claim if is_trusted and not was_under_advisory and @advisory is not none {
     @resample_after >= sample.taken_at
   }
 
@@ -65,8 +70,9 @@ pub fn Water.record(edit self, sample: Sample, window: Window?, standard: Standa
     advisory == ((old @advisory) else Advisory { cause, raised_at: now })
   }
 
-  // No beach is kept waiting for a time that no valid sample has.
-  claim @resample_after == old @resample_after
+  // Otherwise no beach is kept waiting for a time that no valid sample has.
+  claim is_high
+    or @resample_after == old @resample_after
     or @resample_after == sample.taken_at
     or window?.newest == @resample_after
 
@@ -75,7 +81,7 @@ pub fn Water.record(edit self, sample: Sample, window: Window?, standard: Standa
   @window = window
   verdict = sample.verdict(standard.single_sample_limit)
   if verdict is :high {
-    @raise(:single_sample, sample.taken_at, now)
+    @warn(sample, now)
   } else if high_window(window, standard) is some(high) {
     if @advisory is none {
       @raise(:geometric_mean, max(high.newest, sample.taken_at), now)
@@ -85,6 +91,11 @@ pub fn Water.record(edit self, sample: Sample, window: Window?, standard: Standa
       and sample.taken_at > @resample_after {
     @advisory = none
   }
+}
+
+// Takes in a valid high count, whether or not there's room to save it.
+pub fn Water.warn(edit self, high: Sample, now: Moment) {
+  @raise(:single_sample, if high.taken_at < now - max_age { now } else { high.taken_at }, now)
 }
 
 // Takes in the beach's window as of `now`. The mean can rise as low counts leave it.

@@ -217,8 +217,9 @@ fn take_in(
   } else if find_refusal(state, key, tx.now, is_full) is some(refusal) {
     if not sample.is_high(beach.standard) { fail error.new(refusal.status, code: "{refusal}") }
 
-    if sample.taken_at > beach.water.resample_after {
-      beach.water.resample_after = sample.taken_at
+    earlier = beach.water
+    beach.water.warn(sample, tx.now)
+    if beach.water != earlier {
       state.beaches.put(beach_id, beach)
       tx.allow_when_full()
     }

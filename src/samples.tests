@@ -378,9 +378,10 @@ test "a high count past the quota and an earlier clean one leave an advisory, wh
 test "a high count past the quota changes nothing if its key was revoked" {
   with_cove((staff, lost) => {
     _ = lost.post(500, Moment.epoch())
+    arrived_at = published("cove", "advisory.resample_after")
     _ = staff.delete("/instruments/{lost.id}")
     expect lost.post(500, Moment.epoch() + 1h).status() == 401
-    expect published("cove", "advisory.resample_after") == json.encode(Moment.epoch())
+    expect published("cove", "advisory.resample_after") == arrived_at
   })
 }
 

@@ -169,8 +169,8 @@ pub fn State.missed_rise(self, beach_id: Str, beach: Beach, now: Moment) -> Mome
   search.first_rise(until: now)
 }
 
-// Nothing else records it. Each advisory moves `resample_after` past the epoch, unless it's for a
-// high count from a clock that was reset, and that count is kept for good.
+// Nothing else records it. Each advisory moves `resample_after` past the epoch, unless an earlier
+// build raised it for a high count from a clock that was reset, and that count is kept for good.
 pub spec fn State.has_had_advisory(self, beach_id: Str, beach: Beach) -> Bool {
   beach.water.resample_after > Moment.epoch() or any key: SampleKey {
     key.0 == beach_id

@@ -427,3 +427,13 @@ test "a result that could be over the limit can't stand in for a resample" {
     expect posted.after.lacks_resample("cove", cove) == lacks_resample
   }
 }
+
+// Earlier builds left `resample_after` at the epoch for such a count.
+test "a resample is needed for a high count that's dated before the epoch" {
+  var state = State {}
+  set_water(edit state, "cove", none, Moment.epoch())
+  cove = state.beaches.get("cove") else panic("the cove is there")
+  expect not state.lacks_resample("cove", cove)
+  add_sample(edit state, "cove", 500, Moment.epoch() - 5h)
+  expect state.lacks_resample("cove", cove)
+}

@@ -263,12 +263,11 @@ test "what's left has to be a valid sample from after the high one, of any age o
   })
 }
 
-// Such a count leaves `resample_after` as it is at a beach that has never had an advisory.
 test "a resample is needed for a high count from a clock that was reset, even a void one" {
   (high_at, voids_high) = (Moment.epoch() - each(0h, 5h), each(false, true))
   with_cove((staff, sonde) => {
     high = sonde.add(500, high_at)
-    resample = sonde.add(10, now() - 1h)
+    resample = sonde.add(10, now() + 1s)
     if voids_high { expect void(staff, high).status() == 200 }
     expect published("cove", "status") == `"open"`
 
