@@ -4,7 +4,9 @@ import server/scenarios {
   anonymous, becomes_true, day, kill, move_clock, power_loss, set_disk_fault, start, stored_rows,
   wait,
 }
-import ./scenes { Sonde, add_beach, add_sonde, mean_at, now, published, with_cove }
+import ./scenes {
+  Sonde, add_beach, add_sonde, mean_at, now, published, resample_after, with_clean_cove, with_cove,
+}
 import ./standard { Count, Tenths }
 import ./state { Load, busiest_window, change_within, open_busiest_beach }
 
@@ -656,4 +658,37 @@ test "the busiest beach takes a high count, or has its window moved, in little m
       })
     }
   }
+}
+
+test "too much to count holds an advisory, however low its number" {
+  with_clean_cove((_, sonde, start_time) => {
+    _ = sonde.post(900, start_time - 9h, held: 0s)
+    raised_at = published("cove", "advisory.raised_at")
+    expect sonde.post_result(">100", start_time - 2h).status() == 201
+    expect resample_after("cove") == start_time - 2h
+    expect published("cove", "advisory.cause") == `"single_sample"`
+    expect published("cove", "advisory.raised_at") == raised_at
+
+    for (result, age) in [("10", 8h), ("10", 2h), ("<200", 30m)] {
+      expect sonde.post_result(result, start_time - age).status() == 201
+      expect resample_after("cove") == start_time - 2h
+    }
+
+    _ = sonde.post(10, start_time - 1h, held: 0s)
+    expect published("cove", "status") == `"open"` and mean_at("cove") == "18.4 from 15"
+  })
+}
+
+test "too much to count holds nothing if it was held too long, or there's no advisory" {
+  with_clean_cove((_, sonde, start_time) => {
+    _ = sonde.post(900, start_time - 12h, held: 0s)
+    held = sonde.post_result(">100", start_time - 10h, held: 9h)
+    expect held.status() == 201 and held.json_at("is_valid") == "false"
+    expect resample_after("cove") == start_time - 12h
+
+    _ = sonde.post(10, start_time - 11h, held: 0s)
+    expect published("cove", "status") == `"open"` and mean_at("cove") == "15.1 from 11"
+    expect sonde.post_result(">80", start_time - 1h).status() == 201
+    expect published("cove", "status") == `"open"`
+  })
 }
