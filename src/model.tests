@@ -100,6 +100,8 @@ fn Model.take_in(edit self, sample: Saved) {
 
   if sample.bottle.is_high() {
     @warn(hour)
+  } else if sample.bottle.sign is :greater and @cause != "" {
+    @resample_after = max(@resample_after, hour)
   } else if sample.bottle.is_clean()
       and hour > @resample_after
       and @hour - hour < 720

@@ -117,6 +117,17 @@ pub fn high_samples_leave_advisories(before: State, after: State, now: Moment) -
   })
 }
 
+// However low N is, ">N" could be any amount, so no earlier sample may lift the advisory.
+pub fn uncountable_samples_hold_advisories(before: State, after: State) -> Bool {
+  all_added_samples(before, after, (key, sample) => {
+    beach = after.beaches.get(key.0) else return false
+    sample.qualifier != :greater_than
+      or not sample.is_valid(beach.standard)
+      or beach.water.advisory is none
+      or beach.water.resample_after >= sample.taken_at
+  })
+}
+
 // This both raises an advisory and keeps one from being lifted.
 pub fn high_means_leave_advisories(before: State, after: State) -> Bool {
   after.beaches.all_changes(before.beaches, (_, old_beach, new_beach) => {

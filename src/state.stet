@@ -316,6 +316,12 @@ pub State is saved_state.Stored {
     )
     proved require kept_raised
 
+    kept_standing = tx.keeps_rule(
+      "a valid sample with too much to count holds an advisory",
+      rules.uncountable_samples_hold_advisories(before, after),
+    )
+    proved require kept_standing
+
     kept_mean = tx.keeps_rule(
       "a mean over the limit leaves an advisory",
       rules.high_means_leave_advisories(before, after),

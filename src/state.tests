@@ -417,6 +417,14 @@ test "a result with a sign raises or lifts an advisory only if it's on one side 
   expect post_signed("cove", result.0, result.1, none).breaks(rules.only_resamples_lift_advisories)
 }
 
+test "a valid sample with too much to count holds an advisory" {
+  expect post_signed("cove", :greater_than, 10, :single_sample).is_allowed()
+
+  var bad = post_signed("cove", :greater_than, 10, :single_sample)
+  set_water(edit bad.after, "cove", :single_sample, noon + 1h - 1us)
+  expect bad.breaks(rules.uncountable_samples_hold_advisories)
+}
+
 test "a result that could be over the limit can't stand in for a resample" {
   for (posted, lacks_resample) in [
     (post_signed("cove", :less_than, 104, none), false),
