@@ -1,11 +1,6 @@
 # Notes
 
 ## Open questions
-- Should a result that could be on either side of the single-sample limit raise an advisory? With a limit
-  of 104, those are such as `">80"` and `"<200"`. The ticket only says what they are in a mean. For now
-  they're *inconclusive*: they don't show that the limit was exceeded, so they raise no advisory except
-  through the mean, and they don't show clean water, so they lift none. So a `">80"` can leave an open
-  beach open, though there was too much to count.
 - Should a full server save a sample that isn't high, but would take the mean over its limit? A "rising
   mean" in rule 20 is read as one that rises as saved samples age or are voided. So a 100 at an empty
   beach gets 507 there, and raises its advisory only if it's sent again once there's room.
@@ -43,6 +38,7 @@
 21. No beach reopens on a sample taken before a valid high count, or before the arrival of one that's
     dated over 90 days back.
 22. `resample_after` never goes back.
+23. No advisory is lifted by a sample taken before a valid `">N"` that was saved while it stood.
 
 ## Other rules
 - Only staff close a beach. Samples only raise and lift advisories, and the public sees the stricter of
@@ -54,6 +50,9 @@
 - `">N"` is over the single-sample limit, or *high*, if N is at or over that limit, and is never clean.
   `"<N"` is clean if N is at or under the limit, and is never high. Any other result with a sign is
   inconclusive. It's saved, within the quotas, and is in the mean, but is neither high nor a resample.
+  So `">80"` and `"<200"` raise no advisory, except through the mean.
+- An inconclusive `">N"` holds only an advisory that stands when it's saved. If it's refused with 409 or
+  507, or arrives ahead of the earlier high count, a clean sample taken before it can lift that advisory.
 - Only spaces may come between a sign and its number, and nothing may come before or after them.
 - A count under 0 or over 10,000,000, however slightly, gets 400, even if it's high. So does one whose
   exponent has over 15 digits. A count may be in quotes.

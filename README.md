@@ -62,11 +62,12 @@ Post them as they're written, in quotes. Spaces may follow the sign.
 | In a mean, it's | Half of N | N |
 | It's over the single-sample limit | Never | If N is at or over that limit |
 | It can be a clean resample | If N is at or under that limit | Never |
+| It holds a standing advisory, by moving `resample_after` up to when it was taken | Never | If it's new, valid and saved, whatever N is |
 | `is_below_detection` is | true | false |
 
 Any other form gets 400. Wherever a sample is shown, `count` is N as it's kept, and `qualifier` is `"<"`, `">"`, or null for a plain count. `"<10"`, 10 and 0 are three different counts.
 
-With a limit of 104, `">80"` and `"<200"` could be on either side of it. Such a result is in the mean, but it doesn't lift an advisory, and raises one only through the mean. Ask the lab for another dilution, and put the beach under advisory yourself if you need to.
+With a limit of 104, `">80"` and `"<200"` could be on either side of it. Such a result is in the mean, but it doesn't lift an advisory, and raises one only through the mean. A `">80"` does hold one that stands, until a clean sample is taken after it. Ask the lab for another dilution, and put the beach under advisory yourself if you need to.
 
 ## When a sample can't be trusted
 

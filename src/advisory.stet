@@ -53,6 +53,12 @@ pub fn Water.record(edit self, sample: Sample, window: Window?, standard: Standa
     @resample_after == max(old @resample_after, latest_taken(sample, now))
   }
 
+  claim if is_trusted and not is_high and (was_under_advisory or @advisory is none) {
+    holds = was_under_advisory and sample.qualifier == :greater_than
+    @resample_after
+      == if holds { max(old @resample_after, sample.taken_at) } else { old @resample_after }
+  }
+
   claim if is_trusted and not was_under_advisory and @advisory is not none {
     @resample_after >= sample.taken_at
   }
@@ -82,6 +88,8 @@ pub fn Water.record(edit self, sample: Sample, window: Window?, standard: Standa
   verdict = sample.verdict(standard.single_sample_limit)
   if verdict is :high {
     @warn(sample, now)
+  } else if sample.qualifier == :greater_than and @advisory is not none {
+    @resample_after = max(@resample_after, sample.taken_at)
   } else if high_window(window, standard) is some(high) {
     if @advisory is none {
       @raise(:geometric_mean, max(high.newest, sample.taken_at), now)

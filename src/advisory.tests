@@ -59,7 +59,8 @@ test "a result that could be on either side of the limit neither raises nor lift
   expect shore.post_signed(result.0, result.1, taken: 1) is none
   _ = shore.post(500, taken: 2)
   expect shore.post_signed(result.0, result.1, taken: 4) == :single_sample
-  expect shore.post(0, taken: 3) is none
+  expect (shore.post(0, taken: 3) is none) == (result.0 is :less_than)
+  expect shore.post(0, taken: 5) is none
 }
 
 test "such a result can still raise one through the mean" {

@@ -438,7 +438,8 @@ test "a result that could be over the limit neither reopens a beach nor keeps it
     expect sonde.post_result(result, start_time - 1h).status() == 201
     expect published("cove", "advisory.cause") == `"single_sample"`
 
-    resample = sonde.post_result("<104", start_time - 2h).text_at("id")
+    resample = sonde.post_result("<104", start_time - 45m).text_at("id")
+    expect sonde.post_result(result, start_time - 30m).status() == 201
     expect published("cove", "status") == `"open"`
     _ = void(staff, resample)
     expect published("cove", "advisory.cause") == `"resample_voided"`
