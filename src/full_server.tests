@@ -1,7 +1,11 @@
 // What a server still does once its disk is full.
 import json
+import tasks
 import server/scenarios { anonymous, becomes_true, kill, start, wait }
-import ./scenes { add_beach, add_sonde, fill_disk, free_disk, mean_at, now, published, with_cove }
+import ./scenes {
+  add_beach, add_sonde, fill_disk, free_disk, mean_at, now, published, resample_after,
+  with_clean_cove, with_cove,
+}
 
 with scenarios
 
@@ -67,5 +71,23 @@ test "means that raise no advisory neither use a full disk's reserve, nor hold u
     free_disk()
     wait(90s)
     expect others.all(it => mean_at(it) == "null from 0")
+  })
+}
+
+test "on a full disk, high counts that arrive among clean ones all hold the advisory" {
+  with_clean_cove((_, sonde, start_time) => {
+    fill_disk()
+    expect sonde.post(10, start_time, held: 0s).status() == 507
+
+    times = [start_time - 1h, Moment.epoch(), start_time + 2h]
+    (highs, others) = simulate(
+      only: [],
+      () => tasks.all(
+        () => tasks.map(times, it => sonde.post(5_000, it, held: 0s).status()),
+        () => tasks.map(["10", ">80"], it => sonde.post_result(it, start_time).status()),
+      ),
+    )
+    expect highs.sorted() == [201, 202, 202] and others == [507, 507]
+    expect resample_after("cove") == start_time + 2h
   })
 }
