@@ -123,15 +123,15 @@ An instrument is told:
 |-|-|
 | 201 | The sample is saved. A different count for the same `taken_at` is a second bottle, and a sample of its own |
 | 200 | The same count, `taken_at` and `read_at` were saved before. If that sample is void, it stays void |
-| 202 | It's a valid count over the single-sample limit, the samples already have its beach under advisory, and there's no room for it. It isn't listed or in the mean, but only a sample taken after it can lift the advisory, as the beach's `resample_after` shows. The reply's `not_saved` is `too_many_samples`, `too_old` or `full` |
+| 202 | It's a valid count over the single-sample limit, the samples already have its beach under advisory, and there's no room for it. It isn't listed or in the mean, but only a sample taken after it can lift the advisory, or after its arrival if it's `too_old`. The beach's `resample_after` shows that time. The reply's `not_saved` is `too_many_samples`, `too_old` or `full` |
 | 409 | It's any other sample past a quota (`too_many_samples` or `too_old`), or the same count and `taken_at` were saved with another `read_at`, in a sample that isn't void (`sample_differs`). Nothing changes |
 | 507 | The server is full. Nothing changes, so send it again |
 
 ## What's proved
 
-Here a *valid* sample was read in time, and isn't void. A *high* one is over the single-sample limit, and a *clean* one is within it. A result with a sign may be neither, as the table above says, so nothing here keeps a beach from being open after a `">80"`.
+Here a *valid* sample was read in time, and isn't void. A *high* one is over the single-sample limit, and a *clean* one is within it. A result with a sign may be neither, as the table above says, so nothing here keeps an open beach from staying open after a `">80"`.
 
-The proofs cover the calculations, and what's saved. It's only tested that a request is read correctly, accepted and handed to the right calculation, that the job which moves the 30-day window runs, and that replies and the page show what's saved. So a high count that's refused as malformed, or that a full store has no reserve left for, isn't covered. The proofs also trust the store's library, and the server's clock.
+The proofs cover the calculations, and what's saved. It's only tested that a request is read correctly, accepted and handed to the right calculation, that the job which moves the 30-day window runs, and that replies and the page show what's saved. So a high count that's refused as malformed or too far ahead, or that a full server has no reserve or memory left for, isn't covered. The proofs also trust the store's library, and the server's clock.
 
 Of the calculations:
 - Rounding never moves a plain count across the detection limit or the single-sample limit, and never hides that a `">N"` is high. No result is called clean if the water could have been over the limit, or high if it could have been within it. This needs a detection limit that isn't over the beach's limit, and refusing any other instrument is only tested.
@@ -139,9 +139,9 @@ Of the calculations:
 - The mean is the true geometric mean of the valid samples from the last thirty days, rounded up to a tenth. A count below the detection limit is treated as half that limit. The mean lies between the smallest and the largest count as they're treated, and there's none just when there's no such sample.
 - A valid sample raises an advisory just when it's high, or leaves the mean over its limit.
 - It lifts one just when it's clean, is from the last thirty days, was taken after the beach's `resample_after`, and leaves the mean within its limit.
-- `resample_after` moves up to the time that each valid high count was taken. When the mean raises an advisory, it moves up to the newest sample in that mean.
+- `resample_after` moves up to the time that each valid high count was taken, or to its arrival if that was over 90 days later. While an advisory stands, it also moves up to when a valid `">N"` that's saved was taken, and for no other sample. When the mean raises an advisory, it moves up to the newest sample in that mean.
 - A mean stays right until a sample arrives or is voided, or its oldest turns thirty days old. The window is due to move within a millisecond of then. A move raises an advisory if the mean is over its limit, and never lifts one.
-- No quota leaves a beach open after a new, valid high count. Even if it isn't saved, a resample has to be taken after it. Apart from that, a sample that isn't saved changes no mean or advisory.
+- No quota leaves a beach open after a new, valid high count. Even if it isn't saved, a resample has to be taken after it, or after its arrival if it's dated over 90 days back. Apart from that, a sample that isn't saved changes no mean or advisory.
 - A voiding marks just the samples that it's given. For a span, those are just its instrument's samples that were taken in it and aren't void yet.
 - A voiding leaves a decision of staff as it was, and also a standing advisory, with its cause, date and `resample_after`. Otherwise, if the window is up to date, it raises one in just two cases: the mean is now over its limit, or the beach has had an advisory and has no valid, clean sample left from after `resample_after`.
 - A beach is closed just when staff closed it, and open just when neither they nor the samples say otherwise.
@@ -152,9 +152,10 @@ Of every route and job (src/rules.stet), and checked again at each save:
 - Saving a sample that was held too long leaves its beach as it was.
 - Saving a valid high count, or a mean that's over its limit, leaves the beach under advisory.
 - Only a new, valid, clean sample from that beach lifts the advisory, so voiding never does. It has to be taken after `resample_after`, and leave the mean within its limit.
-- `resample_after` never goes back, and is never earlier than a valid high count that's saved.
+- `resample_after` never goes back, and is never earlier than a valid high count that's saved. Saving one that's dated over 90 days back leaves it no earlier than that count's arrival.
+- If saving a valid `">N"` leaves an advisory standing, `resample_after` is no earlier than when it was taken.
 - A decision of staff stands until another replaces it. Saving a sample, voiding one or moving the window never changes it.
-- A sample is saved only if it's within its instrument's quotas, or is a high one that raises an advisory.
+- A sample is saved only if it's within its instrument's quotas, or is a high one that raises an advisory. It's never dated over five minutes ahead, or 24 hours for a valid high count.
 - A beach's name and limits never change. It's removed only if it's open and has never had an instrument.
 - An instrument changes only by being revoked, and that's final.
 
@@ -170,12 +171,14 @@ A revoked instrument never saves a sample. The key's library refuses it first, w
 
 ## What's only tested
 
-- That a good sample is accepted and saved as it was posted, apart from rounding, that impossible times are refused, and that a clean resample does lift an advisory on the server. Generated samples, voidings, decisions, waits and power cuts are compared with a plain version of the rules, in src/model.tests.
+- That a good sample is accepted and saved as it was posted, apart from rounding, that impossible times are refused, that a high count from a fast clock isn't, and that a clean resample does lift an advisory on the server. Generated samples, voidings, decisions, waits, full disks and power cuts are compared with a plain version of the rules, in src/model.tests.
 - That the job moves each window when it's due, and after a restart.
 - That a mean which went over its limit while the server was down, or the job was late, is found. That search uses floats, and passes over a mean that was over by less than a millionth.
 - Who may call each route, that only staff see who voided a sample and why, and the other quotas.
 - That a sample keeps its id, that a voiding's record has the caller's name and reason, that bad reasons and spans are refused, and that a call voids all of its samples or none, through crashes and disk faults. test/void_backlog.stet voids 26,700 in one call. Longer spans were only tried by hand, up to 525,600.
-- That one key can't flood the memory with old or repeated samples, and that a full server still raises advisories, moves `resample_after` and voids a few samples. `slow/run.sh` checks the second, and the gate doesn't run it.
+- That one key can't flood the memory with old or repeated samples.
+- That a full server still raises advisories, moves `resample_after` and voids a few samples, and that other means don't use a full disk's reserve. That disk is a simulated one. test/busy_beach.stet fills 64M of real memory, and `slow/run.sh`, which the gate doesn't run, fills 32M and 128M.
+- The least sizes of memory. Posting, voiding and moving a window of 99,000 samples are each run in what a full server leaves a request. Really filling 128M and 512M beside such a beach was only tried by hand, with 92,900.
 - That a revoked key gets 401 and the others work, after a crash or a disk fault too, and when a sample is already on its way.
 - That keys and passwords aren't saved or logged, and that outsiders can't tell when a key is made.
 - That a repeat gets 200, that a second bottle or a corrected reading time is accepted, and that a saved sample survives crashes and disk faults.
