@@ -4,6 +4,8 @@
 - Should a full server save a sample that isn't high, but would take the mean over its limit? A "rising
   mean" in rule 20 is read as one that rises as saved samples age or are voided. So a 100 at an empty
   beach gets 507 there, and raises its advisory only if it's sent again once there's room.
+- Does rule 21 cover a high count that gets 409 `sample_differs`? That happens when a lab corrects the
+  `read_at` of one that was saved as held too long. For now it changes nothing until the first is voided.
 
 ## What must always hold
 1. A beach is under advisory once a valid sample exceeds the single-sample limit, or the geometric mean
