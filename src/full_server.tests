@@ -3,7 +3,7 @@ import json
 import tasks
 import server/scenarios { anonymous, becomes_true, kill, start, wait }
 import ./scenes {
-  add_beach, add_sonde, fill_disk, free_disk, mean_at, now, published, resample_after,
+  add_beach, add_sonde, fill_disk, fill_store, free_disk, mean_at, now, published, resample_after,
   with_clean_cove, with_cove,
 }
 
@@ -55,14 +55,7 @@ test "means that raise no advisory neither use a full disk's reserve, nor hold u
       _ = add_sonde(staff, beach).post(10, rises_at - 720h - 5m * (i % 2), held: 0s)
     }
 
-    // The store gives up its journal's spare room after the first refusal, so that's filled too.
-    fill_disk()
-    var taken_at = now() - 10h
-    for _ in 0..3 {
-      while sonde.post(10, taken_at, held: 9h).status() == 201 { taken_at -= 5m }
-      wait(1m)
-    }
-
+    fill_store(sonde)
     wait(rises_at - now())
     expect becomes_true(90s, () => published("cove", "status") == `"advisory"`)
     wait(90s)

@@ -4,7 +4,7 @@ import json
 import time
 import server/scenarios { anonymous, move_clock, power_loss, start, wait }
 import ./scenes {
-  add_sonde, fill_disk, free_disk, log_in, now, resample_after, void, void_span, with_cove,
+  add_sonde, fill_store, free_disk, log_in, now, resample_after, void, void_span, with_cove,
 }
 import ./standard { Tenths }
 import ./status { Status }
@@ -461,7 +461,7 @@ fn compare_with_model(actions: [Action]) {
           start([])
         }
         :fill_disk => {
-          fill_disk()
+          fill_store(next_door)
           model.is_full = true
         }
         :free_disk => if model.is_full {

@@ -1,6 +1,6 @@
 // Steps for the tests that run the whole server on a simulated network, disk and clock.
 import json
-import server/scenarios { Reply, TestClient, anonymous, as_user, checkpoint, main_host }
+import server/scenarios { Reply, TestClient, anonymous, as_user, checkpoint, main_host, wait }
 import ./main
 import ./standard { Count }
 
@@ -106,6 +106,17 @@ pub fn void_span(
 
 // Unlike `set_disk_fault(:full)`, this lets the store use the space that it has in reserve.
 pub fn fill_disk() { main_host().edit_disk(disk => disk.free_bytes = 0) }
+
+// A journal that has grown has spare room, so this fills that too, with samples that never count.
+// The store gives the room back at its first refusal, and can then take it again.
+pub fn fill_store(filler: Sonde) {
+  fill_disk()
+  var taken_at = now() - 10h
+  for _ in 0..3 {
+    while filler.post(10, taken_at, held: 9h).status() == 201 { taken_at -= 2h }
+    wait(10s)
+  }
+}
 
 pub fn free_disk() { main_host().edit_disk(disk => disk.free_bytes = 1 << 30) }
 
