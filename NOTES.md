@@ -1,12 +1,5 @@
 # Notes
 
-## Open questions
-- Should a full server save a sample that isn't high, but would take the mean over its limit? A "rising
-  mean" in rule 20 is read as one that rises as saved samples age or are voided. So a 100 at an empty
-  beach gets 507 there, and raises its advisory only if it's sent again once there's room.
-- Does rule 21 cover a high count that gets 409 `sample_differs`? That happens when a lab corrects the
-  `read_at` of one that was saved as held too long. For now it changes nothing until the first is voided.
-
 ## What must always hold
 1. A beach is under advisory once a valid sample exceeds the single-sample limit, or the geometric mean
    of the last thirty days exceeds the long-term limit.
@@ -106,3 +99,5 @@
   It may use a full disk's reserve, even if it only moves `resample_after`. Voiding may use the reserve
   too, and gets 507 if it needs more than is left. So may moving a window, but only if that raises an
   advisory.
+- On a full server, a sample that isn't high gets 507, even if it would take the mean over its limit.
+- A high count that gets 409 `sample_differs` changes nothing.
