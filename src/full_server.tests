@@ -14,12 +14,12 @@ test "on a full disk, a mean that rises as samples age raises an advisory" {
     for beach in ["dunes", "lake"] { add_beach(staff, beach) }
     (dunes, lake) = (add_sonde(staff, "dunes"), add_sonde(staff, "lake"))
     rises_at = now() + 2m
-    for leaves_at in [rises_at - 1m, rises_at] { _ = sonde.post(10, leaves_at - 720h, held: 0s) }
-    _ = sonde.post(100, now(), held: 0s)
+    for leaves_at in [rises_at - 1m, rises_at] { _ = sonde.post(10, leaves_at - 720h) }
+    _ = sonde.post(100, now())
     expect published("cove", "status") == `"open"` and mean_at("cove") == "21.6 from 3"
 
     fill_disk()
-    expect dunes.post(10, now(), held: 0s).status() == 507
+    expect dunes.post(10, now()).status() == 507
     wait(rises_at - 1s - now())
     expect published("cove", "status") == `"open"`
 
@@ -37,7 +37,7 @@ test "on a full disk, a mean that rises as samples age raises an advisory" {
       expect page.contains("The 30-day mean was over") and page.contains("mean: 100.0")
     }
 
-    expect lake.post(900, now(), held: 0s).status() == 201
+    expect lake.post(900, now()).status() == 201
   })
 }
 
@@ -45,14 +45,14 @@ test "means that raise no advisory neither use a full disk's reserve, nor hold u
   set_time_limit(120s)
   with_cove((staff, sonde) => {
     rises_at = now() + 10m
-    for leaves_at in [rises_at - 4m, rises_at] { _ = sonde.post(10, leaves_at - 720h, held: 0s) }
-    _ = sonde.post(100, now(), held: 0s)
+    for leaves_at in [rises_at - 4m, rises_at] { _ = sonde.post(10, leaves_at - 720h) }
+    _ = sonde.post(100, now())
 
     // Half of these windows are due before the cove's, and half just as its mean rises.
     others = List.filled_by(200, i => "bay-{i}")
     for i, beach in others {
       add_beach(staff, beach)
-      _ = add_sonde(staff, beach).post(10, rises_at - 720h - 5m * (i % 2), held: 0s)
+      _ = add_sonde(staff, beach).post(10, rises_at - 720h - 5m * (i % 2))
     }
 
     fill_store(sonde)
@@ -70,14 +70,14 @@ test "means that raise no advisory neither use a full disk's reserve, nor hold u
 test "on a full disk, high counts that arrive among clean ones all hold the advisory" {
   with_clean_cove((_, sonde, start_time) => {
     fill_disk()
-    expect sonde.post(10, start_time, held: 0s).status() == 507
+    expect sonde.post(10, start_time).status() == 507
 
     times = [start_time - 1h, Moment.epoch(), start_time + 2h]
     (highs, others) = simulate(
       only: [],
       () => tasks.all(
-        () => tasks.map(times, it => sonde.post(5_000, it, held: 0s).status()),
-        () => tasks.map(["10", ">80"], it => sonde.post_result(it, start_time).status()),
+        () => tasks.map(times, it => sonde.post(5_000, it).status()),
+        () => tasks.map(["10", ">80"], it => sonde.post(it, start_time).status()),
       ),
     )
     expect highs.sorted() == [201, 202, 202] and others == [507, 507]

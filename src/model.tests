@@ -372,8 +372,8 @@ fn compare_with_model(actions: [Action]) {
           (sonde, sent_at) = (sondes[Int(source)], now())
           reply = match sign {
             :plain => sonde.post(Tenths.units(count * 10), taken_at, held)
-            :less => sonde.post_result("<{count}", taken_at, held)
-            :greater => sonde.post_result(">{count}", taken_at, held)
+            :less => sonde.post("<{count}", taken_at, held)
+            :greater => sonde.post(">{count}", taken_at, held)
           }
 
           if is_high and model.is_too_old(hour) and reply.status() is 201 | 202 {

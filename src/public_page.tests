@@ -12,7 +12,7 @@ test "the page shows a beach's status, and why" {
     _ = decide(staff, "open", "All is well")
     expect shows("All is well")
 
-    _ = sonde.post(500, now() - 2h)
+    _ = sonde.post(500, now() - 2h, held: 1h)
     expect shows("swimming is not advised")
       and shows("A sample was over")
       and not shows("All is well")

@@ -5,7 +5,8 @@ import server/scenarios {
   wait,
 }
 import ./scenes {
-  Sonde, add_beach, add_sonde, mean_at, now, published, resample_after, with_clean_cove, with_cove,
+  Sonde, add_beach, add_sonde, mean_at, now, published, resample_after, verbatim, with_clean_cove,
+  with_cove,
 }
 import ./standard { Count, Tenths }
 import ./state { Load, busiest_window, change_within, open_busiest_beach }
@@ -44,10 +45,10 @@ test "a sample that was held too long is listed for staff, and changes nothing" 
 
 test "the mean has the beach's last thirty days, from all of its instruments" {
   with_cove((staff, sonde) => {
-    _ = sonde.post(100, now() - 721h)
-    _ = sonde.post(10, now() - 719h)
-    _ = add_sonde(staff, "cove", "sampler").post(40, now() + 4m, held: 0s)
-    _ = sonde.post(20, now() - 2h)
+    _ = sonde.post(100, now() - 721h, held: 1h)
+    _ = sonde.post(10, now() - 719h, held: 1h)
+    _ = add_sonde(staff, "cove", "sampler").post(40, now() + 4m)
+    _ = sonde.post(20, now() - 2h, held: 1h)
     expect published("cove", "geometric_mean") == "20.0"
     expect published("cove", "samples_in_mean") == "3"
   })
@@ -71,23 +72,25 @@ test "a sample with an impossible count or times is refused" {
 test "a count with more decimal places is kept rounded up, and is a repeat if it's kept the same" {
   with_cove((_, sonde) => {
     taken_at = now() - 1h
-    reply = sonde.post_text("104.01", taken_at)
+    reply = sonde.post(verbatim("104.01"), taken_at)
     expect reply.status() == 201 and reply.json_at("count") == "104.1"
     expect published("cove", "advisory.cause") == `"single_sample"`
 
-    for count in ["104.01", "104.1"] { expect sonde.post_text(count, taken_at).status() == 200 }
+    for count in ["104.01", "104.1"] {
+      expect sonde.post(verbatim(count), taken_at).status() == 200
+    }
   })
 }
 
 test "a count below the detection limit is rounded down, and the mean uses what's kept" {
   with_cove((staff, sonde) => {
-    low = sonde.post_text("9.96", now() - 1h)
+    low = sonde.post(verbatim("9.96"), now() - 1h)
     expect low.status() == 201 and low.json_at("count") == "9.9"
     expect low.json_at("is_below_detection") == "true" and low.json_at("qualifier") == "null"
     expect published("cove", "geometric_mean") == "5.0"
 
     add_beach(staff, "dunes")
-    third = add_sonde(staff, "dunes").post_text("33.333333333333336", now() - 1h)
+    third = add_sonde(staff, "dunes").post(verbatim("33.333333333333336"), now() - 1h)
     expect third.status() == 201 and third.json_at("count") == "33.4"
     expect published("dunes", "geometric_mean") == "33.4"
   })
@@ -126,7 +129,7 @@ test "a count is on the same side of every limit as it was posted, however it's 
     taken_at = now() - 1h
     for i, tenths in [0, 99, 100, 1_039, 1_040, 24_195, 99_999_999, 100_000_000] {
       ceiling = if excess is :nothing { tenths } else { tenths + 1 }
-      reply = sonde.post_text(spell(tenths, excess, spelling), taken_at + 1m * i)
+      reply = sonde.post(verbatim(spell(tenths, excess, spelling)), taken_at + 1m * i)
       if ceiling > 100_000_000 {
         expect reply.status() == 400
         continue
@@ -143,13 +146,13 @@ test "a count is on the same side of every limit as it was posted, however it's 
 
 test "a high count from a clock that's five minutes fast holds its beach no longer than that" {
   with_cove((_, sonde) => {
-    expect sonde.post(104, now() + 5m + 1s, held: 0s).status() == 400
-    expect sonde.post(105, now() + 5m, held: 0s).status() == 201
-    _ = sonde.post(0, now(), held: 0s)
+    expect sonde.post(104, now() + 5m + 1s).status() == 400
+    expect sonde.post(105, now() + 5m).status() == 201
+    _ = sonde.post(0, now())
     expect published("cove", "status") == `"advisory"`
 
     move_clock(5m)
-    _ = sonde.post(0, now(), held: 0s)
+    _ = sonde.post(0, now())
     expect published("cove", "status") == `"open"`
   })
 }
@@ -157,8 +160,8 @@ test "a high count from a clock that's five minutes fast holds its beach no long
 test "a sample that's sent again counts once, and can't be changed" {
   with_cove((_, sonde) => {
     taken_at = now() - 2h
-    expect sonde.post(500, taken_at).status() == 201
-    expect sonde.post(500, taken_at).status() == 200
+    expect sonde.post(500, taken_at, held: 1h).status() == 201
+    expect sonde.post(500, taken_at, held: 1h).status() == 200
     expect sonde.post(500, taken_at, held: 90m).status() == 409
     expect published("cove", "samples_in_mean") == "1"
   })
@@ -168,7 +171,7 @@ test "a second bottle is a sample of its own, and each counts once, after a rest
   with_cove((staff, sonde) => {
     taken_at = now() - 1h
     counts: List<Count> = [20, 900]
-    for count in counts { expect sonde.post(count, taken_at, held: 0s).status() == 201 }
+    for count in counts { expect sonde.post(count, taken_at).status() == 201 }
     expect published("cove", "advisory.cause") == `"single_sample"`
 
     for restarts in [false, true] {
@@ -177,7 +180,7 @@ test "a second bottle is a sample of its own, and each counts once, after a rest
         start([])
       }
 
-      for count in counts { expect sonde.post(count, taken_at, held: 0s).status() == 200 }
+      for count in counts { expect sonde.post(count, taken_at).status() == 200 }
       expect published("cove", "geometric_mean") == "134.2"
       expect published("cove", "samples_in_mean") == "2"
     }
@@ -210,9 +213,9 @@ test "each sample has an id of its own, in every reply and after a restart" {
 test "a clean bottle isn't a resample of the high one beside it, whichever arrives first" {
   counts: List<Count> = each([200, 10], [10, 200])
   with_cove((_, sonde) => {
-    for days in 1..=9 { _ = sonde.post(10, now() - day * days, held: 0s) }
+    for days in 1..=9 { _ = sonde.post(10, now() - day * days) }
     taken_at = now() - 1h
-    for count in counts { expect sonde.post(count, taken_at, held: 0s).status() == 201 }
+    for count in counts { expect sonde.post(count, taken_at).status() == 201 }
 
     expect published("cove", "geometric_mean") == "13.2"
     expect published("cove", "samples_in_mean") == "11"
@@ -326,21 +329,21 @@ fn yesterday_at(hour: Int, minute: Int = 0) -> Moment {
 fn with_spent_sonde(scene: fn(Sonde, Sonde)) {
   with_cove((staff, sonde) => {
     for minute in 0..300 {
-      expect sonde.post(10, yesterday_at(0, minute), held: 0s).status() == 201
+      expect sonde.post(10, yesterday_at(0, minute)).status() == 201
     }
 
-    expect sonde.post(900, yesterday_at(6, 40), held: 0s).status() == 201
+    expect sonde.post(900, yesterday_at(6, 40)).status() == 201
     scene(sonde, add_sonde(staff, "cove", "sampler"))
   })
 }
 
 test "a high count past the quota keeps an earlier sample from reopening the beach" {
   with_spent_sonde((sonde, sampler) => {
-    unsaved = sonde.post(5_000, yesterday_at(15), held: 0s)
+    unsaved = sonde.post(5_000, yesterday_at(15))
     expect unsaved.status() == 202 and unsaved.text_at("not_saved") == "too_many_samples"
     expect published("cove", "samples_in_mean") == "301"
 
-    expect sampler.post(10, yesterday_at(8, 20), held: 0s).status() == 201
+    expect sampler.post(10, yesterday_at(8, 20)).status() == 201
     expect published("cove", "status") == `"advisory"`
     expect published("cove", "advisory.resample_after") == json.encode(yesterday_at(15))
 
@@ -349,7 +352,7 @@ test "a high count past the quota keeps an earlier sample from reopening the bea
     expect published("cove", "status") == `"advisory"`
     expect published("cove", "advisory.resample_after") == json.encode(yesterday_at(15))
 
-    _ = sampler.post(10, yesterday_at(15, 1), held: 0s)
+    _ = sampler.post(10, yesterday_at(15, 1))
     expect published("cove", "status") == `"open"`
   })
 }
@@ -359,7 +362,7 @@ test "a high count past the quota changes nothing if it was held too long" {
     refused = sonde.post(5_000, yesterday_at(15), held: 8h + 1m)
     expect refused.status() == 409 and refused.text_at("error") == "too_many_samples"
     expect published("cove", "advisory.resample_after") == json.encode(yesterday_at(6, 40))
-    _ = sampler.post(10, yesterday_at(8, 20), held: 0s)
+    _ = sampler.post(10, yesterday_at(8, 20))
     expect published("cove", "status") == `"open"`
   })
 }
@@ -369,8 +372,8 @@ test "a high count past the quota and an earlier clean one leave an advisory, wh
     _ = simulate(
       only: [],
       () => tasks.all(
-        () => sonde.post(5_000, yesterday_at(15)),
-        () => sampler.post(10, yesterday_at(8)),
+        () => sonde.post(5_000, yesterday_at(15), held: 1h),
+        () => sampler.post(10, yesterday_at(8), held: 1h),
       ),
     )
     expect published("cove", "advisory.resample_after") == json.encode(yesterday_at(15))
@@ -404,17 +407,17 @@ test "an instrument is told to try again if the disk can't take anything" {
 test "a sample from over 90 days ago is refused, unless it raises an advisory" {
   with_cove((_, sonde) => {
     late = now() - day * 90 + 1s
-    expect sonde.post(10, late).status() == 201
-    expect sonde.post(10, late - 2s).status() == 409
+    expect sonde.post(10, late, held: 1h).status() == 201
+    expect sonde.post(10, late - 2s, held: 1h).status() == 409
     expect sonde.post(500, late - 2s, held: 9h).status() == 409
 
     // This is how a sonde's samples are dated once its clock has lost power.
-    expect sonde.post(500, Moment.epoch()).status() == 201
+    expect sonde.post(500, Moment.epoch(), held: 1h).status() == 201
     expect published("cove", "status") == `"advisory"`
-    expect sonde.post(500, Moment.epoch() + 5m).text_at("not_saved") == "too_old"
+    expect sonde.post(500, Moment.epoch() + 5m, held: 1h).text_at("not_saved") == "too_old"
 
     move_clock(day)
-    expect sonde.post(10, late).status() == 200
+    expect sonde.post(10, late, held: 1h).status() == 200
   })
 }
 
@@ -433,7 +436,7 @@ test "a high count and an earlier clean one leave an advisory, whichever is save
 test "whatever fails, an accepted sample is kept with its advisory, and a retry counts once" {
   with_cove((staff, sonde) => {
     morning = now() - 3h
-    replies = simulate(() => tasks.map_index(2, i => sonde.post(500, morning + 1m * i)))
+    replies = simulate(() => tasks.map_index(2, i => sonde.post(500, morning + 1m * i, held: 1h)))
 
     saved = staff.get("/beaches/cove/samples")
     for reply in replies {
@@ -443,7 +446,7 @@ test "whatever fails, an accepted sample is kept with its advisory, and a retry 
     expect (saved.int_at("samples.size") > 0) == (published("cove", "advisory") != "null")
 
     for i in 0..2 {
-      expect sonde.post(500, morning + 1m * i).status() is 200 | 201
+      expect sonde.post(500, morning + 1m * i, held: 1h).status() is 200 | 201
     }
 
     expect published("cove", "samples_in_mean") == "2"
@@ -452,8 +455,8 @@ test "whatever fails, an accepted sample is kept with its advisory, and a retry 
 
 test "the mean raises an advisory when a low count ages out, with no new sample" {
   with_cove((_, sonde) => {
-    _ = sonde.post(10, now() - day * 29 + 1us)
-    _ = sonde.post(100, now() - 2h)
+    _ = sonde.post(10, now() - day * 29 + 1us, held: 1h)
+    _ = sonde.post(100, now() - 2h, held: 1h)
     expect published("cove", "advisory") == "null"
 
     move_clock(day)
@@ -465,7 +468,7 @@ test "the mean raises an advisory when a low count ages out, with no new sample"
 test "the window moves as a sample turns thirty days old, and not before" {
   extra = each(0us, 1us, 999us)
   with_cove((_, sonde) => {
-    _ = sonde.post(10, now() - day * 30 + 10s + extra)
+    _ = sonde.post(10, now() - day * 30 + 10s + extra, held: 1h)
     wait(9s)
     expect published("cove", "samples_in_mean") == "1"
     wait(1.1s)
@@ -487,9 +490,9 @@ test "a window that empties while the server is down has no mean, and its adviso
 test "a mean that rises and falls while the server is down leaves an advisory" {
   with_cove((_, sonde) => {
     low_at = now() - day * 29
-    _ = sonde.post(10, low_at)
-    _ = sonde.post(100, now() - day * 28)
-    _ = sonde.post(30, now() - 3h)
+    _ = sonde.post(10, low_at, held: 1h)
+    _ = sonde.post(100, now() - day * 28, held: 1h)
+    _ = sonde.post(30, now() - 3h, held: 1h)
     kill()
     move_clock(day * 3)
     start([])
@@ -498,7 +501,7 @@ test "a mean that rises and falls while the server is down leaves an advisory" {
     expect published("cove", "status") == `"advisory"`
     expect published("cove", "advisory.raised_at") == json.encode(low_at + day * 30)
 
-    _ = sonde.post(30, now() - 2h)
+    _ = sonde.post(30, now() - 2h, held: 1h)
     expect published("cove", "status") == `"open"`
   })
 }
@@ -507,14 +510,14 @@ test "an earlier sample that gets in ahead of the job doesn't hide a mean that h
   is_resample = each(false, true)
   with_cove((_, sonde) => {
     high_at = now() - 3h
-    _ = sonde.post(10, now() - day * 29)
-    _ = sonde.post(100, high_at)
+    _ = sonde.post(10, now() - day * 29, held: 1h)
+    _ = sonde.post(100, high_at, held: 1h)
 
     // Once the job is asleep, it takes a second or two to notice the clock.
     wait(10s)
     move_clock(day * 2)
     expect published("cove", "samples_in_mean") == "2"
-    _ = sonde.post(0, if is_resample { high_at + 1h } else { high_at - 1h })
+    _ = sonde.post(0, if is_resample { high_at + 1h } else { high_at - 1h }, held: 1h)
 
     wait(5s)
     expect published("cove", "geometric_mean") == "22.4"
@@ -529,7 +532,7 @@ fn result_in(reply: scenarios.Reply) -> Text {
 
 test "less than N is taken as it's written, and is below detection" {
   with_cove((staff, sonde) => {
-    reply = sonde.post_result("<10", now() - 1h)
+    reply = sonde.post("<10", now() - 1h)
     expect reply.status() == 201 and result_in(reply) == `10.0 "<" true`
     listed = staff.get("/beaches/cove/samples")
     for field in ["id", "count", "qualifier", "is_below_detection"] {
@@ -542,12 +545,12 @@ test "less than N is taken as it's written, and is below detection" {
 
 test "less than N is half of N in the mean, and leaves its instrument's limit as it was" {
   with_cove((_, sonde) => {
-    _ = sonde.post_result("< 20", now() - 3h)
-    expect result_in(sonde.post_text("40", now() - 2h)) == "40.0 null false"
+    _ = sonde.post("< 20", now() - 3h)
+    expect result_in(sonde.post(40, now() - 2h)) == "40.0 null false"
     expect mean_at("cove") == "20.0 from 2"
-    _ = sonde.post_result("<2.0", now() - 1h)
+    _ = sonde.post("<2.0", now() - 1h)
     expect mean_at("cove") == "7.4 from 3"
-    _ = sonde.post_text("4", now() - 30m)
+    _ = sonde.post(4, now() - 30m)
     expect mean_at("cove") == "6.7 from 4"
   })
 }
@@ -555,14 +558,14 @@ test "less than N is half of N in the mean, and leaves its instrument's limit as
 test "too much to count raises an advisory, nothing grown lifts it, and both outlast a restart" {
   with_cove((staff, sonde) => {
     start_time = now()
-    for days in reverse 1..=9 { _ = sonde.post(10, start_time - day * days, held: 0s) }
-    reply = sonde.post_result(">2419.67", start_time - 3h)
+    for days in reverse 1..=9 { _ = sonde.post(10, start_time - day * days) }
+    reply = sonde.post(">2419.67", start_time - 3h)
     expect reply.status() == 201 and result_in(reply) == `2419.6 ">" false`
     expect published("cove", "advisory.cause") == `"single_sample"`
     expect published("cove", "advisory.resample_after") == json.encode(start_time - 3h)
     expect mean_at("cove") == "17.4 from 10"
 
-    _ = sonde.post_result("<10", start_time - 2h)
+    _ = sonde.post("<10", start_time - 2h)
     expect published("cove", "status") == `"open"` and mean_at("cove") == "15.5 from 11"
 
     paths = ["/beaches/cove", "/beaches/cove/samples"]
@@ -576,29 +579,29 @@ test "too much to count raises an advisory, nothing grown lifts it, and both out
 test "a sign is part of the count that tells a repeat from a second bottle" {
   with_cove((_, sonde) => {
     taken_at = now() - 1h
-    first = sonde.post_result("<10", taken_at)
+    first = sonde.post("<10", taken_at)
     expect first.status() == 201
 
     // Some JSON writers escape the sign.
-    for again in [sonde.post_result("<10.0", taken_at), sonde.post_text(`"\u003c10"`, taken_at)] {
+    for again in [sonde.post("<10.0", taken_at), sonde.post(verbatim(`"\u003c10"`), taken_at)] {
       expect again.status() == 200 and again.text_at("id") == first.text_at("id")
     }
 
-    reread = sonde.post_result("<10", taken_at, held: 30m)
+    reread = sonde.post("<10", taken_at, held: 30m)
     expect reread.status() == 409 and reread.text_at("error") == "sample_differs"
 
-    others = [sonde.post_text("10", taken_at), sonde.post_text("0", taken_at)]
+    others = [sonde.post(10, taken_at), sonde.post(0, taken_at)]
     expect others.all(it => it.status() == 201)
     expect Set.of((others[..] + [first]).map(it => it.text_at("id"))).size == 3
     expect mean_at("cove") == "6.3 from 3"
-    expect sonde.post_result(">10", taken_at).status() == 201
+    expect sonde.post(">10", taken_at).status() == 201
   })
 }
 
 test "any other form of a result is refused" {
   with_cove((staff, sonde) => {
     for result in ["<", "<0", "<2.5", "<=10", "10<", ">many", ">-200", ">10000001", ">9.99"] {
-      expect sonde.post_result(result, now() - 1h).status() == 400
+      expect sonde.post(result, now() - 1h).status() == 400
     }
 
     expect staff.get("/beaches/cove/samples").int_at("samples.size") == 0
@@ -610,7 +613,7 @@ test "results with and without a sign that are each sent twice at the same time 
     (taken_at, results) = (now() - 1h, ["<20", "20", ">20"])
     statuses = simulate(
       only: [],
-      () => tasks.map_index(6, i => sonde.post_result(results[i / 2], taken_at).status()),
+      () => tasks.map_index(6, i => sonde.post(results[i / 2], taken_at).status()),
     )
     for i in 0..6 by 2 { expect statuses[i..i + 2].sorted() == [200, 201] }
     expect mean_at("cove") == "15.9 from 3"
@@ -620,18 +623,18 @@ test "results with and without a sign that are each sent twice at the same time 
 test "past the quota, only a result that's known to be over the limit gets through" {
   with_cove((_, sonde) => {
     for minute in 0..300 {
-      expect sonde.post_result("<10", yesterday_at(0, minute)).status() == 201
+      expect sonde.post("<10", yesterday_at(0, minute)).status() == 201
     }
 
     for result in ["<10", "<1000", ">103.9"] {
-      refused = sonde.post_result(result, yesterday_at(6))
+      refused = sonde.post(result, yesterday_at(6))
       expect refused.status() == 409 and refused.text_at("error") == "too_many_samples"
     }
 
-    expect sonde.post_result(">2419.6", yesterday_at(7)).status() == 201
+    expect sonde.post(">2419.6", yesterday_at(7)).status() == 201
     expect published("cove", "advisory.cause") == `"single_sample"`
     for (result, hour) in [(">24196", 8), (">104", 9)] {
-      expect sonde.post_result(result, yesterday_at(hour)).status() == 202
+      expect sonde.post(result, yesterday_at(hour)).status() == 202
       expect published("cove", "advisory.resample_after") == json.encode(yesterday_at(hour))
     }
   })
@@ -662,33 +665,33 @@ test "the busiest beach takes a high count, or has its window moved, in little m
 
 test "too much to count holds an advisory, however low its number" {
   with_clean_cove((_, sonde, start_time) => {
-    _ = sonde.post(900, start_time - 9h, held: 0s)
+    _ = sonde.post(900, start_time - 9h)
     raised_at = published("cove", "advisory.raised_at")
-    expect sonde.post_result(">100", start_time - 2h).status() == 201
+    expect sonde.post(">100", start_time - 2h).status() == 201
     expect resample_after("cove") == start_time - 2h
     expect published("cove", "advisory.cause") == `"single_sample"`
     expect published("cove", "advisory.raised_at") == raised_at
 
     for (result, age) in [("10", 8h), ("10", 2h), ("<200", 30m)] {
-      expect sonde.post_result(result, start_time - age).status() == 201
+      expect sonde.post(result, start_time - age).status() == 201
       expect resample_after("cove") == start_time - 2h
     }
 
-    _ = sonde.post(10, start_time - 1h, held: 0s)
+    _ = sonde.post(10, start_time - 1h)
     expect published("cove", "status") == `"open"` and mean_at("cove") == "18.4 from 15"
   })
 }
 
 test "too much to count holds nothing if it was held too long, or there's no advisory" {
   with_clean_cove((_, sonde, start_time) => {
-    _ = sonde.post(900, start_time - 12h, held: 0s)
-    held = sonde.post_result(">100", start_time - 10h, held: 9h)
+    _ = sonde.post(900, start_time - 12h)
+    held = sonde.post(">100", start_time - 10h, held: 9h)
     expect held.status() == 201 and held.json_at("is_valid") == "false"
     expect resample_after("cove") == start_time - 12h
 
-    _ = sonde.post(10, start_time - 11h, held: 0s)
+    _ = sonde.post(10, start_time - 11h)
     expect published("cove", "status") == `"open"` and mean_at("cove") == "15.1 from 11"
-    expect sonde.post_result(">80", start_time - 1h).status() == 201
+    expect sonde.post(">80", start_time - 1h).status() == 201
     expect published("cove", "status") == `"open"`
   })
 }

@@ -1,8 +1,7 @@
 // Steps for the tests that run the whole server on a simulated network, disk and clock.
-import json
+import json { Json }
 import server/scenarios { Reply, TestClient, anonymous, as_user, checkpoint, main_host, wait }
 import ./main
-import ./standard { Count }
 
 pub fn with_server(scene: fn()) {
   scenarios.run(main.main, settings: ["ADMIN_NAME=admin", "ADMIN_PASSWORD=admin password"], scene)
@@ -37,22 +36,20 @@ pub fn add_sonde(
 
 pub fn now() -> Moment { Moment.from_ms(checkpoint().at) }
 
-pub fn Sonde.post(self, count: Count, taken_at: Moment, held: Duration = 1h) -> Reply {
+// Posts a number, or a result as a lab writes it, such as "<10". It's read when it's taken, unless
+// it's `held` for a time.
+pub fn Sonde.post<T: Json>(self, count: T, taken_at: Moment, held: Duration = 0s) -> Reply {
   body = json.object().put("count", count).put("taken_at", taken_at).put("read_at", taken_at + held)
   @client.post("/samples", body.finish())
 }
 
-// Posts a count as it's written in JSON, which is read when it's taken.
-pub fn Sonde.post_text(self, count: Str, taken_at: Moment) -> Reply {
-  body = json.object().raw("count", count).put("taken_at", taken_at).put("read_at", taken_at)
-  @client.post("/samples", body.finish())
-}
+// A count for `post` to send as exactly this JSON.
+pub fn verbatim(count: Str) -> json.RawJson { json.decode<json.RawJson>(count) }
 
-// Posts a result as a lab writes it, such as "<10".
-pub fn Sonde.post_result(self, result: Str, taken_at: Moment, held: Duration = 0s) -> Reply {
-  body =
-    json.object().put("count", result).put("taken_at", taken_at).put("read_at", taken_at + held)
-  @client.post("/samples", body.finish())
+// The id of a sample that has to be newly saved.
+pub fn saved_id(reply: Reply) -> Text {
+  expect reply.status() == 201
+  reply.text_at("id")
 }
 
 // One field of what the public is told about a beach, as JSON.
@@ -125,7 +122,7 @@ pub fn free_disk() { main_host().edit_disk(disk => disk.free_bytes = 1 << 30) }
 pub fn with_clean_cove(scene: fn(TestClient, Sonde, Moment)) {
   with_cove((staff, sonde) => {
     start_time = now()
-    for days in reverse 1..=9 { _ = sonde.post(10, start_time - 24h * days, held: 0s) }
+    for days in reverse 1..=9 { _ = sonde.post(10, start_time - 24h * days) }
     scene(staff, sonde, start_time)
   })
 }

@@ -5,29 +5,27 @@ import server/scenarios {
   TestClient, anonymous, becomes_true, day, move_clock, power_loss, start, stored_rows, wait,
 }
 import ./scenes {
-  Sonde, add_beach, add_sonde, decide, hire, log_in, mean_at, now, published, void, void_span,
-  with_cove,
+  Sonde, add_beach, add_sonde, decide, hire, log_in, mean_at, now, published, saved_id, void,
+  void_span, with_cove,
 }
-import ./standard { Count }
 import ./state { Load, busiest_window, change_within, open_busiest_beach }
 
 with scenarios
-
-// Posts a new sample that's read when it's taken, and returns its id.
-fn Sonde.add(self, count: Count, taken_at: Moment) -> Text {
-  reply = @post(count, taken_at, held: 0s)
-  expect reply.status() == 201
-  reply.text_at("id")
-}
 
 fn listed(staff: TestClient, path: Str) -> Text { staff.get("/beaches/cove/samples").json_at(path) }
 
 test "a typo that's voided leaves the mean, and its advisory waits for a resample" {
   with_cove((staff, sonde) => {
     start_time = now()
-    for days in [28, 21, 14, 7] { _ = sonde.add(20, start_time - day * days) }
-    typo = sonde.add(24_000, start_time - day * 4)
-    for days in [3, 2, 1] { _ = sonde.add(20, start_time - day * days) }
+    for days in [28, 21, 14, 7] {
+      expect sonde.post(20, start_time - day * days).status() == 201
+    }
+
+    typo = saved_id(sonde.post(24_000, start_time - day * 4))
+    for days in [3, 2, 1] {
+      expect sonde.post(20, start_time - day * days).status() == 201
+    }
+
     expect mean_at("cove") == "48.6 from 8"
 
     advisory = published("cove", "advisory")
@@ -48,9 +46,9 @@ test "a typo that's voided leaves the mean, and its advisory waits for a resampl
       expect not anonymous().get(path).contains("Lab typo")
     }
 
-    _ = sonde.add(20, start_time - day * 5)
+    expect sonde.post(20, start_time - day * 5).status() == 201
     expect published("cove", "advisory") == advisory
-    _ = sonde.add(20, start_time - 1h)
+    expect sonde.post(20, start_time - 1h).status() == 201
     expect published("cove", "status") == `"open"`
   })
 }
@@ -58,8 +56,9 @@ test "a typo that's voided leaves the mean, and its advisory waits for a resampl
 test "voiding a low count can raise an advisory, which voiding a high one doesn't lift" {
   with_cove((staff, sonde) => {
     start_time = now()
-    (low, high) = (sonde.add(10, start_time - 3h), sonde.add(100, start_time - 2h))
-    _ = sonde.add(20, start_time - 1h)
+    (low, high) =
+      (saved_id(sonde.post(10, start_time - 3h)), saved_id(sonde.post(100, start_time - 2h)))
+    expect sonde.post(20, start_time - 1h).status() == 201
 
     _ = void(staff, low)
     expect mean_at("cove") == "44.8 from 2"
@@ -75,7 +74,7 @@ test "voiding a low count can raise an advisory, which voiding a high one doesn'
 test "a beach whose only sample is void has no mean, and a decision of staff stands" {
   is_closed = each(false, true)
   with_cove((staff, sonde) => {
-    id = sonde.add(20, now() - 1h)
+    id = saved_id(sonde.post(20, now() - 1h))
     if is_closed { _ = decide(staff, "closed", "Sewage") }
 
     decision = published("cove", "decision")
@@ -88,7 +87,7 @@ test "a beach whose only sample is void has no mean, and a decision of staff sta
 
 test "only staff void a sample, with a reason, and only one that's there" {
   with_cove((staff, sonde) => {
-    id = sonde.add(20, now() - 1h)
+    id = saved_id(sonde.post(20, now() - 1h))
     for client in [anonymous(), sonde.client] { expect void(client, id).status() == 401 }
     for reason in ["", "  ", "\n", "é".repeat(501)] {
       expect void(staff, id, reason).status() == 400
@@ -106,7 +105,7 @@ test "only staff void a sample, with a reason, and only one that's there" {
 
 test "voiding again changes nothing, and the first record outlasts its account" {
   with_cove((admin, sonde) => {
-    id = sonde.add(20, now() - 1h)
+    id = saved_id(sonde.post(20, now() - 1h))
     ann_id = hire(admin, "ann")
     first = void(log_in("ann"), id, "Fouled")
     expect first.text_at("void.by") == "ann"
@@ -120,7 +119,7 @@ test "voiding again changes nothing, and the first record outlasts its account" 
 
 test "of two who void a sample at the same time, both are told of the one who did" {
   with_cove((admin, sonde) => {
-    id = sonde.add(20, now() - 1h)
+    id = saved_id(sonde.post(20, now() - 1h))
     _ = hire(admin, "ann")
     staff = [admin, log_in("ann")]
     replies = simulate(only: [], () => tasks.map_index(2, i => void(staff[i], id, "Reason {i}")))
@@ -132,10 +131,10 @@ test "a void sample that's sent again stays void, and its instrument isn't told 
   with_cove((staff, sonde) => {
     taken_at = now() - 1h
     expect not sonde.post(20, taken_at - 1h).body.contains(`"void"`)
-    id = sonde.add(30, taken_at)
+    id = saved_id(sonde.post(30, taken_at))
     _ = void(staff, id, "Lab typo")
 
-    again = sonde.post(30, taken_at, held: 0s)
+    again = sonde.post(30, taken_at)
     expect again.status() == 200 and again.text_at("id") == id
     expect again.json_at("is_void") == "true" and mean_at("cove") == "20.0 from 1"
     expect not again.body.contains(`"void"`) and not again.contains("Lab typo")
@@ -173,7 +172,7 @@ test "a lab can correct a reading time once the first is void" {
 test "of two corrections that are sent at the same time, one is taken" {
   with_cove((staff, sonde) => {
     taken_at = now() - 10h
-    _ = void(staff, sonde.add(20, taken_at))
+    _ = void(staff, saved_id(sonde.post(20, taken_at)))
     statuses = simulate(
       only: [],
       () => tasks.map_index(2, i => sonde.post(20, taken_at, held: 1h * (i + 1)).status()),
@@ -185,8 +184,8 @@ test "of two corrections that are sent at the same time, one is taken" {
 test "voiding ahead of the job doesn't hide a mean that had risen" {
   with_cove((staff, sonde) => {
     low_at = now() - day * 29
-    _ = sonde.add(10, low_at)
-    high = sonde.add(100, now() - 3h)
+    expect sonde.post(10, low_at).status() == 201
+    high = saved_id(sonde.post(100, now() - 3h))
 
     // Once the job is asleep, it takes a second or two to notice the clock.
     wait(10s)
@@ -200,9 +199,9 @@ test "voiding ahead of the job doesn't hide a mean that had risen" {
 
 test "a void count doesn't raise the mean when a low one ages out" {
   with_cove((staff, sonde) => {
-    _ = sonde.add(10, now() - day * 29)
-    _ = sonde.add(20, now() - 4h)
-    _ = void(staff, sonde.add(100, now() - 3h))
+    expect sonde.post(10, now() - day * 29).status() == 201
+    expect sonde.post(20, now() - 4h).status() == 201
+    _ = void(staff, saved_id(sonde.post(100, now() - 3h)))
     move_clock(day * 2)
     expect becomes_true(5s, () => mean_at("cove") == "20.0 from 1")
     expect published("cove", "status") == `"open"`
@@ -212,9 +211,13 @@ test "a void count doesn't raise the mean when a low one ages out" {
 test "a beach whose last resample is voided goes back under advisory, until it has another" {
   with_cove((staff, sonde) => {
     start_time = now()
-    for days in 1..=9 { _ = sonde.add(10, start_time - day * days) }
-    _ = sonde.add(200, start_time - 3h)
-    (first, last) = (sonde.add(10, start_time - 2h), sonde.add(10, start_time - 1h))
+    for days in 1..=9 {
+      expect sonde.post(10, start_time - day * days).status() == 201
+    }
+
+    expect sonde.post(200, start_time - 3h).status() == 201
+    (first, last) =
+      (saved_id(sonde.post(10, start_time - 2h)), saved_id(sonde.post(10, start_time - 1h)))
 
     _ = void(staff, first)
     expect published("cove", "status") == `"open"` and mean_at("cove") == "13.2 from 11"
@@ -229,12 +232,12 @@ test "a beach whose last resample is voided goes back under advisory, until it h
     (beach, samples) = (anonymous().get("/beaches/cove").body, listed(staff, "samples"))
     power_loss()
     start([])
-    again = sonde.post(10, start_time - 1h, held: 0s)
+    again = sonde.post(10, start_time - 1h)
     expect again.status() == 200 and again.json_at("is_void") == "true"
     expect not again.contains("Lost")
     expect anonymous().get("/beaches/cove").body == beach and listed(staff, "samples") == samples
 
-    _ = sonde.add(10, start_time - 30m)
+    expect sonde.post(10, start_time - 30m).status() == 201
     expect published("cove", "status") == `"open"`
   })
 }
@@ -246,16 +249,16 @@ test "what's left has to be a valid sample from after the high one, of any age o
   with_cove((staff, sonde) => {
     add_beach(staff, "dunes")
     high_at = now() - day * 40
-    _ = sonde.add(200, high_at)
+    expect sonde.post(200, high_at).status() == 201
     _ = match leftover {
-      :later => sonde.post(10, high_at + 1us)
-      :later_from_sampler => add_sonde(staff, "cove", "sampler").post(10, high_at + 1h)
-      :same_instant => sonde.post(10, high_at)
+      :later => sonde.post(10, high_at + 1us, held: 1h)
+      :later_from_sampler => add_sonde(staff, "cove", "sampler").post(10, high_at + 1h, held: 1h)
+      :same_instant => sonde.post(10, high_at, held: 1h)
       :held_too_long => sonde.post(10, high_at + 1h, held: 9h)
-      :next_door => add_sonde(staff, "dunes").post(10, high_at + 1h)
+      :next_door => add_sonde(staff, "dunes").post(10, high_at + 1h, held: 1h)
     }
 
-    resample = sonde.add(10, now() - 1h)
+    resample = saved_id(sonde.post(10, now() - 1h))
     expect published("cove", "status") == `"open"`
     _ = void(staff, resample)
     is_enough = leftover is :later | :later_from_sampler
@@ -266,8 +269,8 @@ test "what's left has to be a valid sample from after the high one, of any age o
 test "a resample is needed for a high count from a clock that was reset, even a void one" {
   (high_at, voids_high) = (Moment.epoch() - each(0h, 5h), each(false, true))
   with_cove((staff, sonde) => {
-    high = sonde.add(500, high_at)
-    resample = sonde.add(10, now() + 1s)
+    high = saved_id(sonde.post(500, high_at))
+    resample = saved_id(sonde.post(10, now() + 1s))
     if voids_high { expect void(staff, high).status() == 200 }
     expect published("cove", "status") == `"open"`
 
@@ -279,8 +282,8 @@ test "a resample is needed for a high count from a clock that was reset, even a 
 test "voiding a resample as another arrives leaves the beach open, whichever is first" {
   with_cove((staff, sonde) => {
     start_time = now()
-    _ = sonde.add(105, start_time - 3h)
-    resample = sonde.add(0, start_time - 2h)
+    expect sonde.post(105, start_time - 3h).status() == 201
+    resample = saved_id(sonde.post(0, start_time - 2h))
     _ = simulate(
       only: [],
       () => tasks.all(() => void(staff, resample), () => sonde.post(0, start_time - 1h)),
@@ -292,8 +295,11 @@ test "voiding a resample as another arrives leaves the beach open, whichever is 
 test "voiding a lost sampler's zeros brings back the advisory that they lifted" {
   with_cove((staff, sonde) => {
     (start_time, lost) = (now(), add_sonde(staff, "cove", "sampler"))
-    _ = sonde.add(900, start_time - 5h)
-    for i in 0..20 { _ = lost.add(0, start_time - 4h + 1m * i) }
+    expect sonde.post(900, start_time - 5h).status() == 201
+    for i in 0..20 {
+      expect lost.post(0, start_time - 4h + 1m * i).status() == 201
+    }
+
     expect published("cove", "status") == `"open"` and mean_at("cove") == "6.5 from 21"
 
     expect staff.delete("/instruments/{lost.id}").status() == 204
@@ -316,9 +322,9 @@ test "voiding a lost sampler's zeros brings back the advisory that they lifted" 
 test "a span takes in its start but not its end, and the beach is judged once" {
   with_cove((staff, sonde) => {
     start_time = now()
-    _ = sonde.add(10, start_time - 3h)
-    _ = sonde.add(100, start_time - 2h)
-    _ = sonde.add(20, start_time - 1h)
+    expect sonde.post(10, start_time - 3h).status() == 201
+    expect sonde.post(100, start_time - 2h).status() == 201
+    expect sonde.post(20, start_time - 1h).status() == 201
 
     expect void_span(staff, sonde.id, start_time - 3h, start_time - 1h).int_at("voided") == 2
     expect published("cove", "status") == `"open"` and mean_at("cove") == "20.0 from 1"
@@ -328,13 +334,13 @@ test "a span takes in its start but not its end, and the beach is judged once" {
 test "a span voids each of its instrument's bottles that isn't void yet, and nothing else" {
   with_cove((staff, sonde) => {
     from = now() - 12h
-    _ = sonde.add(20, from - 1us)
-    _ = add_sonde(staff, "cove", "sampler").add(20, from)
-    typo = sonde.add(11, from)
+    expect sonde.post(20, from - 1us).status() == 201
+    expect add_sonde(staff, "cove", "sampler").post(20, from).status() == 201
+    typo = saved_id(sonde.post(11, from))
     _ = void(staff, typo, "Lab typo")
-    _ = sonde.add(12, from)
+    expect sonde.post(12, from).status() == 201
     _ = sonde.post(13, from, held: 9h)
-    _ = sonde.add(14, now() + 4m)
+    expect sonde.post(14, now() + 4m).status() == 201
 
     expect void_span(staff, sonde.id, from).int_at("voided") == 3
     expect mean_at("cove") == "20.0 from 2"
@@ -346,7 +352,7 @@ test "a span voids each of its instrument's bottles that isn't void yet, and not
 test "only staff void a span, with a reason and an end that's after its start" {
   with_cove((staff, sonde) => {
     from = now() - 1h
-    _ = sonde.add(20, from)
+    expect sonde.post(20, from).status() == 201
     for client in [anonymous(), sonde.client] {
       expect void_span(client, sonde.id, from).status() == 401
     }
@@ -368,13 +374,13 @@ test "only staff void a span, with a reason and an end that's after its start" {
 test "void samples still use their day's quota, and those that arrive afterward count" {
   with_cove((staff, sonde) => {
     yesterday = now().round_down(day) - day
-    for i in 0..300 { _ = sonde.add(10, yesterday + 1m * i) }
+    for i in 0..300 { expect sonde.post(10, yesterday + 1m * i).status() == 201 }
     expect void_span(staff, sonde.id, yesterday).int_at("voided") == 300
 
-    refused = sonde.post(10, yesterday + 6h, held: 0s)
+    refused = sonde.post(10, yesterday + 6h)
     expect refused.status() == 409 and refused.text_at("error") == "too_many_samples"
     for i, taken_at in [yesterday - day, yesterday + day] {
-      later = sonde.post(10, taken_at, held: 0s)
+      later = sonde.post(10, taken_at)
       expect later.status() == 201 and later.json_at("is_void") == "false"
       expect mean_at("cove") == "10.0 from {i + 1}"
     }
@@ -384,8 +390,8 @@ test "void samples still use their day's quota, and those that arrive afterward 
 test "whatever fails, a call voids all of its samples and judges the beach, or does nothing" {
   with_cove((staff, sonde) => {
     from = now() - 2h
-    _ = sonde.add(105, from - 1h)
-    for i in 0..3 { _ = sonde.add(0, from + 1m * i) }
+    expect sonde.post(105, from - 1h).status() == 201
+    for i in 0..3 { expect sonde.post(0, from + 1m * i).status() == 201 }
     reply = simulate(() => void_span(staff, sonde.id, from))
 
     is_done = published("cove", "status") == `"advisory"`
@@ -398,13 +404,13 @@ test "whatever fails, a call voids all of its samples and judges the beach, or d
 test "calls that overlap, and a sample that arrives among them, void each sample once" {
   with_cove((staff, sonde) => {
     from = now() - 2h
-    for i in 0..3 { _ = sonde.add(20, from + 1m * i) }
+    for i in 0..3 { expect sonde.post(20, from + 1m * i).status() == 201 }
     (first, second, _) = simulate(
       only: [],
       () => tasks.all(
         () => void_span(staff, sonde.id, from),
         () => void_span(staff, sonde.id, from + 1m),
-        () => sonde.add(20, from + 1h),
+        () => saved_id(sonde.post(20, from + 1h)),
       ),
     )
 
@@ -416,11 +422,11 @@ test "calls that overlap, and a sample that arrives among them, void each sample
 
 test "a result with a sign can be held too long or voided, and keeps its sign" {
   with_cove((staff, sonde) => {
-    held = sonde.post_result(">2419.6", now() - 10h, held: 9h)
+    held = sonde.post(">2419.6", now() - 10h, held: 9h)
     expect held.status() == 201 and held.json_at("is_valid") == "false"
     expect published("cove", "status") == `"open"` and mean_at("cove") == "null from 0"
 
-    id = sonde.post_result("<20", now() - 2h).text_at("id")
+    id = sonde.post("<20", now() - 2h).text_at("id")
     expect mean_at("cove") == "10.0 from 1"
     expect void(staff, id).text_at("qualifier") == "<"
     expect listed(staff, "samples.0.count") == "20.0"
@@ -433,13 +439,16 @@ test "a result that could be over the limit neither reopens a beach nor keeps it
   result = each(">80", "<200")
   with_cove((staff, sonde) => {
     start_time = now()
-    for days in 1..=9 { _ = sonde.add(10, start_time - day * days) }
-    _ = sonde.post_result(">104.05", start_time - 3h)
-    expect sonde.post_result(result, start_time - 1h).status() == 201
+    for days in 1..=9 {
+      expect sonde.post(10, start_time - day * days).status() == 201
+    }
+
+    _ = sonde.post(">104.05", start_time - 3h)
+    expect sonde.post(result, start_time - 1h).status() == 201
     expect published("cove", "advisory.cause") == `"single_sample"`
 
-    resample = sonde.post_result("<104", start_time - 45m).text_at("id")
-    expect sonde.post_result(result, start_time - 30m).status() == 201
+    resample = sonde.post("<104", start_time - 45m).text_at("id")
+    expect sonde.post(result, start_time - 30m).status() == 201
     expect published("cove", "status") == `"open"`
     _ = void(staff, resample)
     expect published("cove", "advisory.cause") == `"resample_voided"`

@@ -8,9 +8,9 @@ with scenarios
 test "only a valid high count may be read over five minutes ahead" {
   with_clean_cove((_, sonde, start) => {
     for reply in [
-      sonde.post(10, start + 6m, held: 0s),
-      sonde.post_result(">80", start + 6m),
-      sonde.post(5_000, start + 25h, held: 0s),
+      sonde.post(10, start + 6m),
+      sonde.post(">80", start + 6m),
+      sonde.post(5_000, start + 25h),
       sonde.post(5_000, start - 8h, held: 9h),
     ] {
       expect reply.status() == 400
@@ -22,14 +22,14 @@ test "only a valid high count may be read over five minutes ahead" {
 
 test "a high count from a fast clock raises an advisory, with its times as posted" {
   with_clean_cove((_, sonde, start) => {
-    expect sonde.post(5_000, start + 6m, held: 0s).status() == 201
+    expect sonde.post(5_000, start + 6m).status() == 201
     expect published("cove", "advisory.cause") == `"single_sample"`
     expect resample_after("cove") == start + 6m and mean_at("cove") == "18.7 from 10"
 
-    expect sonde.post(10, start, held: 0s).status() == 201
+    expect sonde.post(10, start).status() == 201
     expect published("cove", "status") == `"advisory"` and mean_at("cove") == "17.6 from 11"
 
-    expect sonde.post(900, start + 23h, held: 0s).status() == 201
+    expect sonde.post(900, start + 23h).status() == 201
     expect resample_after("cove") == start + 23h
   })
 }
@@ -37,10 +37,10 @@ test "a high count from a fast clock raises an advisory, with its times as poste
 test "a high count may be read 24 hours ahead, and no more" {
   result = each("105", ">104")
   with_clean_cove((_, sonde, _) => {
-    expect sonde.post_result(result, now() + 23h + 1s, held: 1h).status() == 400
+    expect sonde.post(result, now() + 23h + 1s, held: 1h).status() == 400
     taken_at = now() + 23h
-    expect sonde.post_result(result, taken_at, held: 1h).status() == 201
-    expect sonde.post_result(result, taken_at, held: 1h).status() == 200
+    expect sonde.post(result, taken_at, held: 1h).status() == 201
+    expect sonde.post(result, taken_at, held: 1h).status() == 200
   })
 }
 
@@ -51,7 +51,7 @@ test "a high count from a reset clock is only lifted by water from after it arri
   with_clean_cove((staff, sonde, start) => {
     sampler = add_sonde(staff, "cove", "sampler")
     sent_at = now()
-    expect sonde.post(5_000, reset, held: 0s).status() == 201
+    expect sonde.post(5_000, reset).status() == 201
     arrived_at = resample_after("cove")
     expect sent_at <= arrived_at <= now()
     for field in ["taken_at", "read_at"] {
@@ -60,27 +60,27 @@ test "a high count from a reset clock is only lifted by water from after it arri
     }
 
     for taken_at in [start - 24h * 20, start - 1h] {
-      expect sampler.post(10, taken_at, held: 0s).status() == 201
+      expect sampler.post(10, taken_at).status() == 201
       expect published("cove", "status") == `"advisory"`
     }
 
-    _ = sampler.post(10, arrived_at + 1s, held: 0s)
+    _ = sampler.post(10, arrived_at + 1s)
     expect published("cove", "status") == `"open"` and mean_at("cove") == "10.0 from 12"
 
-    expect sonde.post(5_000, reset, held: 0s).status() == 200
+    expect sonde.post(5_000, reset).status() == 200
     expect published("cove", "status") == `"open"`
   })
 }
 
 test "a high count from a reset clock holds an advisory, though it isn't saved" {
   with_clean_cove((_, sonde, start) => {
-    _ = sonde.post(900, start - 9h, held: 0s)
+    _ = sonde.post(900, start - 9h)
     sent_at = now()
-    unsaved = sonde.post(5_000, reset, held: 0s)
+    unsaved = sonde.post(5_000, reset)
     expect unsaved.status() == 202 and unsaved.text_at("not_saved") == "too_old"
     expect sent_at <= resample_after("cove") <= now()
 
-    expect sonde.post(10, start - 8h, held: 0s).status() == 201
+    expect sonde.post(10, start - 8h).status() == 201
     expect published("cove", "status") == `"advisory"` and mean_at("cove") == "15.1 from 11"
   })
 }
@@ -88,7 +88,7 @@ test "a high count from a reset clock holds an advisory, though it isn't saved" 
 test "a high count's date is believed for 90 days" {
   age = each(24h * 89, 24h * 90 - 1s)
   with_clean_cove((_, sonde, start) => {
-    expect sonde.post(5_000, start - age, held: 0s).status() == 201
+    expect sonde.post(5_000, start - age).status() == 201
     expect resample_after("cove") == start - age
   })
 }
