@@ -3,7 +3,9 @@ import server/scenarios {
   TestClient, anonymous, checkpoint, count_writes_containing, kill, power_loss, send_sigterm,
   set_disk_fault, start, wait, write,
 }
-import ./scenes { Sonde, add_beach, add_sonde, log_in, now, published, with_cove, with_server }
+import ./scenes {
+  Sonde, add_beach, add_sonde, log_in, mean_at, now, published, with_cove, with_server,
+}
 
 with scenarios
 
@@ -115,9 +117,9 @@ test "a revoked instrument is cut off, and the others aren't, however the server
 
     expect lost.post(0, morning + 1h).status() == 401
     expect lost.post(500, morning).status() == 401
-    expect published("cove", "geometric_mean") == "500.0"
+    expect mean_at("cove") == "500.0 from 1"
     expect other.post(20, morning + 1h).status() == 201
-    expect published("cove", "geometric_mean") == "100.0"
+    expect mean_at("cove") == "100.0 from 2"
   })
 }
 

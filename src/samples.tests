@@ -16,14 +16,14 @@ with scenarios
 test "a high count raises an advisory at its own beach, and a later clean one lifts it" {
   with_cove((staff, sonde) => {
     add_beach(staff, "dunes")
-    expect published("cove", "geometric_mean") == "null"
+    expect mean_at("cove") == "null from 0"
 
     expect sonde.post(180, now() - 5h).status() == 201
     expect published("cove", "advisory.cause") == `"single_sample"`
     expect published("dunes", "advisory") == "null"
 
     _ = sonde.post(0, now() - 6h)
-    expect published("cove", "geometric_mean") == "30.0"
+    expect mean_at("cove") == "30.0 from 2"
     expect published("cove", "advisory") != "null"
 
     _ = add_sonde(staff, "dunes").post(0, now() - 4h)
@@ -38,7 +38,7 @@ test "a high count raises an advisory at its own beach, and a later clean one li
 test "a sample that was held too long is listed for staff, and changes nothing" {
   with_cove((staff, sonde) => {
     expect sonde.post(9_000, now() - 10h, held: 9h).json_at("is_valid") == "false"
-    expect published("cove", "advisory") == "null" and published("cove", "geometric_mean") == "null"
+    expect published("cove", "advisory") == "null" and mean_at("cove") == "null from 0"
     expect staff.get("/beaches/cove/samples").json_at("samples.0.is_valid") == "false"
   })
 }
@@ -49,8 +49,7 @@ test "the mean has the beach's last thirty days, from all of its instruments" {
     _ = sonde.post(10, now() - 719h, held: 1h)
     _ = add_sonde(staff, "cove", "sampler").post(40, now() + 4m)
     _ = sonde.post(20, now() - 2h, held: 1h)
-    expect published("cove", "geometric_mean") == "20.0"
-    expect published("cove", "samples_in_mean") == "3"
+    expect mean_at("cove") == "20.0 from 3"
   })
 }
 
@@ -87,12 +86,12 @@ test "a count below the detection limit is rounded down, and the mean uses what'
     low = sonde.post(verbatim("9.96"), now() - 1h)
     expect low.status() == 201 and low.json_at("count") == "9.9"
     expect low.json_at("is_below_detection") == "true" and low.json_at("qualifier") == "null"
-    expect published("cove", "geometric_mean") == "5.0"
+    expect mean_at("cove") == "5.0 from 1"
 
     add_beach(staff, "dunes")
     third = add_sonde(staff, "dunes").post(verbatim("33.333333333333336"), now() - 1h)
     expect third.status() == 201 and third.json_at("count") == "33.4"
-    expect published("dunes", "geometric_mean") == "33.4"
+    expect mean_at("dunes") == "33.4 from 1"
   })
 }
 
@@ -163,7 +162,7 @@ test "a sample that's sent again counts once, and can't be changed" {
     expect sonde.post(500, taken_at, held: 1h).status() == 201
     expect sonde.post(500, taken_at, held: 1h).status() == 200
     expect sonde.post(500, taken_at, held: 90m).status() == 409
-    expect published("cove", "samples_in_mean") == "1"
+    expect mean_at("cove") == "500.0 from 1"
   })
 }
 
@@ -181,8 +180,7 @@ test "a second bottle is a sample of its own, and each counts once, after a rest
       }
 
       for count in counts { expect sonde.post(count, taken_at).status() == 200 }
-      expect published("cove", "geometric_mean") == "134.2"
-      expect published("cove", "samples_in_mean") == "2"
+      expect mean_at("cove") == "134.2 from 2"
     }
 
     first = staff.get("/beaches/cove/samples?limit=1")
@@ -212,13 +210,11 @@ test "each sample has an id of its own, in every reply and after a restart" {
 
 test "a clean bottle isn't a resample of the high one beside it, whichever arrives first" {
   counts: List<Count> = each([200, 10], [10, 200])
-  with_cove((_, sonde) => {
-    for days in 1..=9 { _ = sonde.post(10, now() - day * days) }
-    taken_at = now() - 1h
+  with_clean_cove((_, sonde, start_time) => {
+    taken_at = start_time - 1h
     for count in counts { expect sonde.post(count, taken_at).status() == 201 }
 
-    expect published("cove", "geometric_mean") == "13.2"
-    expect published("cove", "samples_in_mean") == "11"
+    expect mean_at("cove") == "13.2 from 11"
     expect published("cove", "status") == `"advisory"`
   })
 }
@@ -231,8 +227,7 @@ test "bottles that are each sent twice at the same time count once each" {
       () => tasks.map_index(4, i => sonde.post(if i < 2 { 20 } else { 900 }, taken_at).status()),
     )
     expect statuses[..2].sorted() == [200, 201] and statuses[2..].sorted() == [200, 201]
-    expect published("cove", "geometric_mean") == "134.2"
-    expect published("cove", "samples_in_mean") == "2"
+    expect mean_at("cove") == "134.2 from 2"
   })
 }
 
@@ -277,7 +272,7 @@ test "a repeat isn't answered until the first one is on the disk" {
     )
     set_disk_fault(:ok)
     start([])
-    expect published("cove", "samples_in_mean") == "1"
+    expect mean_at("cove") == "500.0 from 1"
   })
 }
 
@@ -341,16 +336,16 @@ test "a high count past the quota keeps an earlier sample from reopening the bea
   with_spent_sonde((sonde, sampler) => {
     unsaved = sonde.post(5_000, yesterday_at(15))
     expect unsaved.status() == 202 and unsaved.text_at("not_saved") == "too_many_samples"
-    expect published("cove", "samples_in_mean") == "301"
+    expect mean_at("cove") == "10.2 from 301"
 
     expect sampler.post(10, yesterday_at(8, 20)).status() == 201
     expect published("cove", "status") == `"advisory"`
-    expect published("cove", "advisory.resample_after") == json.encode(yesterday_at(15))
+    expect resample_after("cove") == yesterday_at(15)
 
     power_loss()
     start([])
     expect published("cove", "status") == `"advisory"`
-    expect published("cove", "advisory.resample_after") == json.encode(yesterday_at(15))
+    expect resample_after("cove") == yesterday_at(15)
 
     _ = sampler.post(10, yesterday_at(15, 1))
     expect published("cove", "status") == `"open"`
@@ -361,7 +356,7 @@ test "a high count past the quota changes nothing if it was held too long" {
   with_spent_sonde((sonde, sampler) => {
     refused = sonde.post(5_000, yesterday_at(15), held: 8h + 1m)
     expect refused.status() == 409 and refused.text_at("error") == "too_many_samples"
-    expect published("cove", "advisory.resample_after") == json.encode(yesterday_at(6, 40))
+    expect resample_after("cove") == yesterday_at(6, 40)
     _ = sampler.post(10, yesterday_at(8, 20))
     expect published("cove", "status") == `"open"`
   })
@@ -376,17 +371,17 @@ test "a high count past the quota and an earlier clean one leave an advisory, wh
         () => sampler.post(10, yesterday_at(8), held: 1h),
       ),
     )
-    expect published("cove", "advisory.resample_after") == json.encode(yesterday_at(15))
+    expect resample_after("cove") == yesterday_at(15)
   })
 }
 
 test "a high count past the quota changes nothing if its key was revoked" {
   with_cove((staff, lost) => {
     _ = lost.post(500, Moment.epoch())
-    arrived_at = published("cove", "advisory.resample_after")
+    arrived_at = resample_after("cove")
     _ = staff.delete("/instruments/{lost.id}")
     expect lost.post(500, Moment.epoch() + 1h).status() == 401
-    expect published("cove", "advisory.resample_after") == arrived_at
+    expect resample_after("cove") == arrived_at
   })
 }
 
@@ -429,7 +424,7 @@ test "a high count and an earlier clean one leave an advisory, whichever is save
       () => tasks.all(() => sonde.post(120, morning), () => sampler.post(0, morning - 1m)),
     )
     expect published("cove", "advisory.cause") == `"single_sample"`
-    expect published("cove", "samples_in_mean") == "2"
+    expect mean_at("cove") == "24.5 from 2"
   })
 }
 
@@ -449,7 +444,7 @@ test "whatever fails, an accepted sample is kept with its advisory, and a retry 
       expect sonde.post(500, morning + 1m * i, held: 1h).status() is 200 | 201
     }
 
-    expect published("cove", "samples_in_mean") == "2"
+    expect mean_at("cove") == "500.0 from 2"
   })
 }
 
@@ -460,7 +455,7 @@ test "the mean raises an advisory when a low count ages out, with no new sample"
     expect published("cove", "advisory") == "null"
 
     move_clock(day)
-    expect becomes_true(5s, () => published("cove", "geometric_mean") == "100.0")
+    expect becomes_true(5s, () => mean_at("cove") == "100.0 from 1")
     expect published("cove", "advisory.cause") == `"geometric_mean"`
   })
 }
@@ -470,9 +465,9 @@ test "the window moves as a sample turns thirty days old, and not before" {
   with_cove((_, sonde) => {
     _ = sonde.post(10, now() - day * 30 + 10s + extra, held: 1h)
     wait(9s)
-    expect published("cove", "samples_in_mean") == "1"
+    expect mean_at("cove") == "10.0 from 1"
     wait(1.1s)
-    expect published("cove", "samples_in_mean") == "0"
+    expect mean_at("cove") == "null from 0"
   })
 }
 
@@ -482,7 +477,7 @@ test "a window that empties while the server is down has no mean, and its adviso
     kill()
     move_clock(day * 31)
     start([])
-    expect becomes_true(5s, () => published("cove", "geometric_mean") == "null")
+    expect becomes_true(5s, () => mean_at("cove") == "null from 0")
     expect published("cove", "advisory.cause") == `"single_sample"`
   })
 }
@@ -497,7 +492,7 @@ test "a mean that rises and falls while the server is down leaves an advisory" {
     move_clock(day * 3)
     start([])
 
-    expect becomes_true(5s, () => published("cove", "geometric_mean") == "30.0")
+    expect becomes_true(5s, () => mean_at("cove") == "30.0 from 1")
     expect published("cove", "status") == `"advisory"`
     expect published("cove", "advisory.raised_at") == json.encode(low_at + day * 30)
 
@@ -516,11 +511,11 @@ test "an earlier sample that gets in ahead of the job doesn't hide a mean that h
     // Once the job is asleep, it takes a second or two to notice the clock.
     wait(10s)
     move_clock(day * 2)
-    expect published("cove", "samples_in_mean") == "2"
+    expect mean_at("cove") == "31.7 from 2"
     _ = sonde.post(0, if is_resample { high_at + 1h } else { high_at - 1h }, held: 1h)
 
     wait(5s)
-    expect published("cove", "geometric_mean") == "22.4"
+    expect mean_at("cove") == "22.4 from 2"
     expect published("cove", "status") == if is_resample { `"open"` } else { `"advisory"` }
   })
 }
@@ -556,13 +551,11 @@ test "less than N is half of N in the mean, and leaves its instrument's limit as
 }
 
 test "too much to count raises an advisory, nothing grown lifts it, and both outlast a restart" {
-  with_cove((staff, sonde) => {
-    start_time = now()
-    for days in reverse 1..=9 { _ = sonde.post(10, start_time - day * days) }
+  with_clean_cove((staff, sonde, start_time) => {
     reply = sonde.post(">2419.67", start_time - 3h)
     expect reply.status() == 201 and result_in(reply) == `2419.6 ">" false`
     expect published("cove", "advisory.cause") == `"single_sample"`
-    expect published("cove", "advisory.resample_after") == json.encode(start_time - 3h)
+    expect resample_after("cove") == start_time - 3h
     expect mean_at("cove") == "17.4 from 10"
 
     _ = sonde.post("<10", start_time - 2h)
@@ -635,7 +628,7 @@ test "past the quota, only a result that's known to be over the limit gets throu
     expect published("cove", "advisory.cause") == `"single_sample"`
     for (result, hour) in [(">24196", 8), (">104", 9)] {
       expect sonde.post(result, yesterday_at(hour)).status() == 202
-      expect published("cove", "advisory.resample_after") == json.encode(yesterday_at(hour))
+      expect resample_after("cove") == yesterday_at(hour)
     }
   })
 }

@@ -62,6 +62,10 @@ pub fn mean_at(beach: Str) -> Text {
   "{published(beach, "geometric_mean")} from {published(beach, "samples_in_mean")}"
 }
 
+pub fn resample_after(beach: Str) -> Moment {
+  json.decode<Moment>(published(beach, "advisory.resample_after"))
+}
+
 // Runs a scene in which the beach "cove" has one sonde, and gives it the admin and that sonde.
 pub fn with_cove(scene: fn(TestClient, Sonde)) {
   with_server(() => {
@@ -122,11 +126,10 @@ pub fn free_disk() { main_host().edit_disk(disk => disk.free_bytes = 1 << 30) }
 pub fn with_clean_cove(scene: fn(TestClient, Sonde, Moment)) {
   with_cove((staff, sonde) => {
     start_time = now()
-    for days in reverse 1..=9 { _ = sonde.post(10, start_time - 24h * days) }
+    for days in reverse 1..=9 {
+      expect sonde.post(10, start_time - 24h * days).status() == 201
+    }
+
     scene(staff, sonde, start_time)
   })
-}
-
-pub fn resample_after(beach: Str) -> Moment {
-  json.decode<Moment>(published(beach, "advisory.resample_after"))
 }

@@ -5,8 +5,8 @@ import server/scenarios {
   TestClient, anonymous, becomes_true, day, move_clock, power_loss, start, stored_rows, wait,
 }
 import ./scenes {
-  Sonde, add_beach, add_sonde, decide, hire, log_in, mean_at, now, published, saved_id, void,
-  void_span, with_cove,
+  Sonde, add_beach, add_sonde, decide, hire, log_in, mean_at, now, published, resample_after,
+  saved_id, void, void_span, with_clean_cove, with_cove,
 }
 import ./state { Load, busiest_window, change_within, open_busiest_beach }
 
@@ -63,7 +63,7 @@ test "voiding a low count can raise an advisory, which voiding a high one doesn'
     _ = void(staff, low)
     expect mean_at("cove") == "44.8 from 2"
     expect published("cove", "advisory.cause") == `"geometric_mean"`
-    expect published("cove", "advisory.resample_after") == json.encode(start_time - 1h)
+    expect resample_after("cove") == start_time - 1h
 
     advisory = published("cove", "advisory")
     _ = void(staff, high)
@@ -209,12 +209,7 @@ test "a void count doesn't raise the mean when a low one ages out" {
 }
 
 test "a beach whose last resample is voided goes back under advisory, until it has another" {
-  with_cove((staff, sonde) => {
-    start_time = now()
-    for days in 1..=9 {
-      expect sonde.post(10, start_time - day * days).status() == 201
-    }
-
+  with_clean_cove((staff, sonde, start_time) => {
     expect sonde.post(200, start_time - 3h).status() == 201
     (first, last) =
       (saved_id(sonde.post(10, start_time - 2h)), saved_id(sonde.post(10, start_time - 1h)))
@@ -225,7 +220,7 @@ test "a beach whose last resample is voided goes back under advisory, until it h
     voided_at = void(staff, last, "Lost").json_at("void.at")
     expect published("cove", "advisory.cause") == `"resample_voided"`
     expect published("cove", "advisory.raised_at") == voided_at
-    expect published("cove", "advisory.resample_after") == json.encode(start_time - 3h)
+    expect resample_after("cove") == start_time - 3h
     expect mean_at("cove") == "13.5 from 10"
     expect anonymous().get("/").contains("The sample that lifted the last advisory was withdrawn.")
 
@@ -437,12 +432,7 @@ test "a result with a sign can be held too long or voided, and keeps its sign" {
 
 test "a result that could be over the limit neither reopens a beach nor keeps it open" {
   result = each(">80", "<200")
-  with_cove((staff, sonde) => {
-    start_time = now()
-    for days in 1..=9 {
-      expect sonde.post(10, start_time - day * days).status() == 201
-    }
-
+  with_clean_cove((staff, sonde, start_time) => {
     _ = sonde.post(">104.05", start_time - 3h)
     expect sonde.post(result, start_time - 1h).status() == 201
     expect published("cove", "advisory.cause") == `"single_sample"`
