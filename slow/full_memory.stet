@@ -3,18 +3,11 @@
 import exec
 import tasks
 import web
-import /test/built { add_beach, log_in, post, published, start, void_all }
-
-// Posts 59 days of samples from before the window, and returns whether there was room for them.
-fn fits_backlog(sonde: web.Client, max_tasks: Int = 16) -> Bool {
-  edge = Clock.now() - 721h
-  statuses = tasks.map_index(59 * 288, max_tasks, i => post(sonde, 10, edge - 5m * i))
-  not statuses.has(507)
-}
+import /test/built { add_beach, fits, log_in, post, published, start, void_all }
 
 // Requests that ran at once took memory too, so this fills what they've left.
 fn top_up(sonde: web.Client) {
-  if fits_backlog(sonde, max_tasks: 1) { panic("the memory didn't fill") }
+  if fits(sonde, 59, Clock.now() - 721h, max_tasks: 1) { panic("the memory didn't fill") }
 }
 
 fn main() {
@@ -39,7 +32,7 @@ fn main() {
   // Logging in takes more memory than this.
   _ = exec.stop(server, :term, 10s)
   server = start(memory: "32M")
-  if fillers.all(sonde => fits_backlog(sonde)) { panic("the memory didn't fill") }
+  if fillers.all(sonde => fits(sonde, 59, Clock.now() - 721h)) { panic("the memory didn't fill") }
   top_up(fillers[28])
   if published("dunes").status != "open" { panic("the memory took too long to fill") }
 

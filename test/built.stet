@@ -2,6 +2,7 @@
 import exec
 import json { Json }
 import settings
+import tasks
 import web
 
 data Login is Json { name: Text, password: Text }
@@ -67,6 +68,16 @@ pub fn post(sonde: web.Client, count: Int, taken_at: Moment) -> Int {
   call = web.Request { method: "POST", body: :json(sample) }
   :response(response) = sonde.send("/samples", call) else panic("the server didn't answer")
   response.status
+}
+
+// Posts a 10 for every five minutes of that many days up to `newest`, and returns the statuses.
+pub fn post_days(sonde: web.Client, days: Int, newest: Moment, max_tasks: Int = 16) -> List<Int> {
+  tasks.map_index(days * 288, max_tasks, i => post(sonde, 10, newest - 5m * i))
+}
+
+// Posts those days, and returns whether the server had room for them.
+pub fn fits(sonde: web.Client, days: Int, newest: Moment, max_tasks: Int = 16) -> Bool {
+  not post_days(sonde, days, newest, max_tasks).has(507)
 }
 
 // Voids every sample from the sonde that `add_beach` added, and returns how many weren't void yet.

@@ -3,14 +3,8 @@
 import exec
 import json
 import settings
-import tasks
 import web
-import /test/built { add_beach, add_sonde, anonymous, log_in, post, published, start }
-
-// Posts a 10 for every five minutes of those days, and returns whether there was room for them.
-fn fits(sonde: web.Client, days: Int, newest: Moment, max_tasks: Int = 16) -> Bool {
-  not tasks.map_index(days * 288, max_tasks, i => post(sonde, 10, newest - 5m * i)).has(507)
-}
+import /test/built { add_beach, add_sonde, anonymous, fits, log_in, post, published, start }
 
 fn main() {
   memory = Env.get("MEMORY") else "64M"

@@ -1,8 +1,7 @@
 // Posts all that a stolen key can, to the built server with little memory.
 import exec
-import tasks
 import web
-import ./built { add_beach, log_in, post, start }
+import ./built { add_beach, log_in, post, post_days, start }
 
 // Posts a sample for every five minutes, going back from the window's edge, until one is refused.
 // Returns how many days were taken in full, and the status of the refusal.
@@ -10,8 +9,7 @@ fn flood(sonde: web.Client) -> (Int, Int) {
   edge = Clock.now() - 721h
   var days = 0
   loop {
-    newest = edge - 24h * days
-    statuses = tasks.map_index(288, max_tasks: 16, i => post(sonde, 10, newest - 5m * i))
+    statuses = post_days(sonde, 1, edge - 24h * days)
     if statuses.first_where(it => it != 201) is some(status) { return (days, status) }
     days += 1
   }
