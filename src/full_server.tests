@@ -1,11 +1,12 @@
 // What a server still does once its disk is full.
 import json
 import tasks
-import server/scenarios { anonymous, becomes_true, kill, start, wait }
+import server/scenarios { anonymous, becomes_true, day, kill, set_disk_fault, start, wait }
 import ./scenes {
   add_beach, add_sonde, fill_disk, fill_store, free_disk, mean_at, now, published, resample_after,
   with_clean_cove, with_cove,
 }
+import ./standard { Count }
 
 with scenarios
 
@@ -82,5 +83,19 @@ test "on a full disk, high counts that arrive among clean ones all hold the advi
     )
     expect highs.sorted() == [201, 202, 202] and others == [507, 507]
     expect resample_after("cove") == start_time + 2h
+  })
+}
+
+// This fault leaves the store no reserve, so not even a high count gets through.
+test "an instrument is told to try again if the disk can't take anything" {
+  count: Count = each(10, 5_000)
+  with_cove((_, sonde) => {
+    _ = sonde.post(500, now() - 3h)
+    set_disk_fault(:full)
+    refused = sonde.post(count, now() - 2h)
+    expect refused.status() == 507 and refused.header("retry-after") == "1"
+
+    set_disk_fault(:ok)
+    expect sonde.post(count, now() - 2h).status() == 201
   })
 }

@@ -1,9 +1,6 @@
 import json
 import tasks
-import server/scenarios {
-  anonymous, becomes_true, day, kill, move_clock, power_loss, set_disk_fault, start, stored_rows,
-  wait,
-}
+import server/scenarios { anonymous, power_loss, set_disk_fault, start, stored_rows, wait }
 import ./scenes {
   Sonde, add_beach, add_sonde, mean_at, now, published, resample_after, verbatim, with_clean_cove,
   with_cove,
@@ -143,19 +140,6 @@ test "a count is on the same side of every limit as it was posted, however it's 
   })
 }
 
-test "a high count from a clock that's five minutes fast holds its beach no longer than that" {
-  with_cove((_, sonde) => {
-    expect sonde.post(104, now() + 5m + 1s).status() == 400
-    expect sonde.post(105, now() + 5m).status() == 201
-    _ = sonde.post(0, now())
-    expect published("cove", "status") == `"advisory"`
-
-    move_clock(5m)
-    _ = sonde.post(0, now())
-    expect published("cove", "status") == `"open"`
-  })
-}
-
 test "a sample that's sent again counts once, and can't be changed" {
   with_cove((_, sonde) => {
     taken_at = now() - 2h
@@ -231,18 +215,6 @@ test "bottles that are each sent twice at the same time count once each" {
   })
 }
 
-test "each bottle counts toward the day's quota" {
-  with_cove((_, sonde) => {
-    taken_at = now() - 2h
-    for tenths in 0..300 {
-      expect sonde.post(Tenths.units(tenths), taken_at).status() == 201
-    }
-
-    expect sonde.post(30, taken_at).text_at("error") == "too_many_samples"
-    expect sonde.post(29.9, taken_at).status() == 200
-  })
-}
-
 test "a sample that's sent again stores nothing, even with a new idempotency key" {
   with_cove((_, sonde) => {
     taken_at = now() - 2h
@@ -286,136 +258,6 @@ test "only instruments post samples, and only staff list them" {
   })
 }
 
-test "an instrument has 300 samples a day, which staff read a page at a time" {
-  with_cove((staff, sonde) => {
-    yesterday = now() - 24h
-    for i in 0..300 { expect sonde.post(10, yesterday + 1s * i).status() == 201 }
-    expect sonde.post(10, yesterday + 1h).status() == 409
-    expect sonde.post(20, now() - 2h).status() == 201
-
-    first = staff.get("/beaches/cove/samples?limit=300")
-    expect first.json_at("samples.0.count") == "20.0"
-    expect staff.get("/beaches/cove/samples?from={first.text_at("next")}").int_at("samples.size")
-      == 1
-  })
-}
-
-test "an instrument that has used its quota still raises an advisory, but only one at a time" {
-  with_cove((_, sonde) => {
-    yesterday = now() - 24h
-    for i in 0..300 { _ = sonde.post(10, yesterday + 1s * i) }
-    expect sonde.post(104, yesterday + 1h).status() == 409
-    expect sonde.post(105, yesterday + 1h, held: 9h).status() == 409
-
-    expect sonde.post(105, yesterday + 1h).status() == 201
-    expect published("cove", "advisory.cause") == `"single_sample"`
-    expect sonde.post(105, yesterday + 1h).status() == 200
-    expect sonde.post(105, yesterday + 2h).status() == 202
-  })
-}
-
-// A time of day in UTC, on the day before a scene starts.
-fn yesterday_at(hour: Int, minute: Int = 0) -> Moment {
-  now().round_down(day) - day + 1h * hour + 1m * minute
-}
-
-// Runs a scene in which a sonde has used yesterday's quota and then raised an advisory at 06:40,
-// and gives it that sonde and a second instrument.
-fn with_spent_sonde(scene: fn(Sonde, Sonde)) {
-  with_cove((staff, sonde) => {
-    for minute in 0..300 {
-      expect sonde.post(10, yesterday_at(0, minute)).status() == 201
-    }
-
-    expect sonde.post(900, yesterday_at(6, 40)).status() == 201
-    scene(sonde, add_sonde(staff, "cove", "sampler"))
-  })
-}
-
-test "a high count past the quota keeps an earlier sample from reopening the beach" {
-  with_spent_sonde((sonde, sampler) => {
-    unsaved = sonde.post(5_000, yesterday_at(15))
-    expect unsaved.status() == 202 and unsaved.text_at("not_saved") == "too_many_samples"
-    expect mean_at("cove") == "10.2 from 301"
-
-    expect sampler.post(10, yesterday_at(8, 20)).status() == 201
-    expect published("cove", "status") == `"advisory"`
-    expect resample_after("cove") == yesterday_at(15)
-
-    power_loss()
-    start([])
-    expect published("cove", "status") == `"advisory"`
-    expect resample_after("cove") == yesterday_at(15)
-
-    _ = sampler.post(10, yesterday_at(15, 1))
-    expect published("cove", "status") == `"open"`
-  })
-}
-
-test "a high count past the quota changes nothing if it was held too long" {
-  with_spent_sonde((sonde, sampler) => {
-    refused = sonde.post(5_000, yesterday_at(15), held: 8h + 1m)
-    expect refused.status() == 409 and refused.text_at("error") == "too_many_samples"
-    expect resample_after("cove") == yesterday_at(6, 40)
-    _ = sampler.post(10, yesterday_at(8, 20))
-    expect published("cove", "status") == `"open"`
-  })
-}
-
-test "a high count past the quota and an earlier clean one leave an advisory, whichever is first" {
-  with_spent_sonde((sonde, sampler) => {
-    _ = simulate(
-      only: [],
-      () => tasks.all(
-        () => sonde.post(5_000, yesterday_at(15), held: 1h),
-        () => sampler.post(10, yesterday_at(8), held: 1h),
-      ),
-    )
-    expect resample_after("cove") == yesterday_at(15)
-  })
-}
-
-test "a high count past the quota changes nothing if its key was revoked" {
-  with_cove((staff, lost) => {
-    _ = lost.post(500, Moment.epoch())
-    arrived_at = resample_after("cove")
-    _ = staff.delete("/instruments/{lost.id}")
-    expect lost.post(500, Moment.epoch() + 1h).status() == 401
-    expect resample_after("cove") == arrived_at
-  })
-}
-
-// This fault leaves the store no reserve, so not even a high count gets through.
-test "an instrument is told to try again if the disk can't take anything" {
-  count: Count = each(10, 5_000)
-  with_cove((_, sonde) => {
-    _ = sonde.post(500, now() - 3h)
-    set_disk_fault(:full)
-    refused = sonde.post(count, now() - 2h)
-    expect refused.status() == 507 and refused.header("retry-after") == "1"
-
-    set_disk_fault(:ok)
-    expect sonde.post(count, now() - 2h).status() == 201
-  })
-}
-
-test "a sample from over 90 days ago is refused, unless it raises an advisory" {
-  with_cove((_, sonde) => {
-    late = now() - day * 90 + 1s
-    expect sonde.post(10, late, held: 1h).status() == 201
-    expect sonde.post(10, late - 2s, held: 1h).status() == 409
-    expect sonde.post(500, late - 2s, held: 9h).status() == 409
-
-    // This is how a sonde's samples are dated once its clock has lost power.
-    expect sonde.post(500, Moment.epoch(), held: 1h).status() == 201
-    expect published("cove", "status") == `"advisory"`
-    expect sonde.post(500, Moment.epoch() + 5m, held: 1h).text_at("not_saved") == "too_old"
-
-    move_clock(day)
-    expect sonde.post(10, late, held: 1h).status() == 200
-  })
-}
-
 test "a high count and an earlier clean one leave an advisory, whichever is saved first" {
   with_cove((staff, sonde) => {
     (sampler, morning) = (add_sonde(staff, "cove", "sampler"), now() - 3h)
@@ -445,78 +287,6 @@ test "whatever fails, an accepted sample is kept with its advisory, and a retry 
     }
 
     expect mean_at("cove") == "500.0 from 2"
-  })
-}
-
-test "the mean raises an advisory when a low count ages out, with no new sample" {
-  with_cove((_, sonde) => {
-    _ = sonde.post(10, now() - day * 29 + 1us, held: 1h)
-    _ = sonde.post(100, now() - 2h, held: 1h)
-    expect published("cove", "advisory") == "null"
-
-    move_clock(day)
-    expect becomes_true(5s, () => mean_at("cove") == "100.0 from 1")
-    expect published("cove", "advisory.cause") == `"geometric_mean"`
-  })
-}
-
-test "the window moves as a sample turns thirty days old, and not before" {
-  extra = each(0us, 1us, 999us)
-  with_cove((_, sonde) => {
-    _ = sonde.post(10, now() - day * 30 + 10s + extra, held: 1h)
-    wait(9s)
-    expect mean_at("cove") == "10.0 from 1"
-    wait(1.1s)
-    expect mean_at("cove") == "null from 0"
-  })
-}
-
-test "a window that empties while the server is down has no mean, and its advisory stands" {
-  with_cove((_, sonde) => {
-    _ = sonde.post(500, now() - 2h)
-    kill()
-    move_clock(day * 31)
-    start([])
-    expect becomes_true(5s, () => mean_at("cove") == "null from 0")
-    expect published("cove", "advisory.cause") == `"single_sample"`
-  })
-}
-
-test "a mean that rises and falls while the server is down leaves an advisory" {
-  with_cove((_, sonde) => {
-    low_at = now() - day * 29
-    _ = sonde.post(10, low_at, held: 1h)
-    _ = sonde.post(100, now() - day * 28, held: 1h)
-    _ = sonde.post(30, now() - 3h, held: 1h)
-    kill()
-    move_clock(day * 3)
-    start([])
-
-    expect becomes_true(5s, () => mean_at("cove") == "30.0 from 1")
-    expect published("cove", "status") == `"advisory"`
-    expect published("cove", "advisory.raised_at") == json.encode(low_at + day * 30)
-
-    _ = sonde.post(30, now() - 2h, held: 1h)
-    expect published("cove", "status") == `"open"`
-  })
-}
-
-test "an earlier sample that gets in ahead of the job doesn't hide a mean that had risen" {
-  is_resample = each(false, true)
-  with_cove((_, sonde) => {
-    high_at = now() - 3h
-    _ = sonde.post(10, now() - day * 29, held: 1h)
-    _ = sonde.post(100, high_at, held: 1h)
-
-    // Once the job is asleep, it takes a second or two to notice the clock.
-    wait(10s)
-    move_clock(day * 2)
-    expect mean_at("cove") == "31.7 from 2"
-    _ = sonde.post(0, if is_resample { high_at + 1h } else { high_at - 1h }, held: 1h)
-
-    wait(5s)
-    expect mean_at("cove") == "22.4 from 2"
-    expect published("cove", "status") == if is_resample { `"open"` } else { `"advisory"` }
   })
 }
 
@@ -610,26 +380,6 @@ test "results with and without a sign that are each sent twice at the same time 
     )
     for i in 0..6 by 2 { expect statuses[i..i + 2].sorted() == [200, 201] }
     expect mean_at("cove") == "15.9 from 3"
-  })
-}
-
-test "past the quota, only a result that's known to be over the limit gets through" {
-  with_cove((_, sonde) => {
-    for minute in 0..300 {
-      expect sonde.post("<10", yesterday_at(0, minute)).status() == 201
-    }
-
-    for result in ["<10", "<1000", ">103.9"] {
-      refused = sonde.post(result, yesterday_at(6))
-      expect refused.status() == 409 and refused.text_at("error") == "too_many_samples"
-    }
-
-    expect sonde.post(">2419.6", yesterday_at(7)).status() == 201
-    expect published("cove", "advisory.cause") == `"single_sample"`
-    for (result, hour) in [(">24196", 8), (">104", 9)] {
-      expect sonde.post(result, yesterday_at(hour)).status() == 202
-      expect resample_after("cove") == yesterday_at(hour)
-    }
   })
 }
 

@@ -1,7 +1,7 @@
 // High counts from instruments whose clocks are wrong.
 import json
-import server/scenarios
-import ./scenes { add_sonde, mean_at, now, published, resample_after, with_clean_cove }
+import server/scenarios { move_clock }
+import ./scenes { add_sonde, mean_at, now, published, resample_after, with_clean_cove, with_cove }
 
 with scenarios
 
@@ -90,5 +90,18 @@ test "a high count's date is believed for 90 days" {
   with_clean_cove((_, sonde, start) => {
     expect sonde.post(5_000, start - age).status() == 201
     expect resample_after("cove") == start - age
+  })
+}
+
+test "a high count from a clock that's five minutes fast holds its beach no longer than that" {
+  with_cove((_, sonde) => {
+    expect sonde.post(104, now() + 5m + 1s).status() == 400
+    expect sonde.post(105, now() + 5m).status() == 201
+    _ = sonde.post(0, now())
+    expect published("cove", "status") == `"advisory"`
+
+    move_clock(5m)
+    _ = sonde.post(0, now())
+    expect published("cove", "status") == `"open"`
   })
 }
