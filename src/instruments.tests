@@ -190,3 +190,16 @@ test "whatever fails, a key is dead if its revocation was answered, and just if 
     expect lost.post(10, morning + 1m).status() == 401
   })
 }
+
+test "revoking an instrument again changes nothing, and an unknown one isn't found" {
+  with_cove((staff, lost) => {
+    expect staff.delete("/instruments/{lost.id}").status() == 204
+    listed = staff.get("/beaches/cove/instruments")
+    expect listed.json_at("instruments.0.revoked_at") != "null"
+
+    wait(1s)
+    expect staff.delete("/instruments/{lost.id}").status() == 204
+    expect staff.get("/beaches/cove/instruments").body == listed.body
+    expect staff.delete("/instruments/nothing").status() == 404
+  })
+}

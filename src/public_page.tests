@@ -1,5 +1,6 @@
+import json
 import server/scenarios { anonymous, day, move_clock }
-import ./scenes { add_sonde, decide, now, with_cove }
+import ./scenes { add_sonde, decide, log_in, now, with_cove, with_server }
 
 with scenarios
 
@@ -41,5 +42,25 @@ test "an open page hears of each sample, decision and expiry, and nothing else" 
 
     move_clock(day * 30)
     expect live.next(5s).contains("changed")
+  })
+}
+
+test "the page lists beaches by name, whatever its case, and the JSON lists them by id" {
+  with_server(() => {
+    expect shows("No beaches are listed yet.")
+
+    staff = log_in("admin")
+    for (id, name) in [("c", "Mill Bay"), ("a", "Zuma"), ("b", "east Pier")] {
+      body = json.object().put("id", id).put("name", name).finish()
+      expect staff.post("/beaches", body).status() == 201
+    }
+
+    html = anonymous().get("/").body
+    cards = html.split_text("<h2>").list()
+    expect cards[1..].map(it => it.cut('<').0) == ["east Pier", "Mill Bay", "Zuma"]
+
+    listed = anonymous().get("/beaches")
+    ids = List.filled_by(listed.int_at("beaches.size"), i => listed.text_at("beaches.{i}.id"))
+    expect ids == ["a", "b", "c"]
   })
 }

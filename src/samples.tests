@@ -1,6 +1,8 @@
 import tasks
 import server/scenarios { anonymous, power_loss, set_disk_fault, start, stored_rows, wait }
-import ./scenes { Sonde, add_beach, add_sonde, mean_at, now, published, with_clean_cove, with_cove }
+import ./scenes {
+  Sonde, add_beach, add_sonde, mean_at, now, published, saved_id, with_clean_cove, with_cove,
+}
 import ./standard { Count }
 import ./state { Load, busiest_window, change_within, open_busiest_beach }
 
@@ -232,4 +234,37 @@ test "the busiest beach takes a high count, or has its window moved, in little m
       })
     }
   }
+}
+
+test "a page of samples has 100, unless staff ask for 1 to 500" {
+  with_cove((staff, sonde) => {
+    start_time = now()
+    ids = List.filled_by(101, i => saved_id(sonde.post(10, start_time - 1h * (i + 1))))
+
+    first = staff.get("/beaches/cove/samples")
+    expect first.int_at("samples.size") == 100
+    last = staff.get("/beaches/cove/samples?from={first.text_at("next")}")
+    expect last.int_at("samples.size") == 1 and last.text_at("samples.0.id") == ids[100]
+    expect last.json_at("next") == "null"
+
+    for limit in [0, 501] {
+      expect staff.get("/beaches/cove/samples?limit={limit}").status() == 400
+    }
+
+    expect staff.get("/beaches/dunes/samples").status() == 404
+  })
+}
+
+test "a sample is a repeat if it has the same instants in another time zone" {
+  with_clean_cove((_, sonde, start_time) => {
+    taken_at = start_time - 1h
+    first = sonde.post(20, taken_at)
+    expect first.status() == 201
+
+    pacific = time.format(taken_at - 8h).replace("Z", "-08:00")
+    body = json.object().put("count", 20).put("taken_at", pacific).put("read_at", pacific)
+    again = sonde.client.post("/samples", body.finish())
+    expect again.status() == 200 and again.body == first.body
+    expect mean_at("cove") == "10.8 from 10"
+  })
 }

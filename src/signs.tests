@@ -1,7 +1,9 @@
 // A lab's "<N" and ">N" results.
 import tasks
 import server/scenarios { power_loss, start }
-import ./scenes { mean_at, now, published, resample_after, verbatim, with_clean_cove, with_cove }
+import ./scenes {
+  mean_at, now, published, resample_after, saved_id, verbatim, void, with_clean_cove, with_cove,
+}
 
 with scenarios
 
@@ -128,5 +130,19 @@ test "results with and without a sign that are each sent twice at the same time 
     )
     for i in 0..6 by 2 { expect statuses[i..i + 2].sorted() == [200, 201] }
     expect mean_at("cove") == "15.9 from 3"
+  })
+}
+
+test "greater than N holds an advisory even once it's void" {
+  with_clean_cove((staff, sonde, start_time) => {
+    _ = sonde.post(900, start_time - 9h)
+    expect published("cove", "status") == `"advisory"`
+    expect void(staff, saved_id(sonde.post(">100", start_time - 2h))).status() == 200
+    expect resample_after("cove") == start_time - 2h and mean_at("cove") == "15.7 from 10"
+
+    _ = sonde.post(10, start_time - 3h)
+    expect published("cove", "status") == `"advisory"`
+    _ = sonde.post(10, start_time - 1h)
+    expect published("cove", "status") == `"open"` and mean_at("cove") == "14.6 from 12"
   })
 }

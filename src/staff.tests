@@ -1,5 +1,5 @@
 import server/scenarios { anonymous }
-import ./scenes { add_sonde, decide, hire, now, with_cove }
+import ./scenes { add_sonde, decide, hire, now, with_cove, with_server }
 
 with scenarios
 
@@ -39,5 +39,18 @@ test "staff change their own password, given the old one" {
       == 200
     expect anonymous().post("/login", `{"name":"ann","password":"ann password"}`).status() == 401
     expect anonymous().post("/login", `{"name":"ann","password":"sea and sand"}`).status() == 200
+  })
+}
+
+test "logging out ends only that session, and an admin can't remove their own account" {
+  with_server(() => {
+    (first, second) = (scenes.log_in("admin"), scenes.log_in("admin"))
+    expect first.post("/logout", "").status() == 204
+    expect first.get("/staff").status() == 401
+
+    accounts = second.get("/staff")
+    expect accounts.status() == 200
+    expect second.delete("/staff/{accounts.text_at("staff.0.id")}").status() == 403
+    expect second.get("/staff").status() == 200
   })
 }

@@ -1,7 +1,9 @@
 // High counts from instruments whose clocks are wrong.
 import json
-import server/scenarios { move_clock }
-import ./scenes { add_sonde, mean_at, now, published, resample_after, with_clean_cove, with_cove }
+import server/scenarios { move_clock, wait }
+import ./scenes {
+  add_sonde, mean_at, now, published, resample_after, saved_id, void, with_clean_cove, with_cove,
+}
 
 with scenarios
 
@@ -103,5 +105,40 @@ test "a high count from a clock that's five minutes fast holds its beach no long
     move_clock(5m)
     _ = sonde.post(0, now())
     expect published("cove", "status") == `"open"`
+  })
+}
+
+test "a high count from a fast clock holds its advisory even once it's void" {
+  with_clean_cove((staff, sonde, start) => {
+    id = saved_id(sonde.post(5_000, start + 23h))
+    expect published("cove", "last_sampled_at") == json.encode(start + 23h)
+
+    expect void(staff, id).status() == 200
+    expect published("cove", "last_sampled_at") == json.encode(start - 24h)
+    expect mean_at("cove") == "10.0 from 9"
+    expect published("cove", "status") == `"advisory"` and resample_after("cove") == start + 23h
+
+    expect sonde.post(10, start).status() == 201
+    expect published("cove", "status") == `"advisory"` and resample_after("cove") == start + 23h
+  })
+}
+
+test "a high count from a reset clock is new each time that it's sent, until it's saved" {
+  with_clean_cove((_, sonde, start) => {
+    _ = sonde.post(900, start - 9h)
+    expect published("cove", "status") == `"advisory"`
+    for _ in 0..2 {
+      sent_at = now()
+      expect sonde.post(5_000, reset).status() == 202
+      expect sent_at <= resample_after("cove") <= now()
+      wait(1s)
+    }
+
+    _ = sonde.post(10, now())
+    expect published("cove", "status") == `"open"` and mean_at("cove") == "15.1 from 11"
+
+    expect sonde.post(5_000, reset).status() == 201
+    expect published("cove", "advisory.cause") == `"single_sample"`
+    expect mean_at("cove") == "15.1 from 11"
   })
 }
