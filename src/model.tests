@@ -4,7 +4,8 @@ import json
 import time
 import server/scenarios { anonymous, move_clock, power_loss, start, wait }
 import ./scenes {
-  add_sonde, fill_store, free_disk, log_in, now, resample_after, void, void_span, with_cove,
+  Sonde, add_sonde, fill_store, free_disk, log_in, mean_at, now, published, resample_after, void,
+  void_span, with_cove,
 }
 import ./standard { Tenths }
 import ./status { Status }
@@ -35,8 +36,10 @@ fn hours_held(is_held: Bool) -> Int {
 
 fn Bottle.is_high(self) -> Bool { @range().0 > 150.0 }
 fn Bottle.is_clean(self) -> Bool { @range().1 <= 150.0 }
+fn Bottle.is_valid_high(self) -> Bool { @is_high() and not @is_held }
 
 type Model {
+  start_time: Moment,
   saved: List<Saved> = [],
   hour: Int = 0,
   cause: Text = "",
@@ -45,8 +48,14 @@ type Model {
   decided: Status = :open,
   is_full: Bool = false,
 
-  // For an hour in which a count from a reset clock arrived, when the last was sent and answered.
-  arrivals: Map<Int, (Moment, Moment)> = Map(),
+  // This lags behind `cause` until the job has run. A high count that gets in first is saved.
+  has_published_advisory: Bool = false,
+}
+
+fn Model.time_of(self, hour: Int) -> Moment { @start_time + 1h * hour }
+
+fn Model.status(self) -> Status {
+  if @decided is :open and @cause != "" { :advisory } else { @decided }
 }
 
 fn Model.readings(self) -> List<Reading> {
@@ -71,6 +80,9 @@ fn Model.mean(self) -> F64? {
   (recent.sum(it => it.counts_as.ln()) / F64(recent.size)).exp()
 }
 
+// It's published rounded up to a tenth.
+fn Model.rounded_mean(self) -> F64? { ((try @mean()) * 10.0 - 0.000_001).ceil() / 10.0 }
+
 fn Model.is_mean_high(self) -> Bool { @mean() is some(mean) and mean > 40.000_001 }
 
 fn Model.raise_if_mean_is_high(edit self) {
@@ -86,7 +98,48 @@ fn Model.pass(edit self, hours: Int) {
   }
 }
 
+fn Model.run_job(edit self) { @has_published_advisory = @cause != "" }
+
 fn Model.is_too_old(self, hour: Int) -> Bool { @hour - hour >= 90 * 24 }
+
+// How many more samples the instrument may post for the UTC day that has this hour.
+fn Model.quota_left(self, source: Source, hour: Int) -> Int {
+  day = time.date(@time_of(hour))
+  300
+    - @saved.count(it => it.bottle.source == source and time.date(@time_of(it.bottle.hour)) == day)
+}
+
+fn Model.find(self, bottle: Bottle) -> Saved? { @saved.first_where(it => it.bottle == bottle) }
+
+// What an instrument is told.
+table Answer  | status: Int {
+  saved       | 201
+  repeat      | 200
+  only_heeded | 202
+  impossible  | 400
+  differs     | 409
+  past_quota  | 409
+  full        | 507
+}
+
+fn Model.answer_to(self, bottle: Bottle) -> Answer {
+  Bottle { source, hour, sign, count, is_held } = bottle
+  hours_ahead = hour + hours_held(is_held) - @hour
+  if sign is :greater and count < source.detection_limit { return :impossible }
+  if hours_ahead > (if bottle.is_valid_high() { 24 } else { 0 }) { return :impossible }
+
+  reread = Bottle { ..bottle, is_held: not is_held }
+  if @find(bottle) is not none { return :repeat }
+  if @saved.any(it => it.bottle == reread and not it.is_void) { return :differs }
+
+  is_past_quota = @quota_left(source, hour) <= 0 or @is_too_old(hour)
+  if not is_past_quota and not @is_full { return :saved }
+  if not bottle.is_valid_high() {
+    return if is_past_quota { :past_quota } else { :full }
+  }
+
+  if @has_published_advisory { :only_heeded } else { :saved }
+}
 
 fn Model.warn(edit self, hour: Int) {
   if @cause == "" { @cause = "single_sample" }
@@ -113,6 +166,15 @@ fn Model.take_in(edit self, sample: Saved) {
   @raise_if_mean_is_high()
 }
 
+// The server chooses ids, so `new_id` is asked for one if the bottle is saved.
+fn Model.post(edit self, bottle: Bottle, new_id: fn() -> Text) {
+  match @answer_to(bottle) {
+    :saved => @take_in(Saved { id: new_id(), bottle })
+    :only_heeded => @warn(bottle.hour)
+    :repeat | :impossible | :differs | :past_quota | :full => {}
+  }
+}
+
 // Returns how many were newly voided.
 fn Model.void(edit self, is_chosen: fn(Saved) -> Bool) -> Int {
   voided = @saved.count(it => is_chosen(it) and not it.is_void)
@@ -130,30 +192,11 @@ fn Model.void(edit self, is_chosen: fn(Saved) -> Bool) -> Int {
   voided
 }
 
-fn Model.expect_published(self, start_time: Moment) {
-  beach = anonymous().get("/beaches/lake")
-  status: Status = if @decided is :open and @cause != "" { :advisory } else { @decided }
-  expect beach.text_at("status") == status.name
-  expect anonymous().get("/").body.contains("class=\"{status.name}\"><h2>Lake<")
-  expect @cause
-    == if beach.json_at("advisory") == "null" { "" } else { beach.text_at("advisory.cause") }
-  if @cause != "" {
-    on_the_hour = start_time + 1h * @resample_after
-    (earliest, latest) = @arrivals.get(@resample_after) else (on_the_hour, on_the_hour)
-    expect earliest <= resample_after("lake") <= latest
-  }
-
-  // A full server's mean may be out of date, but its advisory never is.
-  if @is_full { return }
-
-  expect beach.int_at("samples_in_mean") == @recent().size
-
-  newest = @recent().map(it => start_time + 1h * it.hour).max()
-  expect beach.json_at("last_sampled_at") == (newest.map(it => json.encode(it)) else "null")
-
-  // It's rounded up to a tenth.
-  rounded = @mean().map(mean => ((mean * 10.0 - 0.000_001).ceil() / 10.0).to_fixed(1))
-  expect beach.json_at("geometric_mean") == (rounded else "null")
+// Returns how many were newly voided, or none if the span is refused.
+fn Model.void_span(edit self, source: Source, from: Int, until: Int?) -> Int? {
+  end = until else Int.max_value()
+  if end <= from { return none }
+  @void(it => it.bottle.source == source and from <= it.bottle.hour < end)
 }
 
 table Level   | sign: Sign | count: Int {
@@ -210,41 +253,6 @@ type Action =
 
 type Actions = List<Action> where it.size <= 14
 
-fn Model.pick(self, pick: Pick) -> Saved? { @saved.get(@saved.size - 1 - pick) }
-
-fn Model.bottle_for(self, action: Action) -> Bottle? {
-  match action {
-    :post(source, level, age) => {
-      Bottle {
-        source,
-        hour: @hour - age.hours,
-        sign: level.sign,
-        count: level.count,
-        is_held: false,
-      }
-    }
-    :post_held(source, level) => Bottle {
-      source,
-      hour: @hour - 7,
-      sign: level.sign,
-      count: level.count,
-      is_held: true,
-    }
-    :post_ahead(source, level, lead, is_held) => Bottle {
-      source,
-      hour: @hour + lead.hours - hours_held(is_held),
-      sign: level.sign,
-      count: level.count,
-      is_held,
-    }
-    :resend(pick, is_reread) => {
-      bottle = (try @pick(pick)).bottle
-      Bottle { ..bottle, is_held: bottle.is_held != is_reread }
-    }
-    else => none
-  }
-}
-
 test "what's published agrees with a plain version of the rules" (actions: Actions) {
   set_time_limit(120s)
   compare_with_model(actions)
@@ -279,7 +287,7 @@ test "it also agrees on a full disk, whatever raises the advisory" (next: Action
   ])
 }
 
-// Nor do they often post on a day whose quota is used, while an advisory stands.
+// Actions that are drawn freely seldom post on a day whose quota is used, while an advisory stands.
 test "it also agrees when an instrument has used its quota" (
   level: Level,
   age: Age,
@@ -311,7 +319,7 @@ test "it also agrees on any bottles that were taken together" (bottles: [(Source
   compare_with_model(earlier + bottles.map(it => Action.post(it.0, it.1, :fresh)))
 }
 
-// Nor do they often void anything at a beach whose advisory was lifted.
+// Actions that are drawn freely seldom void anything at a beach whose advisory was lifted.
 test "it also agrees when samples are voided and sent again after a resample" (
   resample: (Source, Age),
   gap: Age?,
@@ -347,133 +355,192 @@ test "it also agrees on which results can lift an advisory, or stand in for a vo
 // By then, the job has tried again at any window that it had no room to move.
 const retry_time = 90s
 
+// The server's beach "lake", and the model of it.
+type Comparison {
+  model: Model,
+  sondes: List<Sonde>,  // one for each Source
+  next_door: Sonde,
+
+  // For an hour in which a count from a reset clock arrived, when the last was sent and answered.
+  arrivals: Map<Int, (Moment, Moment)> = Map(),
+}
+
 fn compare_with_model(actions: [Action]) {
   with_cove((admin, next_door) => {
     standard = `{"single_sample_limit":150,"mean_limit":40,"holding_minutes":240}`
     _ = admin.post("/beaches", "\{\"id\":\"lake\",\"name\":\"Lake\",\"standard\":{standard}}")
     sondes = Source.all.map(it => add_sonde(admin, "lake", it.name, it.detection_limit))
-    start_time = now() - 1m
-    var model = Model {}, used = Map<(Int, time.Date), Int>()
-
-    // This lags behind the model until the job has run. A high count that gets in first is saved.
-    var has_published_advisory = false
-
-    for action in actions {
-      match action {
-        :post(_, _, _) | :post_held(_, _) | :post_ahead(_, _, _, _) | :resend(_, _) => {
-          bottle = model.bottle_for(action) else continue
-          Bottle { source, hour, sign, count, is_held } = bottle
-          taken_at = start_time + 1h * hour
-          day = (Int(source), time.date(taken_at))
-          is_high = bottle.is_high() and not is_held
-          is_past_quota = (used.get(day) else 0) >= 300 or model.is_too_old(hour)
-          held = 1h * hours_held(is_held)
-          hours_ahead = hour + hours_held(is_held) - model.hour
-          (sonde, sent_at) = (sondes[Int(source)], now())
-          reply = match sign {
-            :plain => sonde.post(Tenths.units(count * 10), taken_at, held)
-            :less => sonde.post("<{count}", taken_at, held)
-            :greater => sonde.post(">{count}", taken_at, held)
-          }
-
-          if is_high and model.is_too_old(hour) and reply.status() is 201 | 202 {
-            model.arrivals[model.hour] = (sent_at, now())
-          }
-
-          reread = Bottle { ..bottle, is_held: not is_held }
-          if sign is :greater and count < source.detection_limit {
-            expect reply.status() == 400
-          } else if hours_ahead > (if is_high { 24 } else { 0 }) {
-            expect reply.status() == 400
-          } else if model.saved.first_where(it => it.bottle == bottle) is some(saved) {
-            expect reply.status() == 200 and reply.text_at("id") == saved.id
-            expect reply.json_at("is_void") == "{saved.is_void}"
-          } else if model.saved.any(it => it.bottle == reread and not it.is_void) {
-            expect reply.status() == 409
-          } else if is_past_quota and not is_high {
-            expect reply.status() == 409
-          } else if model.is_full and not is_high {
-            expect reply.status() == 507
-          } else if (is_past_quota or model.is_full) and has_published_advisory {
-            expect reply.status() == 202
-            model.warn(hour)
-          } else {
-            expect reply.status() == 201
-            used.increment(day)
-            model.take_in(Saved { id: reply.text_at("id"), bottle })
-          }
-        }
-        :void(pick) => {
-          id = model.pick(pick)?.id else continue
-          expect void(log_in("admin"), id).status() == 200
-          _ = model.void(it => it.id == id)
-        }
-        :void_span(source, from_age, until_age) => {
-          (from, until) = (model.hour - from_age.hours, until_age.map(it => model.hour - it.hours))
-          reply = void_span(
-            log_in("admin"),
-            sondes[Int(source)].id,
-            start_time + 1h * from,
-            until.map(it => start_time + 1h * it),
-          )
-          if until is some(end) and end <= from {
-            expect reply.status() == 400
-          } else {
-            voided = model.void(it => {
-              Bottle { hour, .. } = it.bottle
-              it.bottle.source == source and hour >= from and hour < (until else Int.max_value())
-            })
-
-            expect reply.int_at("voided") == voided
-          }
-        }
-        :use_quota(_, age) if age is :too_old or model.is_full => {}
-        :use_quota(source, age) => {
-          hour = model.hour - age.hours
-          taken_at = start_time + 1h * hour
-          edit count = used.get_or_insert((Int(source), time.date(taken_at)), 0)
-          while count < 300 {
-            count += 1
-            reply = sondes[Int(source)].post(Tenths.units(10_000 + count * 10), taken_at, held: 5h)
-            expect reply.status() == 201
-            bottle = Bottle { source, hour, count: 1_000 + count, is_held: true }
-            model.take_in(Saved { id: reply.text_at("id"), bottle })
-          }
-        }
-        :post_next_door => {
-          status = next_door.post(9_000, now() - 2h).status()
-          expect status is 200 | 201 or (model.is_full and status == 202)
-        }
-        :decide(status) => {
-          _ = log_in("admin").put("/beaches/lake/decision", "\{\"status\":\"{status.name}\"}")
-          model.decided = status
-        }
-        :pass(age) | :pass_unnoticed(age) => {
-          move_clock(1h * age.hours)
-          model.pass(age.hours)
-          if action is :pass_unnoticed(_) { continue }
-        }
-        :crash => {
-          // A power cut frees what wasn't synced, so a full disk doesn't stay full.
-          power_loss()
-          free_disk()
-          model.is_full = false
-          start([])
-        }
-        :fill_disk => {
-          fill_store(next_door)
-          model.is_full = true
-        }
-        :free_disk => if model.is_full {
-          free_disk()
-          model.is_full = false
-          wait(retry_time)
-        }
-      }
-
-      wait(if model.is_full { retry_time } else { 3s })
-      model.expect_published(start_time)
-      has_published_advisory = model.cause != ""
-    }
+    var comparison = Comparison { model: Model { start_time: now() - 1m }, sondes, next_door }
+    for action in actions { comparison.act(action) }
   })
+}
+
+// Does the action to both, lets the job run, and checks that they agree.
+fn Comparison.act(edit self, action: Action) {
+  match action {
+    :post(..) | :post_held(..) | :post_ahead(..) | :resend(..) =>
+      @post(@bottle_for(action) else return)
+    :void(pick) => @void(@pick(pick) else return)
+    :void_span(source, from, until) => @void_span(source, from, until)
+    :use_quota(source, age) => @use_quota(source, age)
+    :post_next_door => @post_next_door()
+    :decide(status) => @decide(status)
+    :pass(age) => @pass(age)
+    :pass_unnoticed(age) => return @pass(age)
+    :crash => @crash()
+    :fill_disk => @fill_disk()
+    :free_disk => @free_disk()
+  }
+
+  wait(if @model.is_full { retry_time } else { 3s })
+  @model.run_job()
+  @expect_same_advisory()
+
+  // A full server's mean may be out of date, but its advisory never is.
+  if not @model.is_full { @expect_same_mean() }
+}
+
+fn Comparison.pick(self, pick: Pick) -> Saved? { @model.saved.get(@model.saved.size - 1 - pick) }
+
+fn Comparison.bottle_for(self, action: Action) -> Bottle? {
+  match action {
+    :post(source, level, age) => {
+      Bottle {
+        source,
+        hour: @model.hour - age.hours,
+        sign: level.sign,
+        count: level.count,
+        is_held: false,
+      }
+    }
+    :post_held(source, level) => Bottle {
+      source,
+      hour: @model.hour - 7,
+      sign: level.sign,
+      count: level.count,
+      is_held: true,
+    }
+    :post_ahead(source, level, lead, is_held) => Bottle {
+      source,
+      hour: @model.hour + lead.hours - hours_held(is_held),
+      sign: level.sign,
+      count: level.count,
+      is_held,
+    }
+    :resend(pick, is_reread) => {
+      bottle = (try @pick(pick)).bottle
+      Bottle { ..bottle, is_held: bottle.is_held != is_reread }
+    }
+    else => none
+  }
+}
+
+fn Comparison.post(edit self, bottle: Bottle) {
+  Bottle { source, hour, sign, count, is_held } = bottle
+  (taken_at, held) = (@model.time_of(hour), 1h * hours_held(is_held))
+  (sonde, sent_at) = (@sondes[Int(source)], now())
+  reply = match sign {
+    :plain => sonde.post(Tenths.units(count * 10), taken_at, held)
+    :less => sonde.post("<{count}", taken_at, held)
+    :greater => sonde.post(">{count}", taken_at, held)
+  }
+
+  answer = @model.answer_to(bottle)
+  expect reply.status() == answer.status
+  if answer is :repeat {
+    saved = @model.find(bottle) else panic("a repeat was saved before")
+    expect reply.text_at("id") == saved.id and reply.json_at("is_void") == "{saved.is_void}"
+  }
+
+  if @model.is_too_old(hour) and answer is :saved | :only_heeded {
+    @arrivals[@model.hour] = (sent_at, now())
+  }
+
+  @model.post(bottle, () => reply.text_at("id"))
+}
+
+fn Comparison.void(edit self, sample: Saved) {
+  expect void(log_in("admin"), sample.id).status() == 200
+  _ = @model.void(it => it.id == sample.id)
+}
+
+fn Comparison.void_span(edit self, source: Source, from_age: Age, until_age: Age?) {
+  (from, until) = (@model.hour - from_age.hours, until_age.map(it => @model.hour - it.hours))
+  reply = void_span(
+    log_in("admin"),
+    @sondes[Int(source)].id,
+    @model.time_of(from),
+    until.map(it => @model.time_of(it)),
+  )
+  match @model.void_span(source, from, until) {
+    some(voided) => expect reply.int_at("voided") == voided
+    none => expect reply.status() == 400
+  }
+}
+
+fn Comparison.use_quota(edit self, source: Source, age: Age) {
+  if age is :too_old or @model.is_full { return }
+
+  hour = @model.hour - age.hours
+  for left in reverse 0..@model.quota_left(source, hour) {
+    @post(Bottle { source, hour, count: 1_300 - left, is_held: true })
+  }
+
+  expect @model.quota_left(source, hour) <= 0
+}
+
+fn Comparison.post_next_door(self) {
+  status = @next_door.post(9_000, now() - 2h).status()
+  expect status is 200 | 201 or (@model.is_full and status == 202)
+}
+
+fn Comparison.decide(edit self, status: Status) {
+  _ = log_in("admin").put("/beaches/lake/decision", "\{\"status\":\"{status.name}\"}")
+  @model.decided = status
+}
+
+fn Comparison.pass(edit self, age: Age) {
+  move_clock(1h * age.hours)
+  @model.pass(age.hours)
+}
+
+// A power cut frees what wasn't synced, so a full disk doesn't stay full.
+fn Comparison.crash(edit self) {
+  power_loss()
+  free_disk()
+  @model.is_full = false
+  start([])
+}
+
+fn Comparison.fill_disk(edit self) {
+  fill_store(@next_door)
+  @model.is_full = true
+}
+
+fn Comparison.free_disk(edit self) {
+  if not @model.is_full { return }
+
+  free_disk()
+  @model.is_full = false
+  wait(retry_time)
+}
+
+fn Comparison.expect_same_advisory(self) {
+  (beach, status) = (anonymous().get("/beaches/lake"), @model.status())
+  expect beach.text_at("status") == status.name
+  expect anonymous().get("/").body.contains("class=\"{status.name}\"><h2>Lake<")
+  expect @model.cause
+    == if beach.json_at("advisory") == "null" { "" } else { beach.text_at("advisory.cause") }
+  if @model.cause != "" {
+    on_the_hour = @model.time_of(@model.resample_after)
+    (earliest, latest) = @arrivals.get(@model.resample_after) else (on_the_hour, on_the_hour)
+    expect earliest <= resample_after("lake") <= latest
+  }
+}
+
+fn Comparison.expect_same_mean(self) {
+  recent = @model.recent()
+  newest = recent.map(it => @model.time_of(it.hour)).max()
+  expect published("lake", "last_sampled_at") == (newest.map(it => json.encode(it)) else "null")
+  expect mean_at("lake") == "{@model.rounded_mean()?.to_fixed(1) else "null"} from {recent.size}"
 }
