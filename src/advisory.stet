@@ -1,7 +1,8 @@
 // When an advisory is raised and lifted.
 import ./quota { max_age }
+import ./sample { Sample, is_in_window, is_surely_over, is_surely_within, never_counts }
 import ./standard { Standard }
-import ./window { Sample, Window, is_in_window, is_surely_over, is_surely_within, never_counts }
+import ./window { Window }
 
 pub type Cause = single_sample | geometric_mean | resample_voided
 pub data Advisory { cause: Cause, raised_at: Moment }

@@ -1,5 +1,6 @@
+import ./sample { DetectionLimit, Qualifier }
 import ./standard { Count }
-import ./window { DetectionLimit, Qualifier, window_at }
+import ./window { window_at }
 
 const start = Moment.from_seconds(1_800_000_000)
 

@@ -7,8 +7,8 @@ import server/api_keys
 import server/http { Created, Reply, Request, Response, SignedIn }
 import server/members
 import server/verbs { Verbs }
+import ./sample { DetectionLimit }
 import ./state { database, Instrument, Name }
-import ./window { DetectionLimit }
 
 // Each sample is weighed against all of its beach's window, so this bounds the work.
 const max_active_per_beach = 10

@@ -2,8 +2,8 @@
 // kept.
 import error
 import json
+import ./sample { DetectionLimit, Qualifier, Sample, is_surely_over, is_surely_within, treated_as }
 import ./standard { Count, Limit, Tenths }
-import ./window { DetectionLimit, Qualifier, Sample, is_surely_over, is_surely_within, treated_as }
 
 // The tenths on either side of the number, which are the same if it needs no rounding.
 pub type PostedCount { qualifier: Qualifier?, floor: Count, ceiling: Count }

@@ -1,9 +1,10 @@
 // The rules that every change to the stored data has to pass. `State.rules` lists them.
 import time
 import ./quota { max_age, max_clock_skew, max_high_count_skew, max_per_instrument_day }
+import ./sample { Sample, was_held_too_long }
 import ./standard { Standard }
 import ./state { Beach, Instrument, SampleKey, State }
-import ./window { Sample, has_mean_over, in_window, is_window_of, was_held_too_long }
+import ./window { has_mean_over, in_window, is_window_of }
 
 // So voiding one is final.
 pub fn keeps_samples(before: State, after: State) -> Bool {

@@ -13,10 +13,10 @@ import ./advisory { Water, latest_taken }
 import ./posted_count { PostedCount }
 import ./quota { max_age, max_clock_skew, max_high_count_skew, max_per_instrument_day }
 import ./rules as state_rules
+import ./sample { Qualifier, Sample, is_surely_over, was_held_too_long }
 import ./sample_id { SampleId }
 import ./standard { Count, Standard }
 import ./state { database, Beach, SampleKey, State }
-import ./window { Qualifier, Sample, is_surely_over, was_held_too_long }
 
 pub fn add_routes(edit router: http.Router<Text>) {
   // A sonde may hang up as soon as it has sent a sample, and never send it again.

@@ -6,12 +6,13 @@ import server/saved_state { Tx }
 import server/store
 import ./advisory { Water }
 import ./rules
+import ./sample {
+  DetectionLimit, Sample, is_surely_over, is_surely_within, never_counts, was_held_too_long,
+  window_length,
+}
 import ./standard { Standard }
 import ./status { Decision, Status, status_of }
-import ./window {
-  DetectionLimit, RiseSearch, Sample, Tally, Window, in_window, is_surely_over, is_surely_within,
-  is_window_of, never_counts, was_held_too_long, window_length,
-}
+import ./window { RiseSearch, Tally, Window, in_window, is_window_of }
 
 // Staff choose a beach's id, and it appears in paths.
 pub type BeachId = Text

@@ -1,8 +1,9 @@
 // These break each rule on purpose. The routes never do, so nothing else would notice if a rule
 // were weakened.
 import ./advisory { Advisory, Cause }
+import ./sample { Qualifier }
 import ./standard { Count }
-import ./window { Qualifier, Window }
+import ./window { Window }
 
 const noon = Moment.from_seconds(1_800_000_000)
 const evening = noon + 6h

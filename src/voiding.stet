@@ -7,10 +7,10 @@ import server/saved_state { Tx }
 import server/verbs { Verbs }
 import ./advisory { Advisory, Water }
 import ./rules
+import ./sample { Sample }
 import ./sample_id { SampleId }
 import ./samples { catch_up, staff_view }
 import ./state { database, Beach, Reason, SampleKey, State, Voiding, keys_go_by_time }
-import ./window { Sample }
 
 pub fn add_routes(edit router: http.Router<Text>) {
   router.write("POST /samples/:id/void", void_one)

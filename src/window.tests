@@ -1,3 +1,5 @@
+import ./sample { DetectionLimit }
+
 const now = Moment.from_seconds(1_800_000_000)
 
 fn sample(count: Count, age: Duration = 12h, held: Duration = 1h) -> Sample {
