@@ -1,6 +1,7 @@
 // When an advisory is raised and lifted.
 import ./quota { max_age }
-import ./sample { Sample, is_in_window, is_surely_over, is_surely_within, never_counts }
+import ./sample { Sample }
+import ./sample_spec { is_clean, is_high, is_in_window, is_valid }
 import ./standard { Standard }
 import ./window { Window }
 
@@ -26,64 +27,66 @@ pub spec fn latest_taken(sample: Sample, now: Moment) -> Moment {
   if is_doubted { now } else { sample.taken_at }
 }
 
-// Whether the sample is a high one at a beach that has no advisory yet. These can't come in a
+// Whether the sample is a valid high one at a beach that has no advisory yet. These can't come in a
 // flood, since it takes a clean sample to make way for the next.
 pub fn Water.is_first_warning(self, sample: Sample, standard: Standard) -> Bool {
-  @advisory is none and sample.is_high(standard)
+  @advisory is none and sample.is_valid_high(standard)
 }
 
 // Takes in a sample that has just arrived. `window` is the beach's as of `now`, with that sample.
 pub fn Water.record(edit self, sample: Sample, window: Window?, standard: Standard, now: Moment) {
-  spec is_trusted = not never_counts(sample, standard)
-  spec is_high = is_surely_over(sample, standard.single_sample_limit)
+  spec is_valid_sample = is_valid(sample, standard)
+  spec is_high_sample = is_high(sample, standard.single_sample_limit)
   spec was_under_advisory = (old @advisory) is not none
-  spec is_resample = is_surely_within(sample, standard.single_sample_limit)
+  spec is_resample = is_clean(sample, standard.single_sample_limit)
     and is_in_window(sample, standard, now)
     and sample.taken_at > (old @resample_after)
 
-  claim if not is_trusted { self == old self }
-  claim if is_trusted { @window == window }
+  claim if not is_valid_sample { self == old self }
+  claim if is_valid_sample { @window == window }
 
-  claim if is_trusted {
+  claim if is_valid_sample {
     (@advisory is not none)
-      == (is_high or is_over_limit(window, standard) or (was_under_advisory and not is_resample))
+      == (is_high_sample
+        or is_over_limit(window, standard)
+        or (was_under_advisory and not is_resample))
   }
 
   // With the claim above, these keep an earlier sample from ever undoing this one.
-  claim if is_trusted and is_high {
+  claim if is_valid_sample and is_high_sample {
     @resample_after == max(old @resample_after, latest_taken(sample, now))
   }
 
-  claim if is_trusted and not is_high and (was_under_advisory or @advisory is none) {
+  claim if is_valid_sample and not is_high_sample and (was_under_advisory or @advisory is none) {
     holds = was_under_advisory and sample.qualifier == :greater_than
     @resample_after
       == if holds { max(old @resample_after, sample.taken_at) } else { old @resample_after }
   }
 
-  claim if is_trusted and not was_under_advisory and @advisory is not none {
+  claim if is_valid_sample and not was_under_advisory and @advisory is not none {
     @resample_after >= sample.taken_at
   }
 
   claim @resample_after >= old @resample_after
 
   // The sample that tips the mean may have arrived late, and so not be the newest in it.
-  claim if not was_under_advisory and @advisory is not none and not is_high {
+  claim if not was_under_advisory and @advisory is not none and not is_high_sample {
     window is some(it) and @resample_after >= it.newest
   }
 
   // An advisory that's new says why and when, and one that stands is left as it is.
   claim if @advisory is some(advisory) {
-    cause: Cause = if is_high { :single_sample } else { :geometric_mean }
+    cause: Cause = if is_high_sample { :single_sample } else { :geometric_mean }
     advisory == ((old @advisory) else Advisory { cause, raised_at: now })
   }
 
   // Otherwise no beach is kept waiting for a time that no valid sample has.
-  claim is_high
+  claim is_high_sample
     or @resample_after == old @resample_after
     or @resample_after == sample.taken_at
     or window?.newest == @resample_after
 
-  if not sample.is_trusted(standard) { return }
+  if not sample.is_valid(standard) { return }
 
   @window = window
   verdict = sample.verdict(standard.single_sample_limit)
@@ -96,7 +99,7 @@ pub fn Water.record(edit self, sample: Sample, window: Window?, standard: Standa
       @raise(:geometric_mean, max(high.newest, sample.taken_at), now)
     }
   } else if verdict is :clean
-      and sample.counts_at(standard, now)
+      and sample.is_in_window(standard, now)
       and sample.taken_at > @resample_after {
     @advisory = none
   }

@@ -2,7 +2,8 @@
 // kept.
 import error
 import json
-import ./sample { DetectionLimit, Qualifier, Sample, is_surely_over, is_surely_within, treated_as }
+import ./sample { DetectionLimit, Qualifier, Sample }
+import ./sample_spec { is_clean, is_high, treated_as }
 import ./standard { Count, Limit, Tenths }
 
 // The tenths on either side of the number, which are the same if it needs no rounding.
@@ -134,10 +135,9 @@ pub fn PostedCount.to_sample(
               and @could_be(number, divisor)
               and is_true_of(@qualifier, number, water) {
             level = limit.units * divisor
-            (water <= level or not is_surely_within(result, limit))
-              and (water > level or not is_surely_over(result, limit))
-              and (@qualifier != :greater_than
-                or is_surely_over(result, limit) == (number >= level))
+            (water <= level or not is_clean(result, limit))
+              and (water > level or not is_high(result, limit))
+              and (@qualifier != :greater_than or is_high(result, limit) == (number >= level))
           }
         }
       }

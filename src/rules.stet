@@ -1,7 +1,8 @@
 // The rules that every change to the stored data has to pass. `State.rules` lists them.
 import time
 import ./quota { max_age, max_clock_skew, max_high_count_skew, max_per_instrument_day }
-import ./sample { Sample, was_held_too_long }
+import ./sample { Sample }
+import ./sample_spec { was_held_too_long }
 import ./standard { Standard }
 import ./state { Beach, Instrument, SampleKey, State }
 import ./window { has_mean_over, in_window, is_window_of }
@@ -51,11 +52,12 @@ fn has_right_detection_limit(sample: Sample, instrument: Instrument) -> Bool {
 pub fn samples_are_within_quotas(before: State, after: State, now: Moment) -> Bool {
   all_added_samples(before, after, (key, sample) => {
     beach = after.beaches.get(key.0) else return false
-    max_skew = if is_high(sample, beach) { max_high_count_skew } else { max_clock_skew }
+    max_skew = if is_valid_high(sample, beach) { max_high_count_skew } else { max_clock_skew }
     day = (key.2, time.date(sample.taken_at))
     is_within_quota = sample.taken_at >= now - max_age
       and after.samples.count_by(it => it.instrument_day, day) <= max_per_instrument_day
-    raises_advisory = before.beaches.get(key.0)?.water.advisory is none and is_high(sample, beach)
+    raises_advisory =
+      before.beaches.get(key.0)?.water.advisory is none and is_valid_high(sample, beach)
     sample.taken_at <= now + max_skew and (is_within_quota or raises_advisory)
   })
 }
@@ -102,7 +104,7 @@ pub fn decisions_stand(before: State, after: State, now: Moment) -> Bool {
 pub fn held_samples_change_nothing(before: State, after: State) -> Bool {
   all_added_samples(before, after, (key, sample) => {
     was = before.beaches.get(key.0) else return false
-    sample.is_valid(was.standard) or after.beaches.get(key.0) == was
+    not sample.was_held_too_long(was.standard) or after.beaches.get(key.0) == was
   })
 }
 
@@ -110,7 +112,7 @@ pub fn held_samples_change_nothing(before: State, after: State) -> Bool {
 pub fn high_samples_leave_advisories(before: State, after: State, now: Moment) -> Bool {
   all_added_samples(before, after, (key, sample) => {
     beach = after.beaches.get(key.0) else return false
-    if not is_high(sample, beach) { return true }
+    if not is_valid_high(sample, beach) { return true }
 
     beach.water.advisory is not none
       and beach.water.resample_after >= sample.taken_at
@@ -119,11 +121,11 @@ pub fn high_samples_leave_advisories(before: State, after: State, now: Moment) -
 }
 
 // However low N is, ">N" could be any amount, so no earlier sample may lift the advisory.
-pub fn uncountable_samples_hold_advisories(before: State, after: State) -> Bool {
+pub fn greater_than_results_hold_advisories(before: State, after: State) -> Bool {
   all_added_samples(before, after, (key, sample) => {
     beach = after.beaches.get(key.0) else return false
     sample.qualifier != :greater_than
-      or not sample.is_valid(beach.standard)
+      or sample.was_held_too_long(beach.standard)
       or beach.water.advisory is none
       or beach.water.resample_after >= sample.taken_at
   })
@@ -147,7 +149,7 @@ pub fn advisories_have_causes(before: State, after: State, now: Moment) -> Bool 
     if old_beach?.water.advisory is some(standing) { return advisory == standing }
 
     match advisory.cause {
-      :single_sample => adds_sample(before, after, id, sample => is_high(sample, beach))
+      :single_sample => adds_sample(before, after, id, sample => is_valid_high(sample, beach))
       :geometric_mean if old_beach is some(was) and was.is_window_due(now) => true
       :geometric_mean => has_high_mean(beach)
         and beach.water.window is some(window)
@@ -268,9 +270,9 @@ pub spec fn is_consistent(state: State) -> Bool {
     }
 }
 
-fn is_high(sample: Sample, beach: Beach) -> Bool {
+fn is_valid_high(sample: Sample, beach: Beach) -> Bool {
   limit = beach.standard.single_sample_limit
-  sample.is_valid(beach.standard)
+  not sample.was_held_too_long(beach.standard)
     and sample.qualifier != :less_than
     and (sample.count > limit or (sample.count == limit and sample.qualifier == :greater_than))
 }
@@ -280,7 +282,7 @@ fn has_high_mean(beach: Beach) -> Bool {
 }
 
 fn is_clean_resample(sample: Sample, beach: Beach) -> Bool {
-  sample.is_valid(beach.standard)
+  not sample.was_held_too_long(beach.standard)
     and sample.qualifier != :greater_than
     and sample.count <= beach.standard.single_sample_limit
     and sample.taken_at > beach.water.resample_after

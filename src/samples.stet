@@ -13,8 +13,9 @@ import ./advisory { Water, latest_taken }
 import ./posted_count { PostedCount }
 import ./quota { max_age, max_clock_skew, max_high_count_skew, max_per_instrument_day }
 import ./rules as state_rules
-import ./sample { Qualifier, Sample, is_surely_over, was_held_too_long }
+import ./sample { Qualifier, Sample }
 import ./sample_id { SampleId }
+import ./sample_spec { is_high, was_held_too_long }
 import ./standard { Count, Standard }
 import ./state { database, Beach, SampleKey, State }
 
@@ -56,7 +57,7 @@ pub data SampleView {
   qualifier: Qualifier?,
   taken_at: Moment,
   read_at: Moment,
-  is_valid: Bool,
+  is_valid: Bool,  // In the JSON, this says only that it was read in time, even if it's void.
   is_below_detection: Bool,
   is_void: Bool,
   void: VoidView?? = none,  // It's left out for instruments.
@@ -72,7 +73,7 @@ fn view(key: SampleKey, sample: Sample, standard: Standard) -> SampleView {
     qualifier: sample.qualifier,
     taken_at: sample.taken_at,
     read_at: sample.read_at,
-    is_valid: sample.is_valid(standard),
+    is_valid: not sample.was_held_too_long(standard),
     is_below_detection: sample.is_below_detection(),
     is_void: sample.is_void(),
   }
@@ -129,7 +130,7 @@ fn receive(
 
   beach = state.beaches.get(instrument.beach) else panic("each instrument has a beach")
   sample = new.count.to_sample(taken_at, read_at, instrument.detection_limit)
-  max_skew = if sample.is_high(beach.standard) { max_high_count_skew } else { max_clock_skew }
+  max_skew = if sample.is_valid_high(beach.standard) { max_high_count_skew } else { max_clock_skew }
   if read_at > tx.now + max_skew { fail error.bad_request("read_at is in the future") }
 
   // An instrument that missed a reply sends its sample again, and that mustn't count twice.
@@ -174,7 +175,7 @@ fn take_in(
   sample: Sample,
   is_full: Bool,
 ) -> Refusal? {
-  spec held_until = latest_taken(sample, (old tx).now)
+  spec resample_after = latest_taken(sample, (old tx).now)
 
   require not sample.is_void()
 
@@ -182,11 +183,11 @@ fn take_in(
   // earlier sample undo that. It mustn't fail, since then its edits would be discarded.
   claim if (old state).beaches.row(key.0) is some(was)
       and not was_held_too_long(sample, was.standard)
-      and is_surely_over(sample, was.standard.single_sample_limit) {
+      and is_high(sample, was.standard.single_sample_limit) {
     succeeds
       and state.beaches.row(key.0) is some(beach)
       and beach.water.advisory is not none
-      and beach.water.resample_after >= held_until
+      and beach.water.resample_after >= resample_after
   }
 
   // No other sample has any effect without being saved, and a high one has only that one.
@@ -197,9 +198,9 @@ fn take_in(
       identical(state.samples, (old state).samples)
         and (old state).beaches.row(key.0) is some(was)
         and not was_held_too_long(sample, was.standard)
-        and is_surely_over(sample, was.standard.single_sample_limit)
+        and is_high(sample, was.standard.single_sample_limit)
         and state.beaches.row(key.0)?.water
-          == Water { ..was.water, resample_after: max(was.water.resample_after, held_until) }
+          == Water { ..was.water, resample_after: max(was.water.resample_after, resample_after) }
     }
   }
 
@@ -215,7 +216,9 @@ fn take_in(
   if beach.water.is_first_warning(sample, beach.standard) {
     tx.allow_when_full()
   } else if find_refusal(state, key, tx.now, is_full) is some(refusal) {
-    if not sample.is_high(beach.standard) { fail error.new(refusal.status, code: "{refusal}") }
+    if not sample.is_valid_high(beach.standard) {
+      fail error.new(refusal.status, code: "{refusal}")
+    }
 
     earlier = beach.water
     beach.water.warn(sample, tx.now)
@@ -227,7 +230,7 @@ fn take_in(
     return refusal
   }
 
-  if not sample.is_valid(beach.standard) {
+  if sample.was_held_too_long(beach.standard) {
     state.samples.insert(key, sample)
     return none
   }

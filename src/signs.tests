@@ -37,7 +37,7 @@ test "less than N is half of N in the mean, and leaves its instrument's limit as
   })
 }
 
-test "too much to count raises an advisory, nothing grown lifts it, and both outlast a restart" {
+test "greater than N raises an advisory, less than N lifts it, and both outlast a restart" {
   with_clean_cove((staff, sonde, start_time) => {
     reply = sonde.post(">2419.67", start_time - 3h)
     expect reply.status() == 201 and result_in(reply) == `2419.6 ">" false`
@@ -56,7 +56,7 @@ test "too much to count raises an advisory, nothing grown lifts it, and both out
   })
 }
 
-test "too much to count holds an advisory, however low its number" {
+test "greater than N holds an advisory, however low its number" {
   with_clean_cove((_, sonde, start_time) => {
     _ = sonde.post(900, start_time - 9h)
     raised_at = published("cove", "advisory.raised_at")
@@ -75,7 +75,7 @@ test "too much to count holds an advisory, however low its number" {
   })
 }
 
-test "too much to count holds nothing if it was held too long, or there's no advisory" {
+test "greater than N holds nothing if it was held too long, or there's no advisory" {
   with_clean_cove((_, sonde, start_time) => {
     _ = sonde.post(900, start_time - 12h)
     held = sonde.post(">100", start_time - 10h, held: 9h)

@@ -6,10 +6,8 @@ import server/saved_state { Tx }
 import server/store
 import ./advisory { Water }
 import ./rules
-import ./sample {
-  DetectionLimit, Sample, is_surely_over, is_surely_within, never_counts, was_held_too_long,
-  window_length,
-}
+import ./sample { DetectionLimit, Sample, window_length }
+import ./sample_spec { is_clean, is_high, is_valid, was_held_too_long }
 import ./standard { Standard }
 import ./status { Decision, Status, status_of }
 import ./window { RiseSearch, Tally, Window, in_window, is_window_of }
@@ -177,7 +175,7 @@ pub spec fn State.has_had_advisory(self, beach_id: Str, beach: Beach) -> Bool {
     key.0 == beach_id
       and @samples.row(key) is some(sample)
       and not was_held_too_long(sample, beach.standard)
-      and is_surely_over(sample, beach.standard.single_sample_limit)
+      and is_high(sample, beach.standard.single_sample_limit)
   }
 }
 
@@ -185,8 +183,8 @@ spec fn State.is_resample(self, key: SampleKey, beach_id: Str, beach: Beach) -> 
   key.0 == beach_id
     and key.1 > beach.water.resample_after
     and @samples.row(key) is some(sample)
-    and not never_counts(sample, beach.standard)
-    and is_surely_within(sample, beach.standard.single_sample_limit)
+    and is_valid(sample, beach.standard)
+    and is_clean(sample, beach.standard.single_sample_limit)
 }
 
 pub spec fn State.has_resample(self, beach_id: Str, beach: Beach) -> Bool {
@@ -198,6 +196,7 @@ pub fn State.lacks_resample(self, beach_id: Str, beach: Beach) -> Bool {
   claim result == (@has_had_advisory(beach_id, beach) and not @has_resample(beach_id, beach))
 
   resample_after = beach.water.resample_after
+  limit = beach.standard.single_sample_limit
   proof keys_go_by_time(beach_id, resample_after)
   for row in @samples.all().under(beach_id).after((beach_id, resample_after)) {
     invariant every key: SampleKey {
@@ -205,12 +204,18 @@ pub fn State.lacks_resample(self, beach_id: Str, beach: Beach) -> Bool {
     }
 
     sample = row.value()
-    is_clean = sample.verdict(beach.standard.single_sample_limit) is :clean
-    if is_clean and sample.is_trusted(beach.standard) { return false }
+    if sample.verdict(limit) is :clean and sample.is_valid(beach.standard) { return false }
   }
 
-  resample_after > Moment.epoch()
-    or @samples.all().under(beach_id).any(row => row.value().is_high(beach.standard))
+  if resample_after > Moment.epoch() { return true }
+
+  // Only data from earlier builds needs this search. They believed a clock that was reset, so a
+  // high count dated at or before the epoch raised an advisory and left `resample_after` where it
+  // was. It did so even if it has been voided since.
+  @samples.all().under(beach_id).any(row => {
+    sample = row.value()
+    not sample.was_held_too_long(beach.standard) and sample.verdict(limit) is :high
+  })
 }
 
 fn State.tally(self, beach_id: Str, standard: Standard, now: Moment) -> Tally {
@@ -241,7 +246,7 @@ fn State.tally(self, beach_id: Str, standard: Standard, now: Moment) -> Tally {
     }
 
     found = row.value()
-    if found.counts_at(standard, now) { tally.add(found) }
+    if found.is_in_window(standard, now) { tally.add(found) }
     spec rows = rows + [(row.key(), found)]
   }
 
@@ -318,8 +323,8 @@ pub State is saved_state.Stored {
     proved require kept_raised
 
     kept_standing = tx.keeps_rule(
-      "a valid sample with too much to count holds an advisory",
-      rules.uncountable_samples_hold_advisories(before, after),
+      "a valid result of greater than N holds an advisory",
+      rules.greater_than_results_hold_advisories(before, after),
     )
     proved require kept_standing
 

@@ -418,12 +418,12 @@ test "a result with a sign raises or lifts an advisory only if it's on one side 
   expect post_signed("cove", result.0, result.1, none).breaks(rules.only_resamples_lift_advisories)
 }
 
-test "a valid sample with too much to count holds an advisory" {
+test "a valid result of greater than N holds an advisory" {
   expect post_signed("cove", :greater_than, 10, :single_sample).is_allowed()
 
   var bad = post_signed("cove", :greater_than, 10, :single_sample)
   set_water(edit bad.after, "cove", :single_sample, noon + 1h - 1us)
-  expect bad.breaks(rules.uncountable_samples_hold_advisories)
+  expect bad.breaks(rules.greater_than_results_hold_advisories)
 }
 
 test "a result that could be over the limit can't stand in for a resample" {
@@ -444,5 +444,7 @@ test "a resample is needed for a high count that's dated before the epoch" {
   cove = state.beaches.get("cove") else panic("the cove is there")
   expect not state.lacks_resample("cove", cove)
   add_sample(edit state, "cove", 500, Moment.epoch() - 5h)
+  expect state.lacks_resample("cove", cove)
+  void(edit state, ("cove", Moment.epoch() - 5h, "cove sonde", 0))
   expect state.lacks_resample("cove", cove)
 }

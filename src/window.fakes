@@ -2,7 +2,7 @@
 pub fn window_at(samples: [Sample], standard: Standard, at: Moment) -> Window? {
   var tally = Tally()
   for sample in samples {
-    if sample.counts_at(standard, at) { tally.add(sample) }
+    if sample.is_in_window(standard, at) { tally.add(sample) }
   }
 
   tally.window()

@@ -1,10 +1,11 @@
 // What the last thirty days of a beach's samples come to.
 import ./mean { Factors, mean_exceeds }
-import ./sample { Sample, is_in_window, treated_as, window_length }
+import ./sample { Sample, window_length }
+import ./sample_spec { is_in_window, treated_as }
 import ./standard { Count, Standard, Tenths }
 
-// The valid samples of the last thirty days that aren't void. `mean` is rounded up to a tenth, and
-// `oldest` and `newest` are when the first and the last of them were taken.
+// The valid samples of the last thirty days. `mean` is rounded up to a tenth, and `oldest` and
+// `newest` are when the first and the last of them were taken.
 pub data Window { size: Size, mean: Count, oldest: Moment, newest: Moment }
 
 pub spec fn in_window(samples: [Sample], standard: Standard, now: Moment) -> [Sample] {
@@ -72,7 +73,7 @@ pub fn Tally.add(edit self, sample: Sample) {
 
   (oldest, newest) = @times else (sample.taken_at, sample.taken_at)
   @times = (min(oldest, sample.taken_at), max(newest, sample.taken_at))
-  @factors.add(sample.factor())
+  @factors.add(sample.treated_as())
   @counted = proof_only(@counted + [sample])
 }
 
@@ -96,14 +97,14 @@ pub fn RiseSearch.new() -> RiseSearch { RiseSearch {} }
 
 // The samples have to come newest first.
 pub fn RiseSearch.add(edit self, sample: Sample, standard: Standard) {
-  if not sample.is_trusted(standard) { return }
+  if not sample.is_valid(standard) { return }
 
   // Samples that were taken together leave together.
   if @next_taken_at != sample.taken_at and @excess > 0.000_001 {
     @rises_at = sample.taken_at + window_length
   }
 
-  @excess += F64(sample.factor()).ln() - F64(standard.mean_limit.units).ln()
+  @excess += F64(sample.treated_as()).ln() - F64(standard.mean_limit.units).ln()
   @next_taken_at = sample.taken_at
 }
 

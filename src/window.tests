@@ -25,9 +25,9 @@ test "a sample counts if it's read at its holding time, but not after" {
 
 fn voided(sample: Sample) -> Sample { Sample { ..sample, voiding: 0 } }
 
-test "a void sample is still valid, but is left out of the mean, the number and the span" {
+test "a void sample that was read in time is left out of the mean, the number and the span" {
   samples = [voided(sample(0, 48h)), sample(20, 24h), voided(sample(24_000, 12h))]
-  expect samples.all(it => it.is_valid(Standard {}))
+  expect samples.all(it => not it.was_held_too_long(Standard {}))
   expect window_at(samples, Standard {}, now)
     == Window { size: 1, mean: 20, oldest: now - 24h, newest: now - 24h }
   expect mean_of([voided(sample(20))]) is none
@@ -91,7 +91,7 @@ test "the first rise is the one that an exact mean finds, with ties, held and vo
       if is_void { voided(posted) } else { posted }
     })
     .sorted_by(it => it.taken_at)
-  departures = samples.filter(it => it.is_trusted(Standard {})).map(it => it.taken_at + 720h)
+  departures = samples.filter(it => it.is_valid(Standard {})).map(it => it.taken_at + 720h)
   expected = departures.first_where(at => {
     at <= now and window_at(samples, Standard {}, at) is some(window) and window.mean > 35
   })
