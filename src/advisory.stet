@@ -132,6 +132,12 @@ pub fn Water.age(edit self, window: Window?, standard: Standard, now: Moment) {
   }
 }
 
+// Takes in that every sample which could have lifted the last advisory is now void. The next
+// resample has to follow the same time that they did.
+pub fn Water.lose_resample(edit self, now: Moment) {
+  @raise(:resample_voided, @resample_after, now)
+}
+
 // An advisory that already stands keeps its cause and its date.
 fn Water.raise(edit self, cause: Cause, taken_at: Moment, now: Moment) {
   if @advisory is none { @advisory = Advisory { cause, raised_at: now } }

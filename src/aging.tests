@@ -1,7 +1,7 @@
-// What happens to a beach as its samples turn thirty days old.
 import json
 import server/scenarios { becomes_true, day, kill, move_clock, start, wait }
 import ./scenes { mean_at, now, published, with_cove }
+import ./state { Load, busiest_window, change_within, open_busiest_beach }
 
 with scenarios
 
@@ -75,4 +75,13 @@ test "an earlier sample that gets in ahead of the job doesn't hide a mean that h
     expect mean_at("cove") == "22.4 from 2"
     expect published("cove", "status") == if is_resample { `"open"` } else { `"advisory"` }
   })
+}
+
+test "the busiest beach has its window moved in little memory" {
+  set_time_limit(120s)
+  load = each(Load.all)
+  with saved_state.Store = open_busiest_beach(load.count) {
+    expect busiest_window
+      == change_within(load.memory, (state, tx) => move_window(edit state, edit tx, "cove"))
+  }
 }

@@ -9,6 +9,7 @@ import server/config
 import server/http
 import server/members
 import server/saved_state
+import ./aging
 import ./beaches
 import ./instruments
 import ./public_page
@@ -24,6 +25,7 @@ fn add_routes(edit router: http.Router<Text>) {
   samples.add_routes(edit router)
   voiding.add_routes(edit router)
   public_page.add_routes(edit router)
+  aging.add_job(edit router)
   router.health("/healthz", () => true)
 }
 

@@ -1,15 +1,15 @@
-// Samples as they arrive from instruments, as they age, and as staff read them.
+// Samples as they arrive from instruments, and as staff read them.
 import error
 import json { Json }
 import system
 import time
 import server/api_keys
 import server/http { Accepted, Created, Reply, Request, Response, SignedIn }
-import server/jobs
 import server/rules
 import server/saved_state { Tx }
 import server/verbs { Verbs }
 import ./advisory { Water, latest_taken }
+import ./judging
 import ./posted_count { PostedCount }
 import ./quota { max_age, max_clock_skew, max_high_count_skew, max_per_instrument_day }
 import ./rules as state_rules
@@ -24,28 +24,6 @@ pub fn add_routes(edit router: http.Router<Text>) {
   from_instruments = http.Options { caller_kinds: ["team_key"], slow: :finish }
   router.with(from_instruments, group => group.write("POST /samples", add))
   router.read("GET /beaches/:id/samples", list)
-  router.background(() => {
-    jobs.when_due(database, state => state.beaches.times(it => it.window_moves), move_window)
-  })
-}
-
-// Keeps a beach's mean up to date while no samples arrive. Windows move all day, so only a move
-// that raises an advisory may use a full store's reserve. The job tries any other again.
-fn move_window(edit state: State, edit tx: Tx, id: Str) {
-  var beach = state.beaches.get(id) else panic("a row that's due is there")
-  had_advisory = beach.water.advisory is not none
-  catch_up(edit beach, state, id, tx.now)
-  beach.water.age(state.window_at(id, beach.standard, tx.now), beach.standard, tx.now)
-  state.beaches.put(id, beach)
-  if beach.water.advisory is not none and not had_advisory { tx.allow_when_full() }
-}
-
-// Raises the advisory that would stand if the window had moved each time that a sample left it. The
-// job can be late, as after a restart, and by now the mean may have fallen again.
-pub fn catch_up(edit beach: Beach, state: State, id: Str, now: Moment) {
-  if beach.water.advisory is none and state.missed_rise(id, beach, now) is some(rose_at) {
-    beach.water.age(state.window_at(id, beach.standard, rose_at), beach.standard, rose_at)
-  }
 }
 
 pub data VoidView { by: Text, at: Moment, reason: Text }
@@ -235,10 +213,9 @@ fn take_in(
     return none
   }
 
-  catch_up(edit beach, state, beach_id, tx.now)
+  judging.catch_up(edit beach, state, beach_id, tx.now)
   state.samples.insert(key, sample)
-  window = state.window_at(beach_id, beach.standard, tx.now)
-  beach.water.record(sample, window, beach.standard, tx.now)
+  judging.after_saving(edit beach, state, beach_id, sample, tx.now)
   state.beaches.put(beach_id, beach)
   none
 }

@@ -213,26 +213,21 @@ test "whatever fails, an accepted sample is kept with its advisory, and a retry 
   })
 }
 
-test "the busiest beach takes a high count, or has its window moved, in little memory" {
+test "the busiest beach takes a high count in little memory" {
   set_time_limit(120s)
   load = each(Load.all)
   with saved_state.Store = open_busiest_beach(load.count) {
-    if each(false, true) {
-      expect busiest_window
-        == change_within(load.memory, (state, tx) => move_window(edit state, edit tx, "cove"))
-    } else {
-      expect busiest_window + 1 == change_within(load.memory, (state, tx) => {
-        high = Sample {
-          taken_at: tx.now,
-          read_at: tx.now,
-          count: 10_000_000,
-          qualifier: :greater_than,
-          detection_limit: 10,
-        }
+    expect busiest_window + 1 == change_within(load.memory, (state, tx) => {
+      high = Sample {
+        taken_at: tx.now,
+        read_at: tx.now,
+        count: 10_000_000,
+        qualifier: :greater_than,
+        detection_limit: 10,
+      }
 
-        _ = take_in(edit state, edit tx, ("cove", tx.now, "0", 0), high, is_full: true)
-      })
-    }
+      _ = take_in(edit state, edit tx, ("cove", tx.now, "0", 0), high, is_full: true)
+    })
   }
 }
 

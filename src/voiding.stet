@@ -6,10 +6,11 @@ import server/http { Request, Response, SignedIn }
 import server/saved_state { Tx }
 import server/verbs { Verbs }
 import ./advisory { Advisory, Water }
+import ./judging
 import ./rules
 import ./sample { Sample }
 import ./sample_id { SampleId }
-import ./samples { catch_up, staff_view }
+import ./samples { staff_view }
 import ./state { database, Beach, Reason, SampleKey, State, Voiding, keys_go_by_time }
 
 pub fn add_routes(edit router: http.Router<Text>) {
@@ -129,9 +130,8 @@ fn void_samples(edit state: State, edit tx: Tx, beach_id: Str, keys: [SampleKey]
     rules.only_high_means_are_blamed(old state, state, tx.now)
   }
 
-  // If the job is late, voiding mustn't hide an advisory that it would have raised by now.
   var beach = state.beaches.get(beach_id) else panic("each instrument has a beach")
-  catch_up(edit beach, state, beach_id, tx.now)
+  judging.catch_up(edit beach, state, beach_id, tx.now)
 
   account = tx.members.get(tx.user_id) else panic("a change checks the caller's account")
   number = state.voidings.size()
@@ -140,11 +140,7 @@ fn void_samples(edit state: State, edit tx: Tx, beach_id: Str, keys: [SampleKey]
     _ = state.samples.update(key, sample => sample.voiding = number)
   }
 
-  beach.water.age(state.window_at(beach_id, beach.standard, tx.now), beach.standard, tx.now)
-  if beach.water.advisory is none and state.lacks_resample(beach_id, beach) {
-    beach.water.advisory = Advisory { cause: :resample_voided, raised_at: tx.now }
-  }
-
+  judging.after_voiding(edit beach, state, beach_id, tx.now)
   state.beaches.put(beach_id, beach)
   tx.allow_when_full()
 }
