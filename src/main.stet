@@ -12,8 +12,9 @@ import server/saved_state
 import ./aging
 import ./beaches
 import ./instruments
+import ./posting
 import ./public_page
-import ./samples
+import ./sample_list
 import ./staff
 import ./state { database }
 import ./voiding
@@ -22,7 +23,8 @@ fn add_routes(edit router: http.Router<Text>) {
   staff.add_routes(edit router)
   beaches.add_routes(edit router)
   instruments.add_routes(edit router)
-  samples.add_routes(edit router)
+  posting.add_routes(edit router)
+  sample_list.add_routes(edit router)
   voiding.add_routes(edit router)
   public_page.add_routes(edit router)
   aging.add_job(edit router)

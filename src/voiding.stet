@@ -10,7 +10,7 @@ import ./judging
 import ./rules
 import ./sample { Sample }
 import ./sample_id { SampleId }
-import ./samples { staff_view }
+import ./sample_view { staff_view }
 import ./state { database, Beach, Reason, SampleKey, State, Voiding, keys_go_by_time }
 
 pub fn add_routes(edit router: http.Router<Text>) {

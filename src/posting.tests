@@ -1,8 +1,6 @@
 import tasks
 import server/scenarios { anonymous, power_loss, set_disk_fault, start, stored_rows, wait }
-import ./scenes {
-  Sonde, add_beach, add_sonde, mean_at, now, published, saved_id, with_clean_cove, with_cove,
-}
+import ./scenes { Sonde, add_beach, add_sonde, mean_at, now, published, with_clean_cove, with_cove }
 import ./standard { Count }
 import ./state { Load, busiest_window, change_within, open_busiest_beach }
 
@@ -229,25 +227,6 @@ test "the busiest beach takes a high count in little memory" {
       _ = take_in(edit state, edit tx, ("cove", tx.now, "0", 0), high, is_full: true)
     })
   }
-}
-
-test "a page of samples has 100, unless staff ask for 1 to 500" {
-  with_cove((staff, sonde) => {
-    start_time = now()
-    ids = List.filled_by(101, i => saved_id(sonde.post(10, start_time - 1h * (i + 1))))
-
-    first = staff.get("/beaches/cove/samples")
-    expect first.int_at("samples.size") == 100
-    last = staff.get("/beaches/cove/samples?from={first.text_at("next")}")
-    expect last.int_at("samples.size") == 1 and last.text_at("samples.0.id") == ids[100]
-    expect last.json_at("next") == "null"
-
-    for limit in [0, 501] {
-      expect staff.get("/beaches/cove/samples?limit={limit}").status() == 400
-    }
-
-    expect staff.get("/beaches/dunes/samples").status() == 404
-  })
 }
 
 test "a sample is a repeat if it has the same instants in another time zone" {

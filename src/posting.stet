@@ -1,7 +1,6 @@
-// Samples as they arrive from instruments, and as staff read them.
+// The route with which instruments post samples.
 import error
 import json { Json }
-import system
 import time
 import server/api_keys
 import server/http { Accepted, Created, Reply, Request, Response, SignedIn }
@@ -13,57 +12,15 @@ import ./judging
 import ./posted_count { PostedCount }
 import ./quota { max_age, max_clock_skew, max_high_count_skew, max_per_instrument_day }
 import ./rules as state_rules
-import ./sample { Qualifier, Sample }
-import ./sample_id { SampleId }
+import ./sample { Sample }
 import ./sample_spec { is_high, was_held_too_long }
-import ./standard { Count, Standard }
+import ./sample_view { instrument_view }
 import ./state { database, Beach, SampleKey, State }
 
 pub fn add_routes(edit router: http.Router<Text>) {
   // A sonde may hang up as soon as it has sent a sample, and never send it again.
   from_instruments = http.Options { caller_kinds: ["team_key"], slow: :finish }
   router.with(from_instruments, group => group.write("POST /samples", add))
-  router.read("GET /beaches/:id/samples", list)
-}
-
-pub data VoidView { by: Text, at: Moment, reason: Text }
-
-pub data SampleView {
-  id: SampleId,
-  instrument: Text,
-  count: Count,
-  qualifier: Qualifier?,
-  taken_at: Moment,
-  read_at: Moment,
-  is_valid: Bool,  // In the JSON, this says only that it was read in time, even if it's void.
-  is_below_detection: Bool,
-  is_void: Bool,
-  void: VoidView?? = none,  // It's left out for instruments.
-}
-
-pub SampleView is Json { writes_null = true }
-
-fn view(key: SampleKey, sample: Sample, standard: Standard) -> SampleView {
-  SampleView {
-    id: SampleId { instrument: key.2, taken_at: key.1, bottle: key.3 },
-    instrument: key.2,
-    count: sample.count,
-    qualifier: sample.qualifier,
-    taken_at: sample.taken_at,
-    read_at: sample.read_at,
-    is_valid: not sample.was_held_too_long(standard),
-    is_below_detection: sample.is_below_detection(),
-    is_void: sample.is_void(),
-  }
-}
-
-pub fn staff_view(state: State, key: SampleKey, sample: Sample, standard: Standard) -> SampleView {
-  void = sample.voiding.map(number => {
-    voiding = state.voidings.get(number) else panic("a voiding is kept for good")
-    VoidView { by: voiding.by, at: voiding.at, reason: voiding.reason }
-  })
-
-  SampleView { ..view(key, sample, standard), void: some(void) }
 }
 
 data NewSample is Json { count: PostedCount, taken_at: Moment, read_at: Moment }
@@ -115,12 +72,12 @@ fn receive(
   sampling = (instrument.beach, taken_at, instrument_id)
   if state.find_bottle(sampling, sample) is some((saved_key, saved)) {
     if saved.read_at != read_at { fail error.conflict(code: "sample_differs") }
-    return http.json_of(200, view(saved_key, saved, beach.standard))
+    return http.json_of(200, instrument_view(saved_key, saved, beach.standard))
   }
 
   key = (instrument.beach, taken_at, instrument_id, state.samples.count_under(sampling))
   match take_in(edit state, edit tx, key, sample, is_full) {
-    none => Created(view(key, sample, beach.standard)).respond()
+    none => Created(instrument_view(key, sample, beach.standard)).respond()
     some(refusal) => Accepted(NotSaved { not_saved: refusal }).respond()
   }
 }
@@ -218,25 +175,4 @@ fn take_in(
   judging.after_saving(edit beach, state, beach_id, sample, tx.now)
   state.beaches.put(beach_id, beach)
   none
-}
-
-type PageSize = Int where 1 <= it <= 500
-data Wanted is http.Query { from: Text = "", limit: PageSize = 100 }
-
-data Samples { samples: List<SampleView>, next: Text? }
-Samples is Json { writes_null = true }
-
-// The newest come first.
-fn list(_: SignedIn<Text>, request: Request, id: Str, wanted: Wanted) -> Samples {
-  database.read(request, state => {
-    standard = error.found(state.beaches.get(id)).standard
-    newest_first = state.samples.all().under(id).reversed()
-    page = newest_first.page(
-      wanted.from,
-      wanted.limit,
-      (key, sample) => staff_view(state, key, sample, standard),
-      max_bytes: system.no_limit,  // Long reasons mustn't cut a page short of its `limit`.
-    )
-    Samples { samples: page.items, next: page.next }
-  })
 }
