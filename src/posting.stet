@@ -1,16 +1,16 @@
 // The route with which instruments post samples.
 import error
 import json { Json }
-import time
 import server/api_keys
 import server/http { Accepted, Created, Reply, Request, Response, SignedIn }
 import server/rules
 import server/saved_state { Tx }
 import server/verbs { Verbs }
+import ./admission { NoRoom, admit }
 import ./advisory { Water, latest_taken }
 import ./judging
 import ./posted_count { PostedCount }
-import ./quota { max_age, max_clock_skew, max_high_count_skew, max_per_instrument_day }
+import ./quota { max_clock_skew, max_high_count_skew }
 import ./rules as state_rules
 import ./sample { Sample }
 import ./sample_spec { is_high, was_held_too_long }
@@ -48,7 +48,7 @@ fn add(caller: SignedIn<Text>, request: Request, new: NewSample) -> Response {
   }
 }
 
-data NotSaved is Json { not_saved: Refusal }
+data NotSaved is Json { not_saved: NoRoom }
 
 fn receive(
   edit state: State,
@@ -77,39 +77,21 @@ fn receive(
 
   key = (instrument.beach, taken_at, instrument_id, state.samples.count_under(sampling))
   match take_in(edit state, edit tx, key, sample, is_full) {
-    none => Created(instrument_view(key, sample, beach.standard)).respond()
-    some(refusal) => Accepted(NotSaved { not_saved: refusal }).respond()
+    :saved => Created(instrument_view(key, sample, beach.standard)).respond()
+    :only_heeded(reason) => Accepted(NotSaved { not_saved: reason }).respond()
   }
 }
 
-// Why there's no room for a sample.
-table Refusal      | status: u16 {
-  too_old          | 409
-  too_many_samples | 409
-  full             | 507
-}
+type Outcome = saved | only_heeded(NoRoom)
 
-fn find_refusal(state: State, key: SampleKey, now: Moment, is_full: Bool) -> Refusal? {
-  (_, taken_at, instrument_id, _) = key
-  if taken_at < now - max_age { return :too_old }
-
-  day = (instrument_id, time.date(taken_at))
-  if state.samples.count_by(it => it.instrument_day, day) >= max_per_instrument_day {
-    return :too_many_samples
-  }
-
-  if is_full { :full } else { none }
-}
-
-// Saves a new sample and weighs it, or fails if there's no room for it. But a high count with no
-// room still moves the time that a resample has to follow, and this returns why it wasn't saved.
+// Does with a new sample what `admit` decides, and fails if it's refused.
 fn take_in(
   edit state: State,
   edit tx: Tx,
   key: SampleKey,
   sample: Sample,
   is_full: Bool,
-) -> Refusal? {
+) -> Outcome {
   spec resample_after = latest_taken(sample, (old tx).now)
 
   require not sample.is_void()
@@ -127,7 +109,7 @@ fn take_in(
 
   // No other sample has any effect without being saved, and a high one has only that one.
   claim if succeeds {
-    if result is none {
+    if result is :saved {
       state.samples.row(key) == sample
     } else {
       identical(state.samples, (old state).samples)
@@ -146,33 +128,37 @@ fn take_in(
     state_rules.only_high_means_are_blamed(old state, state, tx.now)
   }
 
-  beach_id = key.0
-  var beach = state.beaches.get(beach_id) else panic("each instrument has a beach")
-  if beach.water.is_first_warning(sample, beach.standard) {
+  beach = state.beaches.get(key.0) else panic("each instrument has a beach")
+  match admit(state, key, sample, beach, tx.now, is_full) {
+    :save => {}
+    :save_regardless => tx.allow_when_full()
+    :only_heed(reason) => {
+      heed(edit state, edit tx, key.0, beach, sample)
+      return :only_heeded(reason)
+    }
+    :refuse(reason) => fail error.new(reason.status, code: "{reason}")
+  }
+
+  save(edit state, key, beach, sample, tx.now)
+  :saved
+}
+
+// Holds the beach's advisory for a valid high count that isn't saved.
+fn heed(edit state: State, edit tx: Tx, beach_id: Str, take beach: Beach, high: Sample) {
+  earlier = beach.water
+  beach.water.warn(high, tx.now)
+  if beach.water != earlier {
+    state.beaches.put(beach_id, beach)
     tx.allow_when_full()
-  } else if find_refusal(state, key, tx.now, is_full) is some(refusal) {
-    if not sample.is_valid_high(beach.standard) {
-      fail error.new(refusal.status, code: "{refusal}")
-    }
-
-    earlier = beach.water
-    beach.water.warn(sample, tx.now)
-    if beach.water != earlier {
-      state.beaches.put(beach_id, beach)
-      tx.allow_when_full()
-    }
-
-    return refusal
   }
+}
 
-  if sample.was_held_too_long(beach.standard) {
-    state.samples.insert(key, sample)
-    return none
-  }
+fn save(edit state: State, key: SampleKey, take beach: Beach, sample: Sample, now: Moment) {
+  if sample.was_held_too_long(beach.standard) { return state.samples.insert(key, sample) }
 
-  judging.catch_up(edit beach, state, beach_id, tx.now)
+  beach_id = key.0
+  judging.catch_up(edit beach, state, beach_id, now)
   state.samples.insert(key, sample)
-  judging.after_saving(edit beach, state, beach_id, sample, tx.now)
+  judging.after_saving(edit beach, state, beach_id, sample, now)
   state.beaches.put(beach_id, beach)
-  none
 }

@@ -1,4 +1,5 @@
 import tasks
+import time
 import server/scenarios { anonymous, power_loss, set_disk_fault, start, stored_rows, wait }
 import ./scenes { Sonde, add_beach, add_sonde, mean_at, now, published, with_clean_cove, with_cove }
 import ./standard { Count }
