@@ -2,7 +2,8 @@
 import time
 import ./quota { max_age, max_per_instrument_day }
 import ./sample { Sample }
-import ./state { Beach, SampleKey, State }
+import ./sample_key { SampleKey }
+import ./state { Beach, State }
 
 // Why there's no room for a sample, and the status that refuses it.
 pub table NoRoom   | status: u16 {

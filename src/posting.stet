@@ -13,9 +13,10 @@ import ./posted_count { PostedCount }
 import ./quota { max_clock_skew, max_high_count_skew }
 import ./rules as state_rules
 import ./sample { Sample }
+import ./sample_key { SampleKey, beach_of, taken_at_of }
 import ./sample_spec { is_high, was_held_too_long }
 import ./sample_view { instrument_view }
-import ./state { database, Beach, SampleKey, State }
+import ./state { database, Beach, State }
 
 pub fn add_routes(edit router: http.Router<Text>) {
   // A sonde may hang up as soon as it has sent a sample, and never send it again.
@@ -98,11 +99,11 @@ fn take_in(
 
   // Whatever limits an instrument has, none keeps a high count from warning the public, or lets an
   // earlier sample undo that. It mustn't fail, since then its edits would be discarded.
-  claim if (old state).beaches.row(key.0) is some(was)
+  claim if (old state).beaches.row(beach_of(key)) is some(was)
       and not was_held_too_long(sample, was.standard)
       and is_high(sample, was.standard.single_sample_limit) {
     succeeds
-      and state.beaches.row(key.0) is some(beach)
+      and state.beaches.row(beach_of(key)) is some(beach)
       and beach.water.advisory is not none
       and beach.water.resample_after >= resample_after
   }
@@ -113,27 +114,28 @@ fn take_in(
       state.samples.row(key) == sample
     } else {
       identical(state.samples, (old state).samples)
-        and (old state).beaches.row(key.0) is some(was)
+        and (old state).beaches.row(beach_of(key)) is some(was)
         and not was_held_too_long(sample, was.standard)
         and is_high(sample, was.standard.single_sample_limit)
-        and state.beaches.row(key.0)?.water
+        and state.beaches.row(beach_of(key))?.water
           == Water { ..was.water, resample_after: max(was.water.resample_after, resample_after) }
     }
   }
 
   // `State.rules` asks these of every change, and they're quicker to prove here.
-  spec starts_right = (old state).has_samples_by_time() and key.1 == sample.taken_at
+  spec starts_right = (old state).has_samples_by_time() and taken_at_of(key) == sample.taken_at
   claim if succeeds and starts_right { state_rules.means_are_true(old state, state, tx.now) }
   claim if succeeds and starts_right {
     state_rules.only_high_means_are_blamed(old state, state, tx.now)
   }
 
-  beach = state.beaches.get(key.0) else panic("each instrument has a beach")
+  beach_id = beach_of(key)
+  beach = state.beaches.get(beach_id) else panic("each instrument has a beach")
   match admit(state, key, sample, beach, tx.now, is_full) {
     :save => {}
     :save_regardless => tx.allow_when_full()
     :only_heed(reason) => {
-      heed(edit state, edit tx, key.0, beach, sample)
+      heed(edit state, edit tx, beach_id, beach, sample)
       return :only_heeded(reason)
     }
     :refuse(reason) => fail error.new(reason.status, code: "{reason}")
@@ -156,7 +158,7 @@ fn heed(edit state: State, edit tx: Tx, beach_id: Str, take beach: Beach, high: 
 fn save(edit state: State, key: SampleKey, take beach: Beach, sample: Sample, now: Moment) {
   if sample.was_held_too_long(beach.standard) { return state.samples.insert(key, sample) }
 
-  beach_id = key.0
+  beach_id = beach_of(key)
   judging.catch_up(edit beach, state, beach_id, now)
   state.samples.insert(key, sample)
   judging.after_saving(edit beach, state, beach_id, sample, now)

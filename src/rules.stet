@@ -2,9 +2,10 @@
 import time
 import ./quota { max_age, max_clock_skew, max_high_count_skew, max_per_instrument_day }
 import ./sample { Sample }
+import ./sample_key { SampleKey, beach_of, bottle_of, instrument_of, with_bottle }
 import ./sample_spec { was_held_too_long }
 import ./standard { Standard }
-import ./state { Beach, Instrument, SampleKey, State }
+import ./state { Beach, Instrument, State }
 import ./window { has_mean_over, in_window, is_window_of }
 
 // So voiding one is final.
@@ -51,13 +52,13 @@ fn has_right_detection_limit(sample: Sample, instrument: Instrument) -> Bool {
 // that is the sample that raises an advisory.
 pub fn samples_are_within_quotas(before: State, after: State, now: Moment) -> Bool {
   all_added_samples(before, after, (key, sample) => {
-    beach = after.beaches.get(key.0) else return false
+    beach = after.beaches.get(beach_of(key)) else return false
     max_skew = if is_valid_high(sample, beach) { max_high_count_skew } else { max_clock_skew }
-    day = (key.2, time.date(sample.taken_at))
+    day = (instrument_of(key), time.date(sample.taken_at))
     is_within_quota = sample.taken_at >= now - max_age
       and after.samples.count_by(it => it.instrument_day, day) <= max_per_instrument_day
     raises_advisory =
-      before.beaches.get(key.0)?.water.advisory is none and is_valid_high(sample, beach)
+      before.beaches.get(beach_of(key))?.water.advisory is none and is_valid_high(sample, beach)
     sample.taken_at <= now + max_skew and (is_within_quota or raises_advisory)
   })
 }
@@ -97,21 +98,21 @@ pub fn decisions_stand(before: State, after: State, now: Moment) -> Bool {
     beach.decision == was.decision
       or (beach.decision?.decided_at == now
         and beach.water == was.water
-        and after.samples.all_changes(before.samples, (key, _, _) => key.0 != id))
+        and after.samples.all_changes(before.samples, (key, _, _) => beach_of(key) != id))
   })
 }
 
 pub fn held_samples_change_nothing(before: State, after: State) -> Bool {
   all_added_samples(before, after, (key, sample) => {
-    was = before.beaches.get(key.0) else return false
-    not sample.was_held_too_long(was.standard) or after.beaches.get(key.0) == was
+    was = before.beaches.get(beach_of(key)) else return false
+    not sample.was_held_too_long(was.standard) or after.beaches.get(beach_of(key)) == was
   })
 }
 
 // One that's dated over 90 days back may have been taken at any time before it arrived.
 pub fn high_samples_leave_advisories(before: State, after: State, now: Moment) -> Bool {
   all_added_samples(before, after, (key, sample) => {
-    beach = after.beaches.get(key.0) else return false
+    beach = after.beaches.get(beach_of(key)) else return false
     if not is_valid_high(sample, beach) { return true }
 
     beach.water.advisory is not none
@@ -123,7 +124,7 @@ pub fn high_samples_leave_advisories(before: State, after: State, now: Moment) -
 // However low N is, ">N" could be any amount, so no earlier sample may lift the advisory.
 pub fn greater_than_results_hold_advisories(before: State, after: State) -> Bool {
   all_added_samples(before, after, (key, sample) => {
-    beach = after.beaches.get(key.0) else return false
+    beach = after.beaches.get(beach_of(key)) else return false
     sample.qualifier != :greater_than
       or sample.was_held_too_long(beach.standard)
       or beach.water.advisory is none
@@ -222,7 +223,7 @@ spec fn leaves_water_alone(before: State, after: State, id: Str, beach: Beach) -
   was.water.window == beach.water.window
     and was.water.advisory == beach.water.advisory
     and every key: SampleKey {
-      if key.0 == id
+      if beach_of(key) == id
           and after.samples.row(key) is some(sample)
           and before.samples.row(key) != sample {
         was_held_too_long(sample, beach.standard)
@@ -235,9 +236,9 @@ spec fn leaves_water_alone(before: State, after: State, id: Str, beach: Beach) -
 pub spec fn has_each_bottle_once(state: State) -> Bool {
   every key: SampleKey {
     every bottle: Int {
-      if bottle != key.3
+      if bottle != bottle_of(key)
           and state.samples.row(key) is some(sample)
-          and state.samples.row((key.0, key.1, key.2, bottle)) is some(other)
+          and state.samples.row(with_bottle(key, bottle)) is some(other)
           and other.count == sample.count
           and other.qualifier == sample.qualifier {
         other.read_at != sample.read_at and (other.is_void() or sample.is_void())
@@ -261,7 +262,9 @@ pub spec fn reopened_beaches_have_resamples(state: State) -> Bool {
 pub spec fn is_consistent(state: State) -> Bool {
   state.has_samples_by_time()
     and every key: SampleKey {
-      if state.samples.row(key) is not none { state.instruments.row(key.2)?.beach == key.0 }
+      if state.samples.row(key) is not none {
+        state.instruments.row(instrument_of(key))?.beach == beach_of(key)
+      }
     }
     and every id: Text {
       if state.instruments.row(id) is some(instrument) {
@@ -290,7 +293,11 @@ fn is_clean_resample(sample: Sample, beach: Beach) -> Bool {
 
 // Whether the change gives the beach a sample that `matches`.
 fn adds_sample(before: State, after: State, beach_id: Str, matches: fn(Sample) -> Bool) -> Bool {
-  not all_added_samples(before, after, (key, sample) => key.0 != beach_id or not matches(sample))
+  not all_added_samples(
+    before,
+    after,
+    (key, sample) => beach_of(key) != beach_id or not matches(sample),
+  )
 }
 
 // Whether `rule` holds of each sample that the change adds. It isn't asked about one that's voided.

@@ -2,8 +2,9 @@
 import json { Json }
 import ./sample { Qualifier, Sample }
 import ./sample_id { SampleId }
+import ./sample_key { SampleKey, bottle_of, instrument_of, taken_at_of }
 import ./standard { Count, Standard }
-import ./state { SampleKey, State }
+import ./state { State }
 
 pub data VoidView { by: Text, at: Moment, reason: Text }
 
@@ -24,8 +25,12 @@ pub SampleView is Json { writes_null = true }
 
 pub fn instrument_view(key: SampleKey, sample: Sample, standard: Standard) -> SampleView {
   SampleView {
-    id: SampleId { instrument: key.2, taken_at: key.1, bottle: key.3 },
-    instrument: key.2,
+    id: SampleId {
+      instrument: instrument_of(key),
+      taken_at: taken_at_of(key),
+      bottle: bottle_of(key),
+    },
+    instrument: instrument_of(key),
     count: sample.count,
     qualifier: sample.qualifier,
     taken_at: sample.taken_at,

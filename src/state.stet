@@ -7,6 +7,7 @@ import server/store
 import ./advisory { Water }
 import ./rules
 import ./sample { DetectionLimit, Sample, window_length }
+import ./sample_key { SampleKey, Sampling, beach_of, instrument_of, sampling_of, taken_at_of }
 import ./sample_spec { is_clean, is_high, is_valid, was_held_too_long }
 import ./standard { Standard }
 import ./status { Decision, Status, status_of }
@@ -71,20 +72,17 @@ InstrumentIndexes is store.Indexes<Text, Instrument> {
   }
 }
 
-// A sample's beach, when it was taken, and its instrument.
-pub type Sampling = (Text, Moment, Text)
-
-// A Sampling, and which of its bottles this is. They're numbered from 0 as they arrive.
-pub type SampleKey = (Text, Moment, Text, Int)
-
 // Version 1 of the keys had room for only one bottle.
-fn first_bottle(sampling: Sampling) -> SampleKey? { (sampling.0, sampling.1, sampling.2, 0) }
+fn first_bottle(sampling: Sampling) -> SampleKey? {
+  (beach_id, taken_at, instrument_id) = sampling
+  (beach_id, taken_at, instrument_id, 0)
+}
 
 pub data SampleIndexes { instrument_day: store.Index<(Text, time.Date)> }
 
 SampleIndexes is store.Indexes<SampleKey, Sample> {
   fn add_keys(edit self, key: SampleKey, sample: Sample) {
-    @instrument_day.add((key.2, time.date(sample.taken_at)))
+    @instrument_day.add((instrument_of(key), time.date(sample.taken_at)))
   }
 }
 
@@ -114,12 +112,12 @@ pub fn State.beaches_version(self) -> Int { @versions.get("beaches") else 0 }
 
 // Every sample that was ever saved for the beach.
 pub spec fn State.samples_at(self, beach_id: Str) -> [Sample] {
-  @samples.entries().filter(it => it.0.0 == beach_id).map(it => it.1)
+  @samples.entries().filter(((key, _)) => beach_of(key) == beach_id).map(((_, sample)) => sample)
 }
 
 pub spec fn State.has_samples_by_time(self) -> Bool {
   every key: SampleKey {
-    if @samples.row(key) is some(sample) { sample.taken_at == key.1 }
+    if @samples.row(key) is some(sample) { sample.taken_at == taken_at_of(key) }
   }
 }
 
@@ -127,7 +125,7 @@ pub spec fn State.has_samples_by_time(self) -> Bool {
 // that a post repeats, or else one that it contradicts by its `read_at`, unless that's void.
 pub fn State.find_bottle(self, sampling: Sampling, posted: Sample) -> (SampleKey, Sample)? {
   claim (result is not none) == any key: SampleKey {
-    (key.0, key.1, key.2) == sampling
+    sampling_of(key) == sampling
       and @samples.row(key) is some(saved)
       and saved.count == posted.count
       and saved.qualifier == posted.qualifier
@@ -135,8 +133,9 @@ pub fn State.find_bottle(self, sampling: Sampling, posted: Sample) -> (SampleKey
   }
 
   rows = @samples.all().under(sampling).to_list()
-  rows.first_where(it => it.1.has_same_result(posted) and it.1.read_at == posted.read_at)
-    else rows.first_where(it => it.1.has_same_result(posted) and not it.1.is_void())
+  rows.first_where(
+    ((_, saved)) => saved.has_same_result(posted) and saved.read_at == posted.read_at
+  ) else rows.first_where(((_, saved)) => saved.has_same_result(posted) and not saved.is_void())
 }
 
 // What the beach's last thirty days come to. No walk over a beach's samples may gather them in a
@@ -172,7 +171,7 @@ pub fn State.missed_rise(self, beach_id: Str, beach: Beach, now: Moment) -> Mome
 // build raised it for a high count from a clock that was reset, and that count is kept for good.
 pub spec fn State.has_had_advisory(self, beach_id: Str, beach: Beach) -> Bool {
   beach.water.resample_after > Moment.epoch() or any key: SampleKey {
-    key.0 == beach_id
+    beach_of(key) == beach_id
       and @samples.row(key) is some(sample)
       and not was_held_too_long(sample, beach.standard)
       and is_high(sample, beach.standard.single_sample_limit)
@@ -180,8 +179,8 @@ pub spec fn State.has_had_advisory(self, beach_id: Str, beach: Beach) -> Bool {
 }
 
 spec fn State.is_resample(self, key: SampleKey, beach_id: Str, beach: Beach) -> Bool {
-  key.0 == beach_id
-    and key.1 > beach.water.resample_after
+  beach_of(key) == beach_id
+    and taken_at_of(key) > beach.water.resample_after
     and @samples.row(key) is some(sample)
     and is_valid(sample, beach.standard)
     and is_clean(sample, beach.standard.single_sample_limit)
@@ -220,21 +219,23 @@ pub fn State.lacks_resample(self, beach_id: Str, beach: Beach) -> Bool {
 
 fn State.tally(self, beach_id: Str, standard: Standard, now: Moment) -> Tally {
   spec recent = rows_since(@samples.entries(), beach_id, now - window_length)
-  claim result.counted == in_window(recent.map(it => it.1), standard, now)
+  claim result.counted == in_window(recent.map(((_, sample)) => sample), standard, now)
 
   since = now - window_length
   proof keys_go_by_time(beach_id, since)
   var tally = Tally()
   spec var rows: [SampleRow] = []
   for row in @samples.all().under(beach_id).from((beach_id, since)) {
-    invariant tally.counted == in_window(rows.map(it => it.1), standard, now)
-    invariant rows.strictly_sorted((a, b) => a.0 < b.0)
+    invariant tally.counted == in_window(rows.map(((_, sample)) => sample), standard, now)
+    invariant rows.strictly_sorted(((key, _), (next_key, _)) => key < next_key)
     invariant every (key, sample) in rows {
-      key.0 == beach_id and key.1 >= since and @samples.row(key) == sample
+      beach_of(key) == beach_id and taken_at_of(key) >= since and @samples.row(key) == sample
     }
 
     invariant every key: SampleKey {
-      if key.0 == beach_id and key.1 >= since and @samples.row(key) is some(sample) {
+      if beach_of(key) == beach_id
+          and taken_at_of(key) >= since
+          and @samples.row(key) is some(sample) {
         rows.has((key, sample)) or _rest.rows_left().has(key)
       }
     }

@@ -4,7 +4,7 @@ part of state
 type SampleRow = (SampleKey, Sample)
 
 spec fn rows_since(rows: [SampleRow], beach_id: Str, since: Moment) -> [SampleRow] {
-  rows.filter(it => it.0.0 == beach_id and it.0.1 >= since)
+  rows.filter(((key, _)) => beach_of(key) == beach_id and taken_at_of(key) >= since)
 }
 
 pub spec fn walk_start(beach_id: Str, since: Moment) -> store.Prefix<SampleKey> {
@@ -13,45 +13,47 @@ pub spec fn walk_start(beach_id: Str, since: Moment) -> store.Prefix<SampleKey> 
 
 pub proof fn keys_go_by_time(beach_id: Str, since: Moment) {
   claim every key: SampleKey {
-    if key.0 == beach_id {
-      walk_start(beach_id, since).follows(key) == (key.1 < since)
-        and walk_start(beach_id, since).covers(key) == (key.1 == since)
+    if beach_of(key) == beach_id {
+      walk_start(beach_id, since).follows(key) == (taken_at_of(key) < since)
+        and walk_start(beach_id, since).covers(key) == (taken_at_of(key) == since)
     }
   } by {
-    if key.0 == beach_id { key_goes_by_time(key, beach_id, since) }
+    if beach_of(key) == beach_id { key_goes_by_time(key, beach_id, since) }
   }
 }
 
 proof fn key_goes_by_time(key: SampleKey, beach_id: Str, since: Moment) {
-  require key.0 == beach_id
-  claim walk_start(beach_id, since).follows(key) == (key.1 < since)
-  claim walk_start(beach_id, since).covers(key) == (key.1 == since)
+  require beach_of(key) == beach_id
+  claim walk_start(beach_id, since).follows(key) == (taken_at_of(key) < since)
+  claim walk_start(beach_id, since).covers(key) == (taken_at_of(key) == since)
 }
 
 proof fn are_rows_since(rows: [SampleRow], state: State, beach_id: Str, since: Moment) {
   spec wanted = rows_since(state.samples.entries(), beach_id, since)
 
-  require rows.strictly_sorted((a, b) => a.0 < b.0)
+  require rows.strictly_sorted(((key, _), (next_key, _)) => key < next_key)
   require every (key, sample) in rows {
-    key.0 == beach_id and key.1 >= since and state.samples.row(key) == sample
+    beach_of(key) == beach_id and taken_at_of(key) >= since and state.samples.row(key) == sample
   }
 
   require every key: SampleKey {
-    if key.0 == beach_id and key.1 >= since and state.samples.row(key) is some(sample) {
+    if beach_of(key) == beach_id
+        and taken_at_of(key) >= since
+        and state.samples.row(key) is some(sample) {
       rows.has((key, sample))
     }
   }
 
   claim rows == wanted
 
-  prove state.samples.entries().strictly_sorted((a, b) => a.0 < b.0)
-  same_members_sorted(rows, wanted, (a, b) => a.0 < b.0)
+  prove state.samples.entries().strictly_sorted(((key, _), (next_key, _)) => key < next_key)
+  same_members_sorted(rows, wanted, ((key, _), (next_key, _)) => key < next_key)
 }
 
 proof fn older_rows_never_count(rows: [SampleRow], beach_id: Str, now: Moment) {
-  spec recent = rows_since(rows, beach_id, now - window_length).map(it => it.1)
-  spec all = rows.filter(it => it.0.0 == beach_id).map(it => it.1)
-  claim if every (key, sample) in rows { sample.taken_at == key.1 } {
+  spec recent = rows_since(rows, beach_id, now - window_length).map(((_, sample)) => sample)
+  spec all = rows.filter(((key, _)) => beach_of(key) == beach_id).map(((_, sample)) => sample)
+  claim if every (key, sample) in rows { sample.taken_at == taken_at_of(key) } {
     every limits: Standard {
       in_window(recent, limits, now) == in_window(all, limits, now)
     }

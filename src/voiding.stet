@@ -10,8 +10,9 @@ import ./judging
 import ./rules
 import ./sample { Sample }
 import ./sample_id { SampleId }
+import ./sample_key { SampleKey, beach_of, instrument_of, taken_at_of }
 import ./sample_view { staff_view }
-import ./state { database, Beach, Reason, SampleKey, State, Voiding, keys_go_by_time }
+import ./state { database, Beach, Reason, State, Voiding, keys_go_by_time }
 
 pub fn add_routes(edit router: http.Router<Text>) {
   router.write("POST /samples/:id/void", void_one)
@@ -63,10 +64,10 @@ spec fn is_in_span(
   from: Moment,
   until: Moment?,
 ) -> Bool {
-  key.0 == beach_id
-    and key.2 == instrument_id
-    and key.1 >= from
-    and not (until is some(end) and key.1 >= end)
+  beach_of(key) == beach_id
+    and instrument_of(key) == instrument_id
+    and taken_at_of(key) >= from
+    and not (until is some(end) and taken_at_of(key) >= end)
 }
 
 spec fn is_unvoided(state: State, key: SampleKey) -> Bool {
@@ -99,7 +100,7 @@ fn find_unvoided(
     }
 
     key = row.key()
-    if key.2 == instrument_id and not row.value().is_void() { keys.push(key) }
+    if instrument_of(key) == instrument_id and not row.value().is_void() { keys.push(key) }
   }
 
   keys
@@ -108,7 +109,7 @@ fn find_unvoided(
 // Voids some of a beach's samples that aren't void yet, and judges it once on what's left.
 fn void_samples(edit state: State, edit tx: Tx, beach_id: Str, keys: [SampleKey], reason: Reason) {
   require not keys.is_empty()
-  proved require every key in keys { key.0 == beach_id and is_unvoided(state, key) }
+  proved require every key in keys { beach_of(key) == beach_id and is_unvoided(state, key) }
 
   // It voids just those samples.
   claim every key: SampleKey {
