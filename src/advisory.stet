@@ -1,5 +1,5 @@
 // When an advisory is raised and lifted.
-import ./quota { max_age }
+import ./instrument_clock { max_believed_age }
 import ./sample { Sample }
 import ./sample_spec { is_clean, is_high, is_in_window, is_valid }
 import ./standard { Standard }
@@ -107,7 +107,8 @@ pub fn Water.record(edit self, sample: Sample, window: Window?, standard: Standa
 
 // Takes in a valid high count, whether or not there's room to save it.
 pub fn Water.warn(edit self, high: Sample, now: Moment) {
-  @raise(:single_sample, if high.taken_at < now - max_age { now } else { high.taken_at }, now)
+  is_doubted = high.taken_at < now - max_believed_age
+  @raise(:single_sample, if is_doubted { now } else { high.taken_at }, now)
 }
 
 // Takes in the beach's window as of `now`. The mean can rise as low counts leave it.

@@ -8,9 +8,9 @@ import server/saved_state { Tx }
 import server/verbs { Verbs }
 import ./admission { NoRoom, admit }
 import ./advisory { Water, latest_taken }
+import ./instrument_clock { max_clock_skew, max_high_count_skew }
 import ./judging
 import ./posted_count { PostedCount }
-import ./quota { max_clock_skew, max_high_count_skew }
 import ./rules as state_rules
 import ./sample { Sample }
 import ./sample_key { SampleKey, beach_of, taken_at_of }

@@ -1,6 +1,7 @@
 // The rules that every change to the stored data has to pass. `State.rules` lists them.
 import time
-import ./quota { max_age, max_clock_skew, max_high_count_skew, max_per_instrument_day }
+import ./instrument_clock { max_believed_age, max_clock_skew, max_high_count_skew }
+import ./quota { max_age, max_per_instrument_day }
 import ./sample { Sample }
 import ./sample_key { SampleKey, beach_of, bottle_of, instrument_of, with_bottle }
 import ./sample_spec { was_held_too_long }
@@ -117,7 +118,7 @@ pub fn high_samples_leave_advisories(before: State, after: State, now: Moment) -
 
     beach.water.advisory is not none
       and beach.water.resample_after >= sample.taken_at
-      and (beach.water.resample_after >= now or sample.taken_at >= now - max_age)
+      and (beach.water.resample_after >= now or sample.taken_at >= now - max_believed_age)
   })
 }
 
