@@ -1,6 +1,6 @@
 import ./sample { DetectionLimit, Qualifier }
 import ./standard { Count }
-import ./window { window_at }
+import ./window { window_of_list }
 
 const start = Moment.from_seconds(1_800_000_000)
 
@@ -23,13 +23,13 @@ fn Shore.post_signed(edit self, qualifier: Qualifier, count: Count, taken: Int) 
 fn Shore.take_in(edit self, sample: Sample) -> Cause? {
   @now = max(@now, sample.read_at)
   @samples.push(sample)
-  @water.record(sample, window_at(@samples, Standard {}, @now), Standard {}, @now)
+  @water.record(sample, window_of_list(@samples, Standard {}, @now), Standard {}, @now)
   @water.advisory?.cause
 }
 
 fn Shore.wait_until(edit self, hour: Int) -> Cause? {
   @now = start + 1h * hour
-  @water.age(window_at(@samples, Standard {}, @now), Standard {}, @now)
+  @water.age(window_of_list(@samples, Standard {}, @now), Standard {}, @now)
   @water.advisory?.cause
 }
 

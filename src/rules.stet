@@ -274,19 +274,21 @@ pub spec fn is_consistent(state: State) -> Bool {
     }
 }
 
-fn is_valid_high(sample: Sample, beach: Beach) -> Bool {
-  limit = beach.standard.single_sample_limit
-  not sample.was_held_too_long(beach.standard)
-    and sample.qualifier != :less_than
-    and (sample.count > limit or (sample.count == limit and sample.qualifier == :greater_than))
-}
-
 fn has_high_mean(beach: Beach) -> Bool {
   beach.water.window is some(window) and window.mean > beach.standard.mean_limit
 }
 
+// This and `is_clean_resample` repeat `Sample.verdict` on purpose. These rules check the code that
+// calls it, so if they called it too, one slip would change both.
+fn is_valid_high(sample: Sample, beach: Beach) -> Bool {
+  limit = beach.standard.single_sample_limit
+  sample.is_valid(beach.standard)
+    and sample.qualifier != :less_than
+    and (sample.count > limit or (sample.count == limit and sample.qualifier == :greater_than))
+}
+
 fn is_clean_resample(sample: Sample, beach: Beach) -> Bool {
-  not sample.was_held_too_long(beach.standard)
+  sample.is_valid(beach.standard)
     and sample.qualifier != :greater_than
     and sample.count <= beach.standard.single_sample_limit
     and sample.taken_at > beach.water.resample_after

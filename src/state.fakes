@@ -11,6 +11,9 @@ pub const busiest_window = instrument_count * 300 * 30
 
 // An exact mean takes more memory as the counts grow. A full server leaves a request a little over
 // a hundredth of its own, so these are what README.md's least sizes rest on.
+//
+// The usual load needs nearly all of a hundredth, and what it needs varies by about 5% with the
+// tests that run beside it. So it gets an eightieth. The largest has room to spare in a hundredth.
 pub table Load | count: Count | memory: Int {
   usual        | 104          | (128 << 20) / 80
   largest      | 9_999_999.9  | (512 << 20) / 100

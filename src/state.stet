@@ -167,8 +167,8 @@ pub fn State.missed_rise(self, beach_id: Str, beach: Beach, now: Moment) -> Mome
   search.first_rise(until: now)
 }
 
-// Nothing else records it. Each advisory moves `resample_after` past the epoch, unless an earlier
-// build raised it for a high count from a clock that was reset, and that count is kept for good.
+// A lifted advisory leaves no record of its own. But each moves `resample_after` past the epoch,
+// unless an earlier build raised it for a high count from a reset clock, and that count is kept.
 pub spec fn State.has_had_advisory(self, beach_id: Str, beach: Beach) -> Bool {
   beach.water.resample_after > Moment.epoch() or any key: SampleKey {
     beach_of(key) == beach_id

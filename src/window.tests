@@ -6,10 +6,10 @@ fn sample(count: Count, age: Duration = 12h, held: Duration = 1h) -> Sample {
   Sample { taken_at: now - age, read_at: now - age + held, count, detection_limit: 10 }
 }
 
-fn mean_of(samples: [Sample]) -> Count? { window_at(samples, Standard {}, now)?.mean }
+fn mean_of(samples: [Sample]) -> Count? { window_of_list(samples, Standard {}, now)?.mean }
 
 test "a window has the mean, the number and the span of its samples, in any order" {
-  window = window_at([sample(100, 24h), sample(10, 48h), sample(1_000, 12h)], Standard {}, now)
+  window = window_of_list([sample(100, 24h), sample(10, 48h), sample(1_000, 12h)], Standard {}, now)
   expect window == Window { size: 3, mean: 100, oldest: now - 48h, newest: now - 12h }
 }
 
@@ -28,7 +28,7 @@ fn voided(sample: Sample) -> Sample { Sample { ..sample, voiding: 0 } }
 test "a void sample that was read in time is left out of the mean, the number and the span" {
   samples = [voided(sample(0, 48h)), sample(20, 24h), voided(sample(24_000, 12h))]
   expect samples.all(it => not it.was_held_too_long(Standard {}))
-  expect window_at(samples, Standard {}, now)
+  expect window_of_list(samples, Standard {}, now)
     == Window { size: 1, mean: 20, oldest: now - 24h, newest: now - 24h }
   expect mean_of([voided(sample(20))]) is none
 }
@@ -93,7 +93,7 @@ test "the first rise is the one that an exact mean finds, with ties, held and vo
     .sorted_by(it => it.taken_at)
   departures = samples.filter(it => it.is_valid(Standard {})).map(it => it.taken_at + 720h)
   expected = departures.first_where(at => {
-    at <= now and window_at(samples, Standard {}, at) is some(window) and window.mean > 35
+    at <= now and window_of_list(samples, Standard {}, at) is some(window) and window.mean > 35
   })
 
   expect first_rise(samples, Standard {}, now) == expected
